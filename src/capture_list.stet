@@ -1,0 +1,61 @@
+// Reads the curator's list of captures, which is a CSV file with a row for each.
+import csv
+import ./archive { Archive, Capture, Details, Kind }
+import ./stamps { Stamp }
+
+const required_columns: List<Text> = ["address", "date", "kind", "label"]
+
+pub data BadList { line: Size, reason: Text }
+
+pub fn parse(text: Str) -> Archive {
+  captures = read_rows(text) catch csv.ParseError(e) {
+    fail BadList { line: e.line, reason: "{e.kind.message()}" }
+  }
+
+  Archive.new(captures)
+}
+
+fn read_rows(text: Str) -> List<Capture> {
+  var reader = csv.named_reader(text, ',')
+  reader.rename_columns(name => name.trim().lower_ascii())
+  for column in required_columns {
+    if not reader.names.has(column) {
+      fail BadList { line: 1, reason: "there's no column called {column}" }
+    }
+  }
+
+  var captures = List<Capture>()
+  while reader.next() { captures.push(Frozen.of(read_row(reader))) }
+  captures
+}
+
+fn read_row(reader: csv.Reader) -> Details {
+  line = reader.line
+  address = required_cell(reader, "address")
+  written = required_cell(reader, "date")
+  date = Stamp.parse(written) else fail BadList {
+    line,
+    reason: "{written} isn't a date like 2001-03-04, 2001-03-04T10:20:30Z or 20010304102030",
+  }
+
+  kind = Kind.from_name(required_cell(reader, "kind").lower_ascii())
+    else fail BadList { line, reason: "the kind has to be page, image, style or other" }
+
+  Details {
+    address,
+    date,
+    kind,
+    label: required_cell(reader, "label"),
+    visit: cell(reader, "visit"),
+  }
+}
+
+// Web archives' indexes write a dash for what's unknown, and two unknowns mustn't count as equal.
+fn cell(reader: csv.Reader, column: Str) -> Str? {
+  value = (try reader.get(column)).trim()
+  if value.is_empty() or value == "-" { none } else { value }
+}
+
+fn required_cell(reader: csv.Reader, column: Str) -> Str {
+  cell(reader, column) else fail BadList { line: reader.line, reason: "the {column} is missing" }
+}

@@ -1,0 +1,55 @@
+// These tests run the real main on a simulated machine.
+import extra/tui
+import server/scenarios {
+  CommandResult, HostProcess, becomes_true, run_command, start_command, write_file,
+}
+
+const list = """
+  address,date,kind,label,visit
+  http://a.org/home,2001-03-04,page,H1,v1
+  http://a.org/news,2001-03-05,page,N1,v1
+  """
+
+fn with_machine(scene: fn()) {
+  scenarios.run(main, autostart: false, files: [("list.csv", list)], scene)
+}
+
+fn screen(process: HostProcess) -> Text {
+  var pane = tui.Pane.new(80, 24, 0)
+  _ = pane.push(process.terminal_output().bytes)
+  pane.frame(0).text()
+}
+
+// Types the keys, and waits for the screen to show the text.
+fn press(process: HostProcess, keys: Str, expected: Str) {
+  process.type_text(keys)
+  expect becomes_true(1s, () => screen(process).contains(expected))
+}
+
+fn start() -> HostProcess {
+  process = start_command("list.csv", has_terminal: true)
+  press(process, "", "Unsorted")
+  process
+}
+
+test "the pages are listed, q quits, and Ctrl-C isn't a success" with scenarios {
+  (key, exit_code) = each(("q", 0), ("\x03", 130))
+  with_machine(() => {
+    process = start()
+    expect screen(process).contains("/news")
+    process.type_text(key)
+    expect process.wait_for_exit(1s) == exit_code
+  })
+}
+
+test "it says what's wrong with the list, or that there's no terminal" with scenarios {
+  with_machine(() => {
+    expect run_command("list.csv").stderr.contains("can't use the terminal")
+    expect run_command("nothing.csv").stderr.contains("can't read the list")
+    write_file("list.csv", list.replace("N1", ""))
+    expect run_command("list.csv") == CommandResult {
+      exit_code: 1,
+      stderr: "editions: line 3 of the list: the label is missing\n",
+    }
+  })
+}
