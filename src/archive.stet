@@ -10,16 +10,38 @@ pub data Details {
   // Two captures of an address are identical if they have the same label.
   label: Text,
   visit: Text? = none,
+  embeds: List<Text> = [],
+  links: List<Text> = [],
 }
 
 pub type Capture = Frozen<Details>
 
+// What tells a capture from every other. It doesn't depend on the capture's place in the list.
+pub data Identity { address: Text, date: Text, label: Text, visit: Text? = none }
+
+pub fn Details.identity(self) -> Identity {
+  Identity { address: @address, date: @date.written, label: @label, visit: @visit }
+}
+
 pub type Archive {
   // By date, and then by address.
   pub readonly pages: List<Capture>,
+  histories: Map<Text, List<Capture>>,
 }
+  claim every address, history in @histories {
+    every capture in history { capture.address == address }
+  }
 
 pub fn Archive.new(take captures: List<Capture>) -> Archive {
   captures.sort_by(capture => (capture.date.earliest, capture.address[..]))
-  Archive { pages: captures.filter(capture => capture.kind is :page) }
+  var histories = Map<Text, List<Capture>>()
+  for capture in captures { histories.get_or_insert(capture.address, []).push(capture) }
+  Archive { pages: captures.filter(capture => capture.kind is :page), histories }
+}
+
+// Returns every capture of this address, the oldest first.
+pub fn Archive.history(self, address: Str) -> [Capture] {
+  claim every capture in result { capture.address == address }
+
+  @histories.get(address) else return []
 }

@@ -1,9 +1,10 @@
 // Reads the curator's list of captures, which is a CSV file with a row for each.
 import csv
-import ./archive { Archive, Capture, Details, Kind }
+import ./addresses
+import ./archive { Archive, Capture, Details, Identity, Kind }
 import ./stamps { Stamp }
 
-const required_columns: List<Text> = ["address", "date", "kind", "label"]
+const required_columns: List<Text> = ["address", "date", "kind", "label", "embeds"]
 
 pub data BadList { line: Size, reason: Text }
 
@@ -24,14 +25,25 @@ fn read_rows(text: Str) -> List<Capture> {
     }
   }
 
-  var captures = List<Capture>()
-  while reader.next() { captures.push(Frozen.of(read_row(reader))) }
-  captures
+  // Lists that were joined together repeat rows, and a repeat isn't a second capture.
+  var captures = Map<Identity, Capture>()
+  while reader.next() {
+    capture = Frozen.of(read_row(reader))
+    if captures.get_or_insert(capture.identity(), capture) != capture {
+      fail BadList {
+        line: reader.line,
+        reason: "an earlier line has this capture, with another kind or other files or links",
+      }
+    }
+  }
+
+  captures.values()
 }
 
 fn read_row(reader: csv.Reader) -> Details {
   line = reader.line
-  address = required_cell(reader, "address")
+  address = addresses.normalize(required_cell(reader, "address"))
+    else fail BadList { line, reason: "the address has to be whole, like http://example.org/" }
   written = required_cell(reader, "date")
   date = Stamp.parse(written) else fail BadList {
     line,
@@ -47,6 +59,8 @@ fn read_row(reader: csv.Reader) -> Details {
     kind,
     label: required_cell(reader, "label"),
     visit: cell(reader, "visit"),
+    embeds: addresses.resolve_all(address, cell(reader, "embeds") else ""),
+    links: addresses.resolve_all(address, cell(reader, "links") else ""),
   }
 }
 

@@ -1,19 +1,20 @@
-const header = "address,date,kind,label,visit\n"
+const header = "address,date,kind,label,visit,embeds\n"
 
 test "pages come in order of date, and files aren't among them" {
   loaded = parse(
     header + """
-      http://a.org/late,2002-01-01,page,L,v2
-      http://a.org/logo.gif,2001-01-01,image,G,v1
-      http://a.org/early,20010101120000,page,E,v1
+      http://a.org/late,2002-01-01,page,L,v2,
+      http://a.org/logo.gif,2001-01-01,image,G,v1,
+      http://a.org/early,20010101120000,page,E,v1,
       """
   )
   expect loaded.pages.map(page => page.label) == ["E", "L"]
 }
 
 test "columns may come in any order and case, and a dash is no visit" {
-  loaded =
-    parse("Label, Kind ,note,DATE,address,visit\r\nA,Page,hi, 2001-01-01 ,http://a.org/,-\r\n")
+  loaded = parse(
+    "Label, Kind ,note,DATE,address,visit,embeds\r\nA,Page,hi, 2001-01-01 ,http://a.org/,-,\r\n"
+  )
   expect loaded.pages[0].date.written == "2001-01-01" and loaded.pages[0].visit is none
 }
 
@@ -25,15 +26,40 @@ test "a mistake is refused with its line" {
   }
 
   row = each(
-    "http://a.org/,yesterday,page,A,v1",
-    "http://a.org/,2001-01-01,movie,A,v1",
-    "http://a.org/,2001-01-01,page,,v1",
-    "http://a.org/,2001-01-01,page,-,v1",
-    ",2001-01-01,page,A,v1",
+    "http://a.org/,yesterday,page,A,v1,",
+    "http://a.org/,2001-01-01,movie,A,v1,",
+    "http://a.org/,2001-01-01,page,,v1,",
+    "http://a.org/,2001-01-01,page,-,v1,",
+    ",2001-01-01,page,A,v1,",
     "http://a.org/,2001-01-01",
+    "a.org/,2001-01-01,page,A,v1,",
+    "http://a.org/ok,2001-01-01,page,A,v1,other.gif",
   )
-  expect parse("{header}http://a.org/ok,2001-01-01,page,A,v1\n{row}\n") fails BadList {
+  expect parse("{header}http://a.org/ok,2001-01-01,page,A,v1,\n{row}\n") fails BadList {
     line: 3,
     ..,
   }
+}
+
+test "a capture is found under one spelling of its address, and a repeated row counts once" {
+  rows = """
+    http://a.org/logo.gif,2002-01-01,image,B,v2,
+    HTTP://A.org:80/logo.gif,2001-01-01,image,A,v1,
+    http://a.org/logo.gif,2001-01-01,image,A,v1,
+    """
+  loaded = parse(header + rows)
+  expect loaded.history("http://a.org/logo.gif").map(file => file.label) == ["A", "B"]
+  expect loaded.history("http://a.org/").is_empty()
+}
+
+test "files and links are relative to their page" {
+  loaded = parse("address,date,kind,label,embeds,links\nhttp://a.org/b/,2001-01-01,page,A,x /y,..")
+  expect loaded.pages[0].embeds == ["http://a.org/b/x", "http://a.org/y"]
+  expect loaded.pages[0].links == ["http://a.org/"]
+}
+
+test "a damaged list is read or refused, without a panic" (position: u16, replacement: Text) {
+  whole = "{header}http://a.org/%7e,20010101120000,page,A,v1,%41.gif ../b?%\n"
+  at = position % whole.size
+  _ = parse(whole[..at] + replacement + whole[at + 1..]) catch BadList(_) { return }
 }

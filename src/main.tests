@@ -5,9 +5,9 @@ import server/scenarios {
 }
 
 const list = """
-  address,date,kind,label,visit
-  http://a.org/home,2001-03-04,page,H1,v1
-  http://a.org/news,2001-03-05,page,N1,v1
+  address,date,kind,label,visit,embeds
+  http://a.org/home,2001-03-04,page,H1,v1,
+  http://a.org/news,2001-03-05,page,N1,v1,
   """
 
 fn with_machine(scene: fn()) {

@@ -26,7 +26,7 @@ fn main() {
     input_permit: exec.any_input(),
   }
 
-  io.save("list.csv", "address,date,kind,label\nhttp://a.org/home,2001-03-04,page,H1\n")
+  io.save("list.csv", "address,date,kind,label,embeds\nhttp://a.org/home,2001-03-04,page,H1,\n")
   :started(child) = exec.start("{program} list.csv", options) else panic("it didn't start")
   terminal = Exec.stream(child, :input) else panic("it has no terminal")
   var screen = tui.Pane.new(80, 24, 0)
