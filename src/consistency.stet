@@ -1,0 +1,117 @@
+// Decides whether a capture of a file is consistent with a page, and which capture suits best.
+import ./archive { Capture }
+
+// Two identical captures of a file, one on each side of a page's date.
+pub data Bracket { before: Capture, after: Capture }
+
+pub type Fit = same_visit | bracketed(Bracket) | substitute
+
+// Whether these two captures show what the file was when the page was captured. Where a date has no
+// time of day, the order has to be certain whatever the time was.
+pub spec fn brackets(history: [Capture], page: Capture, before: Capture, after: Capture) -> Bool {
+  before.label == after.label
+    and before.date.latest < page.date.earliest
+    and page.date.latest < after.date.earliest
+    and every other in history {
+      other.label == before.label
+        or other.date.latest < before.date.earliest
+        or after.date.latest < other.date.earliest
+    }
+}
+
+pub spec fn is_consistent(history: [Capture], page: Capture, file: Capture) -> Bool {
+  (page.visit is not none and page.visit == file.visit) or any before in history {
+    any after in history {
+      before.label == file.label and brackets(history, page, before, after)
+    }
+  }
+}
+
+fn find_bracket(history: [Capture], page: Capture) -> Bracket? {
+  claim if result is some(found) {
+    history.has(found.before)
+      and history.has(found.after)
+      and brackets(history, page, found.before, found.after)
+  }
+
+  claim every before in history {
+    every after in history {
+      if brackets(history, page, before, after) {
+        result is some(found) and found.before.label == before.label
+      }
+    }
+  }
+
+  before = try history
+    .filter(capture => capture.date.latest < page.date.earliest)
+    .max_by(capture => capture.date.earliest)
+  after = try history
+    .filter(capture => page.date.latest < capture.date.earliest)
+    .min_by(capture => capture.date.latest)
+  has_changed = history.any(other => {
+    before.date.earliest <= other.date.latest
+      and other.date.earliest <= after.date.latest
+      and other.label != before.label
+  })
+
+  if has_changed { none } else { Bracket { before, after } }
+}
+
+fn is_same_visit(page: Capture, file: Capture) -> Bool {
+  page.visit is some(visit) and file.visit == visit
+}
+
+// `history` is every capture of the file's address.
+pub fn fit(history: [Capture], page: Capture, file: Capture) -> Fit {
+  // **Consistent or marked.** A file is a substitute exactly when it isn't consistent.
+  claim (result is :substitute) == not is_consistent(history, page, file)
+
+  // The reason that's given is true.
+  claim if result is :same_visit { page.visit is not none and page.visit == file.visit }
+  claim if result is :bracketed(pair) {
+    history.has(pair.before)
+      and history.has(pair.after)
+      and pair.before.label == file.label
+      and brackets(history, page, pair.before, pair.after)
+  }
+
+  // No reader is told that a file is of its page's time when the archive saw something else there
+  // at that very moment, or saw nothing there until later, or ever again.
+  claim if result is :bracketed(_) {
+    history.any(other => other.date.earliest < page.date.earliest)
+      and history.any(other => other.date.latest > page.date.latest)
+      and every other in history {
+        if other.date.earliest == page.date.earliest { other.label == file.label }
+      }
+  }
+
+  if is_same_visit(page, file) { return :same_visit }
+  if find_bracket(history, page) is some(pair) and pair.before.label == file.label {
+    return :bracketed(pair)
+  }
+
+  :substitute
+}
+
+// Returns the one capture of a file that these pages should share. That's the one that's consistent
+// with the most of them. Among equals it's the nearest to the page that's farthest from it, which
+// keeps the spread small, and then the first in `history`.
+pub fn best_capture(history: [Capture], pages: [Capture]) -> Capture? {
+  require not pages.is_empty()
+
+  claim (result is none) == history.is_empty()
+  claim if result is some(best) { history.has(best) }
+
+  bracketed_labels = pages.map(page => find_bracket(history, page).map(pair => pair.before.label))
+  dates = pages.map(page => page.date.earliest)
+  first = dates.min() else panic("there's a page")
+  last = dates.max() else panic("there's a page")
+  history.min_by(file => {
+    var suited = 0
+    for index, page in pages {
+      if is_same_visit(page, file) or bracketed_labels[index] == file.label { suited += 1 }
+    }
+
+    (-suited, max(file.date.earliest - first, last - file.date.earliest))
+  })
+}
