@@ -1,0 +1,146 @@
+// What an edition holds once each of its pages has been given its files.
+import ./archive { Archive, Capture }
+import ./consistency { Fit }
+
+pub type Holdings { pub readonly by_address: Map<Text, Capture> }
+  // **One capture of any address,** since each is held under its own.
+  claim every address, capture in @by_address { capture.address == address }
+
+// Gives these pages, which are listed by address, the captures of their files that suit them best.
+pub fn Holdings.of(archive: Archive, pages: Map<Text, Capture>) -> Holdings {
+  proved require every address, page in pages { page.address == address }
+
+  // A file never takes a page's place, even if the page is also a frame in another.
+  claim every address, page in pages { result.by_address.get(address) == page }
+
+  var held = copy pages
+  loop {
+    var wanted = wanted_files(archive, pages, held)
+    if wanted.is_empty() { return Holdings { by_address: held } }
+
+    // Which pages need an image can depend on the choice of a style sheet, so those go first.
+    if wanted.any((address, _) => may_embed(archive, address)) {
+      wanted.retain((address, _) => may_embed(archive, address))
+    }
+
+    for address, users in wanted {
+      best = consistency.best_capture(archive.history(address), users)
+        else panic("only files that were captured are wanted")
+      held[address] = best
+    }
+  }
+}
+
+fn may_embed(archive: Archive, address: Str) -> Bool {
+  archive.history(address).any(capture => not capture.embeds.is_empty())
+}
+
+// Returns each file that was captured but isn't held yet, with the pages that need it.
+fn wanted_files(
+  archive: Archive,
+  pages: Map<Text, Capture>,
+  held: Map<Text, Capture>,
+) -> Map<Text, List<Capture>> {
+  claim every address, _ in result { not held.has(address) }
+
+  var wanted = Map<Text, List<Capture>>()
+  for _, page in pages {
+    for (address, _) in embedded_in(page, held) {
+      if held.has(address) or archive.history(address).is_empty() { continue }
+      wanted.get_or_insert(address, []).push(page)
+    }
+  }
+
+  wanted
+}
+
+// Lists what a page embeds, and under each held file what that embeds, with its depth. An address
+// comes once, even if style sheets import each other.
+fn embedded_in(page: Capture, held: Map<Text, Capture>) -> List<(Text, Size)> {
+  var found = List<(Text, Size)>(), seen = Set.of([page.address])
+  var waiting: List<(Text, Size)> = page.embeds.reversed().map(address => (address, 0))
+  while waiting.pop() is some((address, depth)) {
+    if seen.has(address) { continue }
+    seen.add(address)
+    if held.get(address) is some(file) {
+      for inner in file.embeds.reversed() { waiting.push((inner, depth + 1)) }
+    }
+
+    found.push((address, depth))
+  }
+
+  found
+}
+
+pub data Found { capture: Capture, fit: Fit }
+
+// One of a page's files. It's a gap if nothing was found. A style sheet's images are one deeper.
+pub data Part { address: Text, depth: Size, found: Found? }
+
+// A page with its files under it.
+pub data Nest { page: Capture, parts: List<Part> }
+
+pub fn Holdings.nest(self, archive: Archive, page: Capture) -> Nest {
+  claim result.page == page
+
+  // Every page is given the edition's one capture of a file, and it's judged against that page.
+  claim every part in result.parts {
+    match part.found {
+      none => not @by_address.has(part.address)
+      some(found) => @by_address.get(part.address) == found.capture
+        and (found.fit is :substitute)
+          == not consistency.is_consistent(archive.history(part.address), page, found.capture)
+    }
+  }
+
+  var parts = List<Part>()
+  for (address, depth) in embedded_in(page, @by_address) {
+    found = @by_address.get(address).map(capture => Found {
+      capture,
+      fit: consistency.fit(archive.history(address), page, capture),
+    })
+
+    parts.push(Part { address, depth, found })
+  }
+
+  Nest { page, parts }
+}
+
+// A page that's in no edition shares its files with no other.
+pub fn Nest.alone(archive: Archive, page: Capture) -> Nest {
+  var pages = Map<Text, Capture>()
+  pages[page.address] = page
+  Holdings.of(archive, pages).nest(archive, page)
+}
+
+pub fn Part.is_substitute(self) -> Bool { @found is some(found) and found.fit is :substitute }
+
+pub fn Nest.substitute_count(self) -> Size { @parts.count(part => part.is_substitute()) }
+
+pub fn Nest.gap_count(self) -> Size { @parts.count(part => part.found is none) }
+
+// The page and the files that were found for it.
+pub fn Nest.captures(self) -> List<Capture> {
+  [@page] + @parts.filter_map(part => part.found?.capture)
+}
+
+// The oldest and the newest of some captures.
+pub data Spread { oldest: Capture, newest: Capture }
+
+pub fn Spread.of(captures: [Capture]) -> Spread? {
+  claim (result is none) == captures.is_empty()
+  claim if result is some(spread) {
+    captures.has(spread.oldest) and captures.has(spread.newest) and every capture in captures {
+      spread.oldest.date.earliest <= capture.date.earliest <= spread.newest.date.earliest
+    }
+  }
+
+  Spread {
+    oldest: try captures.min_by(capture => capture.date.earliest),
+    newest: try captures.max_by(capture => capture.date.earliest),
+  }
+}
+
+pub fn Spread.length(self) -> Duration { @newest.date.earliest - @oldest.date.earliest }
+
+pub fn Nest.spread(self) -> Spread { Spread.of(@captures()) else panic("there's the page") }
