@@ -1,0 +1,94 @@
+// The curator's sorting: the editions, and the pages in each. A page that's in none is unsorted.
+import time { Date }
+import ./archive { Capture }
+
+pub type Edition { pub readonly title: Text, pub readonly pages: Map<Text, Capture> }
+  // **One capture of any address,** since each is held under its own.
+  claim every address, page in @pages { page.address == address }
+
+// An edition is known by its date. Copies of a board share the editions that they agree on.
+pub type Board { pub readonly editions: Map<Date, Frozen<Edition>> }
+  // **One lane.** No page is in two editions.
+  claim every date, edition in @editions {
+    every other_date, other in @editions {
+      date == other_date
+        or every address, page in edition.pages { other.pages.get(address) != page }
+    }
+  }
+
+pub data DateTaken {}
+
+pub fn Board.new() -> Board { Board { editions: Map() } }
+
+pub fn Board.dates(self) -> List<Date> { @editions.keys().sorted() }
+
+pub fn Board.holds(self, date: Date, page: Capture) -> Bool {
+  @editions.get(date) is some(edition) and edition.pages.get(page.address) == page
+}
+
+pub fn Board.is_unsorted(self, page: Capture) -> Bool {
+  not @editions.any((_, edition) => edition.pages.get(page.address) == page)
+}
+
+pub fn Board.add_edition(edit self, date: Date, title: Str) {
+  claim fails == (old @editions).has(date)
+  claim every any_date: Date {
+    every page: Capture { @holds(any_date, page) == (old self).holds(any_date, page) }
+  }
+
+  if @editions.has(date) { fail DateTaken {} }
+  @editions[date] = Frozen.of(Edition { title, pages: Map() })
+}
+
+// Gives an edition another date or title. It keeps its pages, and they keep their dates.
+pub fn Board.revise_edition(edit self, date: Date, new_date: Date, title: Str) {
+  require @editions.has(date)
+
+  claim fails == (new_date != date and (old @editions).has(new_date))
+  claim if succeeds {
+    identical(@editions[new_date].pages, (old @editions)[date].pages)
+  }
+
+  if new_date != date and @editions.has(new_date) { fail DateTaken {} }
+  edition = @editions.swap_remove(date) else panic("that's required")
+  @editions[new_date] = Frozen.of(Edition { title, pages: edition.pages })
+}
+
+// Its pages become unsorted.
+pub fn Board.remove_edition(edit self, date: Date) { _ = @editions.swap_remove(date) }
+
+pub fn Board.unsort(edit self, page: Capture) {
+  claim every date: Date { @editions.has(date) == (old @editions).has(date) }
+  claim every date: Date {
+    every other: Capture {
+      @holds(date, other) == (other != page and (old self).holds(date, other))
+    }
+  }
+
+  date = @editions.keys().first_where(date => @holds(date, page)) else return
+  prove every other_date: Date { other_date == date or not @holds(other_date, page) }
+  @editions[date].edit_value(edition => _ = edition.pages.swap_remove(page.address))
+}
+
+// Moves a page into an edition. If that had another capture of its address, the other is unsorted.
+pub fn Board.place(edit self, page: Capture, date: Date) {
+  require @editions.has(date)
+
+  claim @holds(date, page)
+
+  // No other page moves, apart from the one that's replaced.
+  claim every any_date: Date {
+    every other: Capture {
+      other == page
+        or (any_date == date and other.address == page.address)
+        or @holds(any_date, other) == (old self).holds(any_date, other)
+    }
+  }
+
+  @unsort(page)
+  prove every any_date, edition in @editions { edition.pages.get(page.address) != page } by {
+    prove not @holds(any_date, page)
+  }
+
+  @editions[date].edit_value(edition => edition.pages[page.address] = page)
+}

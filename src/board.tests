@@ -1,0 +1,45 @@
+import ./samples { capture, day }
+
+fn home(date: Str) -> Capture { capture(:page, "", date, "H") }
+
+fn two_editions() -> Board {
+  var board = Board.new()
+  board.add_edition(day("2005-01-01"), "Late")
+  board.add_edition(day("2001-01-01"), "Early")
+  board
+}
+
+test "editions come in order of date, and no two have the same one" {
+  var board = two_editions()
+  expect board.dates() == [day("2001-01-01"), day("2005-01-01")]
+  expect board.add_edition(day("2001-01-01"), "Again") fails DateTaken {}
+  expect board.revise_edition(day("2005-01-01"), day("2001-01-01"), "Again") fails DateTaken {}
+  expect board == two_editions()
+}
+
+test "a second capture of an address takes the first one's place" {
+  var board = two_editions()
+  board.place(home("2001-01-01"), day("2001-01-01"))
+  board.place(home("2001-02-02"), day("2001-01-01"))
+  expect board.editions[day("2001-01-01")].pages.values() == [home("2001-02-02")]
+  expect board.is_unsorted(home("2001-01-01")) and not board.is_unsorted(home("2001-02-02"))
+}
+
+test "a page leaves one edition as it enters another" {
+  var board = two_editions()
+  board.place(home("2001-01-01"), day("2001-01-01"))
+  board.place(home("2001-01-01"), day("2005-01-01"))
+  expect board.editions[day("2001-01-01")].pages.is_empty()
+  board.unsort(home("2001-01-01"))
+  expect board == two_editions()
+}
+
+test "an edition keeps its pages under a new date, and frees them when it's removed" {
+  var board = two_editions()
+  board.place(home("2001-01-01"), day("2001-01-01"))
+  board.revise_edition(day("2001-01-01"), day("2009-01-01"), "Later")
+  expect board.dates() == [day("2005-01-01"), day("2009-01-01")]
+  expect board.holds(day("2009-01-01"), home("2001-01-01"))
+  board.remove_edition(day("2009-01-01"))
+  expect board.is_unsorted(home("2001-01-01"))
+}
