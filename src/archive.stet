@@ -1,4 +1,5 @@
 // The captures that the library has made. Nothing changes them once they're loaded.
+import ./addresses
 import ./stamps { Stamp }
 
 pub type Kind = page | image | style | other
@@ -26,6 +27,8 @@ pub fn Details.identity(self) -> Identity {
 pub type Archive {
   // By date, and then by address.
   pub readonly pages: List<Capture>,
+  // How many captures each origin has, such as http://example.org.
+  pub readonly origins: Map<Text, Int>,
   histories: Map<Text, List<Capture>>,
 }
   claim every address, history in @histories {
@@ -34,9 +37,13 @@ pub type Archive {
 
 pub fn Archive.new(take captures: List<Capture>) -> Archive {
   captures.sort_by(capture => (capture.date.earliest, capture.address[..]))
-  var histories = Map<Text, List<Capture>>()
-  for capture in captures { histories.get_or_insert(capture.address, []).push(capture) }
-  Archive { pages: captures.filter(capture => capture.kind is :page), histories }
+  var histories = Map<Text, List<Capture>>(), origins = Map<Text, Int>()
+  for capture in captures {
+    histories.get_or_insert(capture.address, []).push(capture)
+    origins.increment(addresses.origin(capture.address))
+  }
+
+  Archive { pages: captures.filter(capture => capture.kind is :page), origins, histories }
 }
 
 // Returns every capture of this address, the oldest first.
