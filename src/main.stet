@@ -36,7 +36,7 @@ fn run(list: Path) -> ui.Ending {
   var app = load(list)
 
   // With the mouse left to the terminal, the curator can select an address and copy it.
-  options = ui.Options { uses_mouse: false }
+  options = ui.Options { theme: view.theme, uses_mouse: false }
   (ending, received) = terminal.full_screen(time_to_stop, screen => with ScreenIo = screen.io() {
     ui.run(edit app, options, (edit draft, edit provider) => with ui.View = edit provider {
       view.show(edit draft)
