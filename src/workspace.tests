@@ -1,0 +1,33 @@
+import system { FakeDisk }
+import ./samples { day }
+
+with Fs, Disk, FileInfo, FileControl = FakeDisk.new()
+
+fn board_of(dates: [Str]) -> Board {
+  var board = Board.new()
+  for date in dates { board.add_edition(day(date), "") }
+  board
+}
+
+fn reopen() -> Workspace { Workspace.open(".", Archive.new([])) }
+
+test "each commit and each undo is on the disk" {
+  var workspace = reopen()
+  workspace.commit(board_of(["2001-01-01"]), "first")
+  workspace.commit(board_of(["2002-01-01"]), "second")
+  expect reopen().board.value == board_of(["2002-01-01"])
+  expect workspace.undo() == "second" and reopen().board.value == board_of(["2001-01-01"])
+  expect workspace.undo() == "first" and reopen().board.value == Board.new()
+  expect workspace.undo() is none
+}
+
+test "what can't be saved isn't done" {
+  var workspace = reopen()
+  workspace.commit(board_of(["2001-01-01"]), "first")
+  Fs.free_bytes = 0
+  expect workspace.commit(board_of(["2002-01-01"]), "second") fails io.Error { .. }
+  expect workspace.undo() fails io.Error { .. }
+  expect workspace.board.value == board_of(["2001-01-01"]) and reopen().board == workspace.board
+  Fs.free_bytes = 1 << 20
+  expect workspace.undo() == "first"
+}
