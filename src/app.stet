@@ -1,15 +1,111 @@
 // The state of the interface, and what the curator can do to it.
+import time { Date }
 import ./archive { Archive }
+import ./board { Board }
+import ./lanes { Lane }
+import ./workspace { Workspace }
+
+// An edition's date and title as they're being typed. `editing` is none for a new edition.
+pub data Form { editing: Date?, date: Text, title: Text = "" }
+
+pub type Mode = browsing | naming(Form) | removing(Date)
+
+pub data Notice { text: Text, is_problem: Bool = false }
 
 pub data App {
   archive: Frozen<Archive>,
   // The origin that has the most captures, which the lanes leave off their addresses.
   site: Text,
-  selected: Size = 0,
+  workspace: Workspace,
+  lanes: List<Lane>,
+  lane: Size = 0,
+  mode: Mode = :browsing,
   is_folded: Bool = false,
+  // It's shown until the next key.
+  notice: Notice? = none,
 }
 
-pub fn App.new(take archive: Archive) -> App {
+pub fn App.new(take archive: Archive, take workspace: Workspace) -> App {
   site = archive.origins.entry_list().max_by(entry => entry.value)?.key else ""
-  App { archive: Frozen.of(archive), site }
+  laid_out = lanes.lay_out(archive, workspace.board.value, [])
+  App { archive: Frozen.of(archive), site, workspace, lanes: laid_out }
+}
+
+pub fn App.current(self) -> read Lane { @lanes[@lane] }
+
+pub fn App.step_lane(edit self, step: Int) { @lane = (@lane + step).clamp(0, @lanes.size - 1) }
+
+fn App.inform(edit self, text: Str) { @notice = Notice { text } }
+
+fn App.warn(edit self, text: Str) { @notice = Notice { text, is_problem: true } }
+
+fn App.go_to(edit self, date: Date?) {
+  @lane = @lanes.find_where(lane => lane.date() == date) else min(@lane, @lanes.size - 1)
+}
+
+fn App.refresh(edit self) {
+  date = @current().date()
+  @lanes = lanes.lay_out(@archive.value, @workspace.board.value, @lanes)
+  @go_to(date)
+}
+
+// Saves a new board and shows it. Returns false if it couldn't be saved.
+fn App.commit(edit self, take board: Board, description: Str) -> Bool {
+  @mode = :browsing
+  @workspace.commit(board, description) catch e {
+    @warn("Not done, because it couldn't be saved: {e}")
+    return false
+  }
+
+  @refresh()
+  @inform(description)
+  true
+}
+
+pub fn App.undo(edit self) {
+  undone = @workspace.undo() catch e {
+    return @warn("Not undone, because it couldn't be saved: {e}")
+  }
+
+  description = undone else return @warn("There's nothing to undo.")
+  @refresh()
+  @inform("Undone: {description}")
+}
+
+// The form starts with the selected page's day, since that page is likely to go in.
+pub fn App.begin_edition(edit self) {
+  date = @current().selected().map(page => "{time.date(page.date.earliest)}") else ""
+  @mode = :naming(Form { editing: none, date })
+}
+
+pub fn App.begin_revision(edit self) {
+  surveyed = @current().surveyed else return
+  date = surveyed.date
+  @mode = :naming(Form { editing: date, date: "{date}", title: surveyed.edition.title })
+}
+
+pub fn App.submit(edit self, form: Form) {
+  date = Date.parse(form.date.trim()) else return @warn("Write a real date, like 2001-03-04.")
+  title = form.title.trim()
+  var board = copy @workspace.board.value
+  {
+    match form.editing {
+      none => board.add_edition(date, title)
+      some(before) => board.revise_edition(before, date, title)
+    }
+  } catch _ {
+    return @warn("There's already an edition dated {date}.")
+  }
+
+  if form.editing is none {
+    _ = @commit(board, "Made edition {date}.")
+  } else if @commit(board, "Changed edition {date}.") {
+    @go_to(date)
+  }
+}
+
+pub fn App.remove_edition(edit self, date: Date) {
+  var board = copy @workspace.board.value
+  board.remove_edition(date)
+  _ = @commit(board, "Deleted edition {date}.")
 }

@@ -1,6 +1,6 @@
-// editions LIST
+// editions LIST FOLDER
 //
-// Sorts the captured pages in LIST into dated editions of their site.
+// Sorts the captured pages in LIST into dated editions of their site, which are kept in FOLDER.
 import cli
 import io
 import screen_io { ScreenIo }
@@ -8,32 +8,60 @@ import system
 import terminal
 import extra/term_ui as ui
 import ./app { App }
+import ./archive { Archive }
 import ./capture_list
+import ./saved
 import ./view
+import ./workspace { Workspace }
 
 // Sorts captured web pages into dated editions of a site.
 data Options {
-  list: cli.File,  // the captures, as CSV
+  list: cli.File,    // the captures, as CSV
+  folder: cli.File,  // where the editions are kept
 }
 
-Options is cli.Cli { list as "LIST" }
+Options is cli.Cli { list as "LIST", folder as "FOLDER" }
 
 // How long the program has to finish after a signal such as SIGTERM.
 const time_to_stop = 5s
 
 type Failure { message: LogLine }
 
-fn load(list: Path) -> App {
+fn read_list(list: Path) -> Archive {
   text = io.read_text(list) catch e { fail Failure { message: "can't read the list: {e}" } }
-  archive = capture_list.parse(text) catch e {
+  capture_list.parse(text) catch e {
     fail Failure { message: "line {e.line} of the list: {system.unquoted_line(e.reason)}" }
   }
-
-  App.new(archive)
 }
 
-fn run(list: Path) -> ui.Ending {
-  var app = load(list)
+// Two curators in one folder would each overwrite the other's work.
+fn lock_folder(folder: Path) -> io.Lock {
+  io.make_folders(folder) catch e { fail Failure { message: "can't make the folder: {e}" } }
+  io.lock("{folder}/", 0s) catch e {
+    if e.reason is :busy {
+      fail Failure { message: "that folder is open in another window" }
+    }
+
+    fail Failure { message: "can't lock the folder: {e}" }
+  }
+}
+
+fn open_workspace(folder: Path, archive: Archive) -> Workspace {
+  Workspace.open(folder, archive) catch e {
+    reason: LogLine = match e {
+      io.Error(problem) => "{problem}"
+      saved.BadBoard(problem) => system.unquoted_line(problem.reason)
+    }
+
+    fail Failure { message: "can't use editions.json: {reason}" }
+  }
+}
+
+fn run(list: Path, folder: Path) -> ui.Ending {
+  archive = read_list(list)
+  _lock = lock_folder(folder)
+  workspace = open_workspace(folder, archive)
+  var app = App.new(archive, workspace)
 
   // With the mouse left to the terminal, the curator can select an address and copy it.
   options = ui.Options { theme: view.theme, uses_mouse: false }
@@ -52,7 +80,10 @@ fn run(list: Path) -> ui.Ending {
 
 fn main() -> u8 {
   options = cli.read<Options>("editions") catch e { return cli.report(e) }
-  ending = run(options.list.path()) catch e { return io.report(1, "editions: {e.message}") }
+  ending = run(options.list.path(), options.folder.path()) catch e {
+    return io.report(1, "editions: {e.message}")
+  }
+
   match ending {
     :quit => 0
     :interrupted => 130  // as a shell reports Ctrl-C

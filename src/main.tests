@@ -1,7 +1,7 @@
 // These tests run the real main on a simulated machine.
 import extra/tui
 import server/scenarios {
-  CommandResult, HostProcess, becomes_true, run_command, start_command, write_file,
+  CommandResult, HostProcess, becomes_true, read_file, run_command, start_command, write_file,
 }
 
 const list = """
@@ -27,7 +27,7 @@ fn press(process: HostProcess, keys: Str, expected: Str) {
 }
 
 fn start() -> HostProcess {
-  process = start_command("list.csv", has_terminal: true)
+  process = start_command("list.csv work", has_terminal: true)
   press(process, "", "Unsorted")
   process
 }
@@ -44,12 +44,43 @@ test "the pages are listed, q quits, and Ctrl-C isn't a success" with scenarios 
 
 test "it says what's wrong with the list, or that there's no terminal" with scenarios {
   with_machine(() => {
-    expect run_command("list.csv").stderr.contains("can't use the terminal")
-    expect run_command("nothing.csv").stderr.contains("can't read the list")
+    expect run_command("list.csv work").stderr.contains("can't use the terminal")
+    expect run_command("nothing.csv work").stderr.contains("can't read the list")
     write_file("list.csv", list.replace("N1", ""))
-    expect run_command("list.csv") == CommandResult {
+    expect run_command("list.csv work") == CommandResult {
       exit_code: 1,
       stderr: "editions: line 3 of the list: the label is missing\n",
     }
+  })
+}
+
+test "an edition that's on the screen outlasts a kill or a power cut" with scenarios {
+  cuts_power = each(false, true)
+  with_machine(() => {
+    first = start()
+    press(first, "n\tSpring\r", "Made edition")
+    if cuts_power { scenarios.power_loss() } else { first.signal(:kill) }
+    _ = first.wait_for_exit(1s)
+    expect screen(start()).contains("2001-03-04 Spring")
+  })
+}
+
+test "a second curator is kept out of the folder until the first has left" with scenarios {
+  with_machine(() => {
+    first = start()
+    expect run_command("list.csv work")
+      == CommandResult { exit_code: 1, stderr: "editions: that folder is open in another window\n" }
+    press(first, "n\tSpring\r", "Made edition")
+    first.type_text("q")
+    expect first.wait_for_exit(1s) == 0 and screen(start()).contains("Spring")
+  })
+}
+
+test "a saved file that can't be used is left alone" with scenarios {
+  with_machine(() => {
+    write_file("work/editions.json", "shopping list")
+    result = run_command("list.csv work")
+    expect result.exit_code == 1 and result.stderr.contains("can't use editions.json")
+    expect read_file("work/editions.json") == "shopping list"
   })
 }

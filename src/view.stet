@@ -1,28 +1,111 @@
 // What the screen shows, and what each key does.
 import extra/term_ui as ui
-import extra/tui { Style }
+import extra/tui { Run, Style }
 import ./app { App }
-import ./cards
-import ./holdings { Nest }
+import ./cards { Mark }
+import ./dialogs
+import ./lanes { Lane }
+import ./wording
 
 // The lists highlight one line of the selected item themselves, so that a card keeps its colors.
 pub const theme = ui.Theme { selection: Style {}, inactive_selection: Style {} }
 
+const min_lane_width = 26
+
 pub fn show(edit app: App) {
-  ui.row(() => {
+  ui.intercept_keys(_ => {
+    app.notice = none
+    false
+  })
+
+  ui.with_size((columns, _) => all_lanes(edit app, columns))
+  status_line(app)
+  ui.key_help()
+  lane_keys(edit app)
+  match copy app.mode {
+    :browsing => ui.focus(list_name(app.current()))
+    :naming(form) => dialogs.edition_form(edit app, form)
+    :removing(date) => dialogs.confirm_removal(edit app, date)
+  }
+}
+
+fn lane_keys(edit app: App) {
+  if ui.is_pressed(:left) { app.step_lane(-1) }
+  if ui.is_pressed(:right) { app.step_lane(1) }
+  if ui.is_pressed(:char('n'), help: "new edition") { app.begin_edition() }
+  if app.current().date() is some(date) {
+    if ui.is_pressed(:char('e'), help: "edit") { app.begin_revision() }
+    if ui.is_pressed(:char('d'), help: "delete") { app.mode = :removing(date) }
+  }
+
+  if ui.is_pressed(:char('z'), help: "fold") { app.is_folded = not app.is_folded }
+  if ui.is_pressed(:char('u'), help: "undo") { app.undo() }
+  if ui.is_pressed(:char('q'), help: "quit") { ui.quit() }
+}
+
+// The unsorted lane stays on the left, and the editions that fit are shown beside it.
+fn all_lanes(edit app: App, columns: Size) {
+  room = max(columns / min_lane_width - 1, 1)
+  first = max(app.lane - room + 1, 1)
+  end = min(first + room, app.lanes.size)
+  ui.row(gap: 1, () => {
     ui.label(" {app.site}", style: Style { bold: true }, width: :fill)
+    if first > 1 { ui.label("‹ {first - 1} earlier") }
+    if end < app.lanes.size { ui.label("{app.lanes.size - end} later ›") }
     cards.legend()
   })
 
-  pages = app.archive.pages
-  ui.panel("Unsorted", height: :fill, () => {
-    app.selected = ui.list("pages", pages.size, app.selected, row => {
-      nest = Nest.alone(app.archive.value, pages[row])
-      cards.card(nest, app.site, row == app.selected, app.is_folded)
-    })
+  ui.row(height: :fill, () => {
+    lane_panel(edit app, 0)
+    for index in first..end { lane_panel(edit app, index) }
+    if app.lanes.size == 1 {
+      ui.column(width: :fill, padding: (2, 2), () => {
+        ui.text("There are no editions yet. Press n to make one.", style: cards.muted)
+      })
+    }
   })
+}
 
-  if ui.is_pressed(:char('z'), help: "fold") { app.is_folded = not app.is_folded }
-  if ui.is_pressed(:char('q'), help: "quit") { ui.quit() }
-  ui.key_help()
+fn list_name(lane: Lane) -> Text { lane.date().map(date => "{date}") else "unsorted" }
+
+fn lane_panel(edit app: App, index: Size) {
+  lane = app.lanes[index]
+  ui.panel("{index} {lane.name()}", width: :fill, height: :fill, () => {
+    lane_summary(lane)
+    ui.separator()
+    row = ui.list(list_name(lane), lane.pages.size, lane.row, at => {
+      nest = lane.nest(app.archive.value, lane.pages[at])
+      cards.card(nest, app.site, index == app.lane and at == lane.row, app.is_folded)
+    })
+
+    app.lanes[index].row = row
+  })
+}
+
+fn lane_summary(lane: Lane) {
+  pages = lane.pages.size.with_noun("page", "pages")
+  survey = lane.surveyed?.survey else return ui.label(pages)
+  spread = survey.spread.map(dates => " ↔ {wording.span(dates.length())}") else ""
+  ui.label("{pages}{spread}")
+  dead_links = survey.dead_links.size
+  tallies: List<Run> = [
+    tally(survey.doubtful.size, Mark.substitute, "!{survey.doubtful.size}"),
+    tally(survey.gaps.size, Mark.gap, " ✗{survey.gaps.size}"),
+    tally(dead_links, Mark.gap, " {dead_links.with_noun("dead link", "dead links")}"),
+  ]
+  ui.styled_text(tallies, wraps: false)
+}
+
+fn tally(count: Size, mark: Mark, text: Str) -> Run {
+  Run { text, style: if count > 0 { mark.style() } else { cards.muted } }
+}
+
+fn status_line(app: App) {
+  if app.mode is :browsing and app.notice is some(notice) {
+    return ui.text(notice.text, style: Style {
+      color: if notice.is_problem { :red } else { :cyan },
+    })
+  }
+
+  ui.label(app.current().selected().map(page => "{page.date.written}  {page.address}") else "")
 }

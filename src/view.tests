@@ -1,13 +1,22 @@
 // A Session runs the view with no terminal.
+import system { FakeDisk }
 import ./capture_list
+import ./workspace { Workspace }
+
+with Fs, Disk, FileInfo, FileControl = FakeDisk.new()
 
 const ferry: Str = embed "../example/ferry.csv"
 const down = "\x1b[B"
+const right = "\x1b[C"
+const left = "\x1b[D"
+const escape = "\x1b"
+const clear = "\x15"
 
 data Desk { app: App, session: ui.Session }
 
 fn Desk.new(list: Str = ferry, size: (Int, Int) = (100, 30)) -> Desk {
-  Desk { app: App.new(capture_list.parse(list)), session: ui.Session.new(size, theme) }
+  archive = capture_list.parse(list)
+  Desk { app: App.new(archive, Workspace.open(".", archive)), session: ui.Session.new(size, theme) }
 }
 
 // Types the keys, and returns the screen with each run of spaces cut down to one.
@@ -39,4 +48,44 @@ test "a substitute is marked even if the card has no room for it" {
     http://a.org/8,2001-01-01,image,L,
     """)
   expect desk.press("").contains("! and 2 more")
+}
+
+fn Desk.lane_names(self) -> List<Text> { @app.lanes.map(lane => lane.name()) }
+
+test "editions are made, redated, deleted and brought back" {
+  var desk = Desk.new()
+  _ = desk.press("n\tFirst\rn{clear}2001-10-01\r")
+  expect desk.lane_names() == ["Unsorted", "1999-05-12 First", "2001-10-01"]
+  _ = desk.press("{right}e{clear}2009-01-01\r")
+  expect desk.lane_names() == ["Unsorted", "2001-10-01", "2009-01-01 First"] and desk.app.lane == 2
+  _ = desk.press("d{escape}")
+  expect desk.lane_names().size == 3
+  _ = desk.press("d\r")
+  expect desk.lane_names() == ["Unsorted", "2001-10-01"]
+  expect desk.press("u").contains("Undone: Deleted edition 2009-01-01.")
+  expect Desk.new().lane_names() == ["Unsorted", "2001-10-01", "2009-01-01 First"]
+}
+
+test "a date that's wrong or taken stays in the form, to be corrected" {
+  var desk = Desk.new()
+  expect desk.press("n\rn\r").contains("There's already an edition dated 1999-05-12.")
+  expect desk.press("x\r").contains("Write a real date")
+  expect desk.press("\x7f\x7f3\r").contains("Made edition 1999-05-13.")
+}
+
+test "the lanes scroll sideways to the selected one" {
+  var desk = Desk.new(size: (80, 24))
+  for year in 2001..=2004 { _ = desk.press("n{clear}{year}-01-01\r") }
+  expect desk.press(left).contains("2 later")
+  screen = desk.press(right.repeat(9))
+  expect screen.contains("2 earlier")
+    and screen.contains("4 2004-01-01")
+    and screen.contains("Unsorted")
+  expect desk.session.focused_name() == "2004-01-01"
+}
+
+test "a change that can't be saved isn't shown as done" {
+  var desk = Desk.new()
+  Fs.free_bytes = 0
+  expect desk.press("n\r").contains("Not done") and desk.lane_names() == ["Unsorted"]
 }

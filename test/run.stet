@@ -27,7 +27,7 @@ fn main() {
   }
 
   io.save("list.csv", "address,date,kind,label,embeds\nhttp://a.org/home,2001-03-04,page,H1,\n")
-  :started(child) = exec.start("{program} list.csv", options) else panic("it didn't start")
+  :started(child) = exec.start("{program} list.csv work", options) else panic("it didn't start")
   terminal = Exec.stream(child, :input) else panic("it has no terminal")
   var screen = tui.Pane.new(80, 24, 0)
   wait_for(terminal, edit screen, "/home")
