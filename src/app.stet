@@ -1,14 +1,18 @@
 // The state of the interface, and what the curator can do to it.
 import time { Date }
-import ./archive { Archive }
+import ./archive { Archive, Capture }
 import ./board { Board }
 import ./lanes { Lane }
+import ./wording
 import ./workspace { Workspace }
 
 // An edition's date and title as they're being typed. `editing` is none for a new edition.
 pub data Form { editing: Date?, date: Text, title: Text = "" }
 
-pub type Mode = browsing | naming(Form) | removing(Date)
+// A page, and the lane that's proposed for it.
+pub data Move { page: Capture, lane: Size }
+
+pub type Mode = browsing | naming(Form) | removing(Date) | moving(Move)
 
 pub data Notice { text: Text, is_problem: Bool = false }
 
@@ -108,4 +112,39 @@ pub fn App.remove_edition(edit self, date: Date) {
   var board = copy @workspace.board.value
   board.remove_edition(date)
   _ = @commit(board, "Deleted edition {date}.")
+}
+
+// Proposes the edition that's nearest in date, or Unsorted for a page that's in an edition.
+pub fn App.begin_move(edit self) {
+  page = @current().selected() else return
+  nearest = @workspace.board.dates().find_min_by(date => days_apart(date, page))
+    else return @warn("Make an edition first, with n.")
+  @mode = :moving(Move { page, lane: if @lane == 0 { nearest + 1 } else { 0 } })
+}
+
+fn days_apart(date: Date, page: Capture) -> Int {
+  time.days_between(date, time.date(page.date.earliest)).abs()
+}
+
+// Moves the selected page at once, unless that would displace another, which is asked about first.
+pub fn App.send_to(edit self, lane: Size) {
+  page = @current().selected() else return
+  target = @lanes.get(lane) else return @warn("There's no lane {lane}.")
+  move = Move { page, lane }
+  if target.rival_of(page) is none { @finish_move(move) } else { @mode = :moving(move) }
+}
+
+pub fn App.finish_move(edit self, move: Move) {
+  @mode = :browsing
+  if move.lane == @lane { return }
+  target = @lanes[move.lane]
+  page = move.page
+  var description = "Moved {wording.short_address(@site, page.address)} to {target.name()}."
+  if target.rival_of(page) is some(rival) {
+    description.add(" Its capture of {rival.date.written} is unsorted again.")
+  }
+
+  var board = copy @workspace.board.value
+  if target.date() is some(date) { board.place(page, date) } else { board.unsort(page) }
+  if @commit(board, description) { @lanes[move.lane].select(page) }
 }

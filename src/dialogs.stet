@@ -2,11 +2,13 @@
 import time { Date }
 import extra/term_ui as ui
 import extra/tui { Style }
-import ./app { App, Form }
+import ./app { App, Form, Move }
+import ./archive { Capture }
+import ./wording
 
 // A dialog that Esc closes. It shows a problem with its answer inside itself.
 fn question(edit app: App, title: Str, enter_does: Str, children: fn(edit App)) {
-  ui.dialog("question", title, width: :fixed(64), () => {
+  ui.dialog("question", title, width: :fixed(76), () => {
     children(edit app)
     ui.label(app.notice?.text else "", style: Style { color: :red })
     ui.label("Enter {enter_does}  Esc cancel", style: Style { dim: true })
@@ -40,4 +42,41 @@ pub fn confirm_removal(edit app: App, date: Date) {
     ui.text("Its pages go back to Unsorted.")
     if ui.is_pressed(:enter) { inner.remove_edition(date) }
   })
+}
+
+const max_choices_shown = 8
+
+pub fn choose_lane(edit app: App, move: Move) {
+  page = move.page
+  title = "Move {wording.short_address(app.site, page.address)} of {page.date.written}"
+  question(edit app, title, "move  ↑↓ choose", (edit inner) => {
+    height: ui.Length = :fixed(min(inner.lanes.size, max_choices_shown))
+    lane = ui.list("lanes", inner.lanes.size, move.lane, height: height, index => {
+      choice = inner.lanes[index]
+      ui.row(gap: 2, style: Style { reverse: index == move.lane }, () => {
+        ui.label("{index} {choice.name()}", width: :fill)
+        if choice.rival_of(page) is not none { ui.label("has this address") }
+        distance = choice.date().map(date => days_after(page, date)) else ""
+        ui.label(
+          if index == inner.lane { "here" } else { distance },
+          align: :right,
+          width: :fixed(11),
+        )
+      })
+    })
+
+    warning = inner.lanes[lane].rival_of(page).map(rival => {
+      "This sends the capture of {rival.date.written} back to Unsorted."
+    })
+
+    ui.separator()
+    ui.label(warning else "", style: Style { color: :yellow })
+    inner.mode = :moving(Move { page, lane })
+    if ui.is_pressed(:enter) { inner.finish_move(Move { page, lane }) }
+  })
+}
+
+fn days_after(page: Capture, date: Date) -> Text {
+  day = time.date(page.date.earliest)
+  if day == date { "same day" } else { wording.offset(day.start_of_day(), date.start_of_day()) }
 }

@@ -61,6 +61,12 @@ pub fn Lane.select(edit self, page: Capture) {
   if @pages.find(page) is some(row) { @row = row }
 }
 
+// The other capture of this page's address that moving it here would displace.
+pub fn Lane.rival_of(self, page: Capture) -> Capture? {
+  held = try (try @surveyed).edition.pages.get(page.address)
+  if held == page { none } else { held }
+}
+
 pub fn Lane.nest(self, archive: Archive, page: Capture) -> Nest {
   surveyed = @surveyed else return Nest.alone(archive, page)
   surveyed.survey.holdings.nest(archive, page)

@@ -26,12 +26,18 @@ pub fn show(edit app: App) {
     :browsing => ui.focus(list_name(app.current()))
     :naming(form) => dialogs.edition_form(edit app, form)
     :removing(date) => dialogs.confirm_removal(edit app, date)
+    :moving(move) => dialogs.choose_lane(edit app, move)
   }
 }
 
 fn lane_keys(edit app: App) {
   if ui.is_pressed(:left) { app.step_lane(-1) }
   if ui.is_pressed(:right) { app.step_lane(1) }
+  if ui.is_pressed(:char('m'), help: "move") { app.begin_move() }
+  for lane, digit in "0123456789".char_list() {
+    if ui.is_pressed(:char(digit)) { app.send_to(lane) }
+  }
+
   if ui.is_pressed(:char('n'), help: "new edition") { app.begin_edition() }
   if app.current().date() is some(date) {
     if ui.is_pressed(:char('e'), help: "edit") { app.begin_revision() }

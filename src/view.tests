@@ -89,3 +89,68 @@ test "a change that can't be saved isn't shown as done" {
   Fs.free_bytes = 0
   expect desk.press("n\r").contains("Not done") and desk.lane_names() == ["Unsorted"]
 }
+
+// A desk with editions for 1999 and 2001.
+fn Desk.with_editions(size: (Int, Int) = (100, 30)) -> Desk {
+  var desk = Desk.new(size: size)
+  _ = desk.press("n\rn{clear}2001-10-01\r")
+  desk
+}
+
+fn Desk.labels(self, lane: Size) -> List<Text> { @app.lanes[lane].pages.map(page => page.label) }
+
+test "a digit moves a page to that lane, and the next page takes its place" {
+  var desk = Desk.with_editions()
+  screen = desk.press("11")
+  expect desk.labels(1) == ["home-1", "times-1"] and desk.labels(0)[0] == "fares-1"
+  expect screen.contains("2 pages ↔ 2y 4mo") and screen.contains("!1 ✗0 2 dead links")
+  expect desk.press("1").contains("!1 ✗1 1 dead link")
+  expect desk.press("7").contains("There's no lane 7.")
+  _ = desk.press("{right}0")
+  expect desk.labels(1) == ["home-1", "times-1"] and desk.labels(0)[0] == "fares-1"
+}
+
+test "m proposes the edition that's nearest in date" {
+  var desk = Desk.new()
+  expect desk.press("m").contains("Make an edition first")
+  desk = Desk.with_editions()
+  _ = desk.press("m\r{down}{down}m\r")
+  expect desk.labels(1) == ["home-1"] and desk.labels(2) == ["home-2"]
+}
+
+test "a second capture of an address is asked about, and replaces the first" {
+  var desk = Desk.with_editions()
+  expect desk.press("1{down}{down}1").contains("sends the capture of 1999-05-12T09:14:02Z back")
+  _ = desk.press(escape)
+  expect desk.labels(1) == ["home-1"]
+  _ = desk.press("1\r")
+  expect desk.labels(1) == ["home-2"] and desk.labels(0)[0] == "home-1"
+  _ = desk.press("u")
+  expect desk.labels(1) == ["home-1"]
+}
+
+// Types keys that the screen is listening for, with the common ones given extra weight.
+fn Desk.wander(edit self, choice: u8) -> Text {
+  common = ["1", "2", "\r", "m", down, right, left]
+  if choice % 2 == 0 { return @press(common[choice / 2 % common.size]) }
+  events = @session.active_events().filter(event => event is not :key(:char('q'), _))
+  @session.send_event(events[choice / 2 % events.size])
+  @press("")
+}
+
+test "whatever is typed, each page is in one lane, and the screen shows what's saved" (
+  choices: [u8; 30],
+  columns: u8,
+  rows: u8,
+) {
+  var desk = Desk.with_editions((Int(columns), Int(rows % 50)))
+  for choice in choices {
+    _ = desk.wander(choice)
+    shown = desk.app.lanes.flat_map(lane => lane.pages.map(page => page.label))
+    expect shown.sorted() == desk.app.archive.pages.map(page => page.label).sorted()
+  }
+
+  // A fresh start has no surveys to reuse, so this would show a stale one.
+  expect Desk.new().app.lanes.map(lane => lane.surveyed)
+    == desk.app.lanes.map(lane => lane.surveyed)
+}
