@@ -2,7 +2,8 @@
 import time { Date }
 import ./archive { Archive, Capture }
 import ./board { Board }
-import ./lanes { Lane }
+import ./lanes { Lane, Surveyed }
+import ./survey { Survey }
 import ./wording
 import ./workspace { Workspace }
 
@@ -12,7 +13,13 @@ pub data Form { editing: Date?, date: Text, title: Text = "" }
 // A page, and the lane that's proposed for it.
 pub data Move { page: Capture, lane: Size }
 
-pub type Mode = browsing | naming(Form) | removing(Date) | moving(Move)
+pub type Mode =
+  | browsing
+  | naming(Form)
+  | removing(Date)
+  | moving(Move)
+  | reading_page(Capture)
+  | reading_report(Frozen<Survey>)
 
 pub data Notice { text: Text, is_problem: Bool = false }
 
@@ -82,8 +89,26 @@ pub fn App.begin_edition(edit self) {
   @mode = :naming(Form { editing: none, date })
 }
 
+// Tells the curator if the selected lane isn't an edition.
+fn App.selected_edition(edit self) -> Surveyed? {
+  if @lane == 0 { @warn("Go to an edition first, with → or n.") }
+  @current().surveyed
+}
+
+pub fn App.open_page(edit self) { @mode = :reading_page(@current().selected() else return) }
+
+pub fn App.open_report(edit self) {
+  surveyed = @selected_edition() else return
+  @mode = :reading_report(surveyed.survey)
+}
+
+pub fn App.begin_removal(edit self) {
+  surveyed = @selected_edition() else return
+  @mode = :removing(surveyed.date)
+}
+
 pub fn App.begin_revision(edit self) {
-  surveyed = @current().surveyed else return
+  surveyed = @selected_edition() else return
   date = surveyed.date
   @mode = :naming(Form { editing: date, date: "{date}", title: surveyed.edition.title })
 }

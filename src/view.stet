@@ -5,6 +5,7 @@ import ./app { App }
 import ./cards { Mark }
 import ./dialogs
 import ./lanes { Lane }
+import ./sheets
 import ./wording
 
 // The lists highlight one line of the selected item themselves, so that a card keeps its colors.
@@ -20,33 +21,57 @@ pub fn show(edit app: App) {
 
   ui.with_size((columns, _) => all_lanes(edit app, columns))
   status_line(app)
-  ui.key_help()
+  key_help()
   lane_keys(edit app)
   match copy app.mode {
     :browsing => ui.focus(list_name(app.current()))
     :naming(form) => dialogs.edition_form(edit app, form)
     :removing(date) => dialogs.confirm_removal(edit app, date)
     :moving(move) => dialogs.choose_lane(edit app, move)
+    :reading_page(page) => sheets.page_sheet(edit app, page)
+    :reading_report(report) => sheets.edition_sheet(edit app, report.value)
   }
 }
 
 fn lane_keys(edit app: App) {
   if ui.is_pressed(:left) { app.step_lane(-1) }
   if ui.is_pressed(:right) { app.step_lane(1) }
-  if ui.is_pressed(:char('m'), help: "move") { app.begin_move() }
+  if ui.is_pressed(:enter) { app.open_page() }
+  if ui.is_pressed(:char('m')) { app.begin_move() }
   for lane, digit in "0123456789".char_list() {
     if ui.is_pressed(:char(digit)) { app.send_to(lane) }
   }
 
-  if ui.is_pressed(:char('n'), help: "new edition") { app.begin_edition() }
-  if app.current().date() is some(date) {
-    if ui.is_pressed(:char('e'), help: "edit") { app.begin_revision() }
-    if ui.is_pressed(:char('d'), help: "delete") { app.mode = :removing(date) }
+  if ui.is_pressed(:char('z')) { app.is_folded = not app.is_folded }
+  if ui.is_pressed(:char('u')) { app.undo() }
+  if ui.is_pressed(:char('q')) { ui.quit() }
+
+  if ui.is_pressed(:char('n')) { app.begin_edition() }
+  if ui.is_pressed(:char('r')) { app.open_report() }
+  if ui.is_pressed(:char('e')) { app.begin_revision() }
+  if ui.is_pressed(:char('d')) { app.begin_removal() }
+}
+
+// The help has a fixed height, so that the lanes don't jump.
+fn key_help() {
+  help_line("Pages   ", [
+    ("Enter", "open"),
+    ("m/0-9", "move"),
+    ("z", "fold"),
+    ("u", "undo"),
+    ("q", "quit"),
+  ])
+  help_line("Editions", [("n", "new"), ("r", "report"), ("e", "edit"), ("d", "delete")])
+}
+
+fn help_line(topic: Str, keys: [(Str, Str)]) {
+  var runs: List<Run> = [Run { text: topic, style: cards.muted }]
+  for (key, action) in keys {
+    runs.push(Run { text: "  {key} ", style: Style { bold: true } })
+    runs.push(Run { text: action, style: cards.muted })
   }
 
-  if ui.is_pressed(:char('z'), help: "fold") { app.is_folded = not app.is_folded }
-  if ui.is_pressed(:char('u'), help: "undo") { app.undo() }
-  if ui.is_pressed(:char('q'), help: "quit") { ui.quit() }
+  ui.styled_text(runs, wraps: false)
 }
 
 // The unsorted lane stays on the left, and the editions that fit are shown beside it.

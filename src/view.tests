@@ -154,3 +154,37 @@ test "whatever is typed, each page is in one lane, and the screen shows what's s
   expect Desk.new().app.lanes.map(lane => lane.surveyed)
     == desk.app.lanes.map(lane => lane.surveyed)
 }
+
+test "a page's sheet gives each file's date and the reason for its mark" {
+  var desk = Desk.with_editions((160, 40))
+  var screen = desk.press("{down}{down}\r")
+  expect screen.contains("✓ /logo.gif 1999-11-02") and screen.contains("gap: never captured")
+  expect screen.contains("consistent: identical on 1999-05-12T09:14:05Z and 1999-11-02")
+  expect not screen.contains("Dead links")
+
+  screen = desk.press("{escape}{down}2{right}{right}\r")
+  expect screen.contains("These parts may never have existed together.")
+  expect screen.contains("! /boat.jpg 1999-05-12T09:14:09Z ●━━━━━━━━━━━━━━━━━━━━━")
+  expect screen.contains("substitute: -2y 4mo from the page; no capture is consistent with it")
+  expect screen.contains("✗ http://tides.example/") and screen.contains("outside the site")
+}
+
+test "a substitute that comes of sharing a file says so" {
+  var desk = Desk.with_editions((160, 40))
+  screen = desk.press("11{down}{down}{down}{down}{down}1{right}\r")
+  expect screen.contains("! /logo.gif 1999-05-12T09:14:05Z")
+  expect screen.contains(
+    "the capture of 2002-02-14T11:00:04Z is consistent with it, but an edition"
+  )
+}
+
+test "an edition's report lists its doubtful pages, gaps and dead links" {
+  var desk = Desk.with_editions()
+  expect desk.press("r").contains("Go to an edition first")
+  screen = desk.press("111{right}r")
+  expect screen.contains("3 pages and 3 files") and screen.contains("1 substitute, spread 2y 4mo")
+  expect screen.contains("Spread 2y 4mo, from 1999-05-12T09:14:02Z to 2001-09-20T17:04:33Z")
+  expect screen.contains("✗ /counter.cgi") and screen.contains("embedded in /fares.html")
+  expect screen.contains("✗ /guestbook.html") and screen.contains("never captured; linked from /")
+  expect desk.press("{escape}{right}r").contains("0 pages and 0 files")
+}
