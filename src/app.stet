@@ -2,6 +2,7 @@
 import time { Date }
 import ./archive { Archive, Capture }
 import ./board { Board }
+import ./export
 import ./lanes { Lane, Surveyed }
 import ./survey { Survey }
 import ./wording
@@ -172,4 +173,14 @@ pub fn App.finish_move(edit self, move: Move) {
   var board = copy @workspace.board.value
   if target.date() is some(date) { board.place(page, date) } else { board.unsort(page) }
   if @commit(board, description) { @lanes[move.lane].select(page) }
+}
+
+pub fn App.export_all(edit self) {
+  folder = @workspace.folder
+  export.write_all(folder, @archive.value, @lanes) catch e {
+    return @warn("The export didn't finish: {e}")
+  }
+
+  count = (@lanes.size - 1).with_noun("edition", "editions")
+  @inform("Exported {count} to {export.folder_in(folder).display()}.")
 }

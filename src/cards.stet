@@ -1,7 +1,7 @@
 // Draws a page as a card, with its files nested under it.
 import extra/term_ui as ui
 import extra/tui { Run, Style }
-import ./holdings { Nest, Part }
+import ./holdings { Nest, Part, Standing }
 import ./wording
 
 // A card has to fit in a lane, so a longer one ends with a count of the rest.
@@ -9,34 +9,32 @@ const max_parts_shown = 6
 
 pub const muted = Style { dim: true }
 
-// Each has a sign of its own, so that nothing depends on color.
-pub table Mark | sign: Str | color: tui.Color {
-  consistent   | "✓"       | :green
-  substitute   | "!"       | :yellow
-  gap          | "✗"       | :red
+// Each standing has a sign of its own, so that nothing depends on color.
+pub table sign(standing: Standing) -> Str {
+  :consistent => "✓"
+  :substitute => "!"
+  :gap        => "✗"
 }
 
-pub fn Mark.style(self) -> Style { Style { color: @color } }
-
-pub fn Mark.of_part(part: Part) -> Mark {
-  if part.found is none { :gap } else if part.is_substitute() { :substitute } else { :consistent }
-}
-
-// A substitute outranks a gap, since a reader can see that something's missing.
-pub fn Mark.of_page(nest: Nest) -> Mark {
-  if nest.substitute_count() > 0 { return :substitute }
-  if nest.gap_count() > 0 { :gap } else { :consistent }
+pub table color(standing: Standing) -> Style {
+  :consistent => Style { color: :green }
+  :substitute => Style { color: :yellow }
+  :gap        => Style { color: :red }
 }
 
 pub fn legend() {
-  runs = Mark.all.map(mark => Run { text: " {mark.sign} {mark.name}", style: mark.style() })
+  runs = Standing.all.map(standing => Run {
+    text: " {sign(standing)} {standing.name}",
+    style: color(standing),
+  })
+
   ui.styled_text(runs, wraps: false)
 }
 
 pub fn card(nest: Nest, site: Str, is_selected: Bool, is_folded: Bool) {
-  mark = Mark.of_page(nest)
+  standing = nest.standing()
   ui.row(gap: 1, () => {
-    ui.label(mark.sign, style: mark.style())
+    ui.label(sign(standing), style: color(standing))
     ui.row(width: :fill, gap: 1, style: Style { reverse: is_selected }, () => {
       name = wording.short_address(site, nest.page.address)
       ui.label(name, style: Style { bold: true }, width: :fill)
@@ -50,15 +48,15 @@ pub fn card(nest: Nest, site: Str, is_selected: Bool, is_folded: Bool) {
   for part in nest.parts.first_items(max_parts_shown) { part_row(nest, part) }
   if nest.parts.size > max_parts_shown {
     rest = Nest { page: nest.page, parts: copy nest.parts[max_parts_shown..] }
-    rest_mark = Mark.of_page(rest)
-    ui.label("  {rest_mark.sign} and {rest.parts.size} more", style: rest_mark.style())
+    rest_standing = rest.standing()
+    ui.label("  {sign(rest_standing)} and {rest.parts.size} more", style: color(rest_standing))
   }
 
   ui.label("")
 }
 
 fn part_row(nest: Nest, part: Part) {
-  mark = Mark.of_part(part)
+  standing = part.standing()
   note = match part.found {
     none => "gap"
     some(found) => match found.fit {
@@ -69,9 +67,9 @@ fn part_row(nest: Nest, part: Part) {
   }
 
   ui.row(gap: 1, () => {
-    ui.label("  {" ".repeat(part.depth)}{mark.sign}", style: mark.style())
+    ui.label("  {" ".repeat(part.depth)}{sign(standing)}", style: color(standing))
     ui.label(file_name(part.address), width: :fill)
-    ui.label(note, style: if mark is :consistent { muted } else { mark.style() })
+    ui.label(note, style: if standing is :consistent { muted } else { color(standing) })
   })
 }
 

@@ -113,11 +113,22 @@ pub fn Nest.alone(archive: Archive, page: Capture) -> Nest {
   Holdings.of(archive, pages).nest(archive, page)
 }
 
-pub fn Part.is_substitute(self) -> Bool { @found is some(found) and found.fit is :substitute }
+pub type Standing = consistent | substitute | gap
 
-pub fn Nest.substitute_count(self) -> Size { @parts.count(part => part.is_substitute()) }
+pub fn Part.standing(self) -> Standing {
+  found = @found else return :gap
+  if found.fit is :substitute { :substitute } else { :consistent }
+}
 
-pub fn Nest.gap_count(self) -> Size { @parts.count(part => part.found is none) }
+pub fn Nest.count(self, standing: Standing) -> Size {
+  @parts.count(part => part.standing() == standing)
+}
+
+// A substitute outranks a gap, since a reader can see for themselves that something's missing.
+pub fn Nest.standing(self) -> Standing {
+  if @count(:substitute) > 0 { return :substitute }
+  if @count(:gap) > 0 { :gap } else { :consistent }
+}
 
 // The page and the files that were found for it.
 pub fn Nest.captures(self) -> List<Capture> {

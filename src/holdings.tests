@@ -7,7 +7,7 @@ fn holdings_of(archive: Archive) -> Holdings {
 // Describes each part as its depth, its path, and the label and fit of what was found.
 fn outline(nest: Nest) -> List<Text> {
   nest.parts.map(part => {
-    mark = if part.is_substitute() { "!" } else { "" }
+    mark = if part.standing() is :substitute { "!" } else { "" }
     "{part.depth} {part.address.trim_prefix(site)} {part.found?.capture.label else "gap"}{mark}"
   })
 }
@@ -23,7 +23,7 @@ test "a page's files are nested under it, and a style sheet's under that" {
   ])
   nest = Nest.alone(archive, home)
   expect outline(nest) == ["0 a.css A1", "1 b.css B1", "0 logo.gif L1!", "0 lost.gif gap"]
-  expect nest.substitute_count() == 1 and nest.gap_count() == 1
+  expect nest.count(:substitute) == 1 and nest.count(:gap) == 1
   expect nest.spread().length() == 11 * 24h
 }
 

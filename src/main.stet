@@ -10,6 +10,7 @@ import extra/term_ui as ui
 import ./app { App }
 import ./archive { Archive }
 import ./capture_list
+import ./export
 import ./saved
 import ./view
 import ./workspace { Workspace }
@@ -57,9 +58,20 @@ fn open_workspace(folder: Path, archive: Archive) -> Workspace {
   }
 }
 
+fn check_apart(list: Path, folder: Path) {
+  is_inside = io.is_within(list, export.folder_in(folder)) catch e {
+    fail Failure { message: "can't use the folder: {e}" }
+  }
+
+  if is_inside {
+    fail Failure { message: "the list is in the export folder, so an export could erase it" }
+  }
+}
+
 fn run(list: Path, folder: Path) -> ui.Ending {
   archive = read_list(list)
   _lock = lock_folder(folder)
+  check_apart(list, folder)
   workspace = open_workspace(folder, archive)
   var app = App.new(archive, workspace)
 

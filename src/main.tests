@@ -84,3 +84,33 @@ test "a saved file that can't be used is left alone" with scenarios {
     expect read_file("work/editions.json") == "shopping list"
   })
 }
+
+test "an export writes each edition, and clears away only those that are gone" with scenarios {
+  with_machine(() => {
+    write_file("work/export/notes.csv", "mine")
+    process = start()
+    press(process, "n\r1x", "Exported 1 edition to work/export.")
+    expect scenarios.holds(read_file("work/export/2001-03-04.csv"), "page,http://a.org/home,")
+    expect scenarios.holds(read_file("work/export/2001-03-04.html"), "<h3>http://a.org/home</h3>")
+
+    press(process, "\x1b[Ce\x7f9\r", "Changed edition")
+    press(process, "x", "Exported")
+    expect scenarios.holds(read_file("work/export/2001-03-09.csv"), "consistent,2001-03-04,H1")
+    expect read_file("work/export/2001-03-04.{each("csv", "html")}") is none
+    expect read_file("work/export/notes.csv") == "mine"
+  })
+}
+
+test "an export that fails says so" with scenarios {
+  with_machine(() => {
+    write_file("work/export", "not a folder")
+    press(start(), "n\rx", "The export didn't finish")
+  })
+}
+
+test "a list that an export could erase is refused" with scenarios {
+  with_machine(() => {
+    write_file("work/export/2001-03-04.csv", list)
+    expect run_command("work/export/2001-03-04.csv work").stderr.contains("could erase it")
+  })
+}

@@ -37,12 +37,10 @@ pub fn of(archive: Archive, report: Survey) -> Text {
 
 fn rows(archive: Archive, report: Survey, nest: Nest) -> List<Row> {
   page = nest.page
-  status = if nest.substitute_count() > 0 {
-    "has_substitutes"
-  } else if nest.gap_count() > 0 {
-    "has_gaps"
-  } else {
-    "consistent"
+  status = match nest.standing() {
+    :consistent => "consistent"
+    :substitute => "has_substitutes"
+    :gap => "has_gaps"
   }
 
   var all: List<Row> = [

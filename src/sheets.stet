@@ -3,9 +3,9 @@ import extra/term_ui as ui
 import extra/tui { Style }
 import ./app { App }
 import ./archive { Capture }
-import ./cards { Mark }
+import ./cards
 import ./evidence
-import ./holdings { Nest, Part, Spread }
+import ./holdings { Nest, Part, Spread, Standing }
 import ./survey { Cause, Missing, Survey }
 import ./wording
 
@@ -30,12 +30,12 @@ fn heading(text: Str) {
 }
 
 // A line for the name and its timeline, and the explanation below.
-fn entry(mark: Mark, name: Str, note: Str, line: Str = "") {
+fn entry(standing: Standing, name: Str, note: Str, line: Str = "") {
   ui.column(width: :fill, () => {
     ui.row(gap: 1, () => {
-      ui.label(mark.sign, style: mark.style())
+      ui.label(cards.sign(standing), style: cards.color(standing))
       ui.text(name, width: :fill)
-      ui.label(line, style: mark.style())
+      ui.label(line, style: cards.color(standing))
     })
 
     ui.column(padding: (2, 0), () => ui.text(note, style: cards.muted))
@@ -65,8 +65,8 @@ pub fn page_sheet(edit app: App, page: Capture) {
 
 fn page_facts(nest: Nest) {
   page = nest.page
-  mark = Mark.of_page(nest)
-  verdict = match mark {
+  standing = nest.standing()
+  verdict = match standing {
     :consistent => "Every file is consistent with this page."
     :substitute => "These parts may never have existed together."
     :gap => "Some files were never captured. The rest are consistent with this page."
@@ -75,21 +75,21 @@ fn page_facts(nest: Nest) {
   ui.text(page.address, style: Style { bold: true })
   ui.text("Captured {page.date.written}, label {page.label}, visit {page.visit else "unknown"}")
   ui.text("Spread {evidence.for_spread(nest.spread())}")
-  ui.text("{mark.sign} {verdict}", style: mark.style())
+  ui.text("{cards.sign(standing)} {verdict}", style: cards.color(standing))
   heading(
     if nest.parts.is_empty() { "No files" } else { "Files (◆ the page's date, ● the file's)" }
   )
 }
 
 fn part_entry(app: App, page: Capture, part: Part, spread: Spread) {
-  mark = Mark.of_part(part)
+  standing = part.standing()
   date = part.found.map(found => "  {found.capture.date.written}") else ""
   name = "{wording.short_address(app.site, part.address)}{date}"
-  note = "{mark.name}: {evidence.for_part(app.archive.value, page, part)}"
+  note = "{standing.name}: {evidence.for_part(app.archive.value, page, part)}"
   line = part.found.map(found => timeline(spread, page, found.capture)) else ""
   ui.row(() => {
     ui.label("", width: :fixed(2 * min(part.depth, max_indents)))
-    entry(mark, name, note, line)
+    entry(standing, name, note, line)
   })
 }
 
@@ -143,7 +143,7 @@ fn edition_facts(report: Survey) {
 }
 
 fn doubtful_entry(app: App, nest: Nest) {
-  substitutes = nest.substitute_count().with_noun("substitute", "substitutes")
+  substitutes = nest.count(:substitute).with_noun("substitute", "substitutes")
   note = "{substitutes}, spread {wording.span(nest.spread().length())}"
   entry(:substitute, wording.short_address(app.site, nest.page.address), note)
 }

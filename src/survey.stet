@@ -26,7 +26,7 @@ pub fn Survey.of(archive: Archive, edition: Edition) -> Survey {
   var doubtful = List<Capture>()
   for page in pages {
     nest = holdings.nest(archive, page)
-    if nest.substitute_count() > 0 { doubtful.push(page) }
+    if nest.standing() is :substitute { doubtful.push(page) }
     for part in nest.parts {
       if part.found is none { gaps.get_or_insert(part.address, []).push(page) }
     }

@@ -2,8 +2,9 @@
 import extra/term_ui as ui
 import extra/tui { Run, Style }
 import ./app { App }
-import ./cards { Mark }
+import ./cards
 import ./dialogs
+import ./holdings { Standing }
 import ./lanes { Lane }
 import ./sheets
 import ./wording
@@ -50,6 +51,7 @@ fn lane_keys(edit app: App) {
   if ui.is_pressed(:char('r')) { app.open_report() }
   if ui.is_pressed(:char('e')) { app.begin_revision() }
   if ui.is_pressed(:char('d')) { app.begin_removal() }
+  if ui.is_pressed(:char('x')) { app.export_all() }
 }
 
 // The help has a fixed height, so that the lanes don't jump.
@@ -61,7 +63,13 @@ fn key_help() {
     ("u", "undo"),
     ("q", "quit"),
   ])
-  help_line("Editions", [("n", "new"), ("r", "report"), ("e", "edit"), ("d", "delete")])
+  help_line("Editions", [
+    ("n", "new"),
+    ("r", "report"),
+    ("e", "edit"),
+    ("d", "delete"),
+    ("x", "export all"),
+  ])
 }
 
 fn help_line(topic: Str, keys: [(Str, Str)]) {
@@ -120,15 +128,15 @@ fn lane_summary(lane: Lane) {
   ui.label("{pages}{spread}")
   dead_links = survey.dead_links.size
   tallies: List<Run> = [
-    tally(survey.doubtful.size, Mark.substitute, "!{survey.doubtful.size}"),
-    tally(survey.gaps.size, Mark.gap, " ✗{survey.gaps.size}"),
-    tally(dead_links, Mark.gap, " {dead_links.with_noun("dead link", "dead links")}"),
+    tally(survey.doubtful.size, :substitute, "!{survey.doubtful.size}"),
+    tally(survey.gaps.size, :gap, " ✗{survey.gaps.size}"),
+    tally(dead_links, :gap, " {dead_links.with_noun("dead link", "dead links")}"),
   ]
   ui.styled_text(tallies, wraps: false)
 }
 
-fn tally(count: Size, mark: Mark, text: Str) -> Run {
-  Run { text, style: if count > 0 { mark.style() } else { cards.muted } }
+fn tally(count: Size, standing: Standing, text: Str) -> Run {
+  Run { text, style: if count > 0 { cards.color(standing) } else { cards.muted } }
 }
 
 fn status_line(app: App) {

@@ -1,0 +1,79 @@
+// An edition as a web page, for people: its contents, and then its gaps and dead links. Addresses
+// aren't links, since they'd lead a reader to the live site and not to the capture.
+import markup
+import ./archive { Archive, Capture }
+import ./evidence
+import ./holdings { Nest, Part }
+import ./survey { Cause, Missing, Survey }
+
+const style: Html = embed "catalog_style.html"
+
+pub fn of(archive: Archive, name: Str, report: Survey) -> Html {
+  spread =
+    report.spread.map(dates => " The dates spread over {evidence.for_spread(dates)}.") else ""
+  pages = report.pages.map(page => page_section(archive, report.holdings.nest(archive, page)))
+  """
+    <!doctype html>
+    <html lang="en">
+    <meta charset="utf-8">
+    <meta name="viewport" content="width=device-width">
+    <title>Edition {name}</title>
+    {style}
+    <h1>Edition {name}</h1>
+    <p>{report.pages.size.with_noun("page", "pages")}, {report.doubtful.size} with substitutes.{spread}</p>
+    <p><a href="#gaps">{report.gaps.size.with_noun("gap", "gaps")}</a>,
+    <a href="#dead-links">{report.dead_links.size.with_noun("dead link", "dead links")}</a></p>
+    <h2>Contents</h2>
+    {pages}
+    <h2 id="gaps">Gaps</h2>
+    {missing_table(archive, report.gaps, "Embedded in")}
+    <h2 id="dead-links">Dead links</h2>
+    {missing_table(archive, report.dead_links, "Linked from")}
+    </html>
+
+    """
+}
+
+fn page_section(archive: Archive, nest: Nest) -> Html {
+  warning: Html = if nest.standing() is :substitute {
+    "<p class='substitute'>These parts may never have existed together.</p>\n"
+  } else {
+    ""
+  }
+
+  rows = nest.parts.map(part => part_row(archive, nest.page, part))
+  files: Html = if rows.is_empty() {
+    ""
+  } else {
+    "<table><tr><th>File</th><th>Captured</th><th>Standing</th></tr>\n{rows}</table>\n"
+  }
+
+  """
+    <h3>{nest.page.address}</h3>
+    <p>Captured {nest.page.date.written}. Spread {evidence.for_spread(nest.spread())}.</p>
+    {warning}{files}
+    """
+}
+
+fn part_row(archive: Archive, page: Capture, part: Part) -> Html {
+  standing = part.standing().name
+  nesting = if part.depth > 0 { "↳ " } else { "" }
+  """
+    <tr class="{standing}"><td>{nesting}{part.address}</td><td>{part.found?.capture.date.written else ""}</td>
+    <td><b>{standing}</b>: {evidence.for_part(archive, page, part)}</td></tr>
+
+    """
+}
+
+fn missing_table(archive: Archive, all: [Missing], relation: Str) -> Html {
+  if all.is_empty() { return "<p>None.</p>" }
+  var rows = List<Html>()
+  for missing in all {
+    var pages = List<Html>()
+    for page in missing.pages { pages.push("<div>{page.address}</div>") }
+    cause = Cause.of(archive, missing.address)
+    rows.push("<tr><td>{missing.address}</td><td>{cause.text}</td><td>{pages}</td></tr>\n")
+  }
+
+  "<table><tr><th>Address</th><th>Why</th><th>{relation}</th></tr>\n{rows}</table>"
+}
