@@ -19,6 +19,7 @@ pub type Mode =
   | naming(Form)
   | removing(Date)
   | moving(Move)
+  | finding(Text)
   | reading_page(Capture)
   | reading_report(Frozen<Survey>)
 
@@ -32,6 +33,7 @@ pub data App {
   lanes: List<Lane>,
   lane: Size = 0,
   mode: Mode = :browsing,
+  search: Text = "",
   is_folded: Bool = false,
   // It's shown until the next key.
   notice: Notice? = none,
@@ -39,7 +41,7 @@ pub data App {
 
 pub fn App.new(take archive: Archive, take workspace: Workspace) -> App {
   site = archive.origins.entry_list().max_by(entry => entry.value)?.key else ""
-  laid_out = lanes.lay_out(archive, workspace.board.value, [])
+  laid_out = lanes.lay_out(archive, workspace.board.value, "", [])
   App { archive: Frozen.of(archive), site, workspace, lanes: laid_out }
 }
 
@@ -57,8 +59,14 @@ fn App.go_to(edit self, date: Date?) {
 
 fn App.refresh(edit self) {
   date = @current().date()
-  @lanes = lanes.lay_out(@archive.value, @workspace.board.value, @lanes)
+  @lanes = lanes.lay_out(@archive.value, @workspace.board.value, @search, @lanes)
   @go_to(date)
+}
+
+pub fn App.find(edit self, search: Str) {
+  @mode = :browsing
+  @search = search.trim()
+  @refresh()
 }
 
 // Saves a new board and shows it. Returns false if it couldn't be saved.

@@ -44,6 +44,14 @@ pub fn confirm_removal(edit app: App, date: Date) {
   })
 }
 
+pub fn find(edit app: App, take search: Text) {
+  question(edit app, "Show only some pages", "find", (edit inner) => {
+    is_entered = field("Find", edit search, "part of an address or a visit, or the start of a date")
+    inner.mode = :finding(search)
+    if is_entered { inner.find(search) }
+  })
+}
+
 const max_choices_shown = 8
 
 pub fn choose_lane(edit app: App, move: Move) {

@@ -10,23 +10,20 @@ pub data Surveyed { date: Date, edition: Frozen<Edition>, survey: Frozen<Survey>
 pub data Lane {
   // None for the unsorted lane.
   surveyed: Surveyed?,
+  // The pages that match the search, out of `total`.
   pages: Frozen<List<Capture>>,
+  total: Size,
   row: Size = 0,
 }
 
 // The `earlier` lanes lend their selections, and the surveys of editions that haven't changed.
-pub fn lay_out(archive: Archive, board: Board, earlier: [Lane]) -> List<Lane> {
-  var lanes: List<Lane> = [
-    Lane { surveyed: none, pages: Frozen.of(unsorted_pages(archive, board)) },
-  ]
+pub fn lay_out(archive: Archive, board: Board, search: Str, earlier: [Lane]) -> List<Lane> {
+  var lanes: List<Lane> = [Lane.of(none, unsorted_pages(archive, board), search)]
   for date in board.dates() {
     edition = board.editions[date]
     known = earlier.filter_map(lane => lane.surveyed).first_where(one => one.edition == edition)
     survey = known?.survey else Frozen.of(Survey.of(archive, edition.value))
-    lanes.push(Lane {
-      surveyed: Surveyed { date, edition, survey },
-      pages: Frozen.of(survey.pages),
-    })
+    lanes.push(Lane.of(Surveyed { date, edition, survey }, survey.pages, search))
   }
 
   for edit lane in lanes {
@@ -36,6 +33,18 @@ pub fn lay_out(archive: Archive, board: Board, earlier: [Lane]) -> List<Lane> {
   }
 
   lanes
+}
+
+fn Lane.of(take surveyed: Surveyed?, pages: [Capture], search: Str) -> Lane {
+  words = search.lower_ascii().words().map(word => copy word)
+  matching = pages.filter(page => words.all(word => mentions(page, word)))
+  Lane { surveyed, pages: Frozen.of(matching), total: pages.size }
+}
+
+fn mentions(page: Capture, word: Str) -> Bool {
+  page.address.lower_ascii().contains(word)
+    or page.date.written.lower_ascii().starts_with(word)
+    or (page.visit is some(visit) and visit.lower_ascii().contains(word))
 }
 
 fn unsorted_pages(archive: Archive, board: Board) -> List<Capture> {

@@ -29,6 +29,7 @@ pub fn show(edit app: App) {
     :naming(form) => dialogs.edition_form(edit app, form)
     :removing(date) => dialogs.confirm_removal(edit app, date)
     :moving(move) => dialogs.choose_lane(edit app, move)
+    :finding(search) => dialogs.find(edit app, search)
     :reading_page(page) => sheets.page_sheet(edit app, page)
     :reading_report(report) => sheets.edition_sheet(edit app, report.value)
   }
@@ -43,6 +44,8 @@ fn lane_keys(edit app: App) {
     if ui.is_pressed(:char(digit)) { app.send_to(lane) }
   }
 
+  if ui.is_pressed(:char('/')) { app.mode = :finding(app.search) }
+  if ui.is_pressed(:escape) { app.find("") }
   if ui.is_pressed(:char('z')) { app.is_folded = not app.is_folded }
   if ui.is_pressed(:char('u')) { app.undo() }
   if ui.is_pressed(:char('q')) { ui.quit() }
@@ -59,6 +62,7 @@ fn key_help() {
   help_line("Pages   ", [
     ("Enter", "open"),
     ("m/0-9", "move"),
+    ("/", "find"),
     ("z", "fold"),
     ("u", "undo"),
     ("q", "quit"),
@@ -88,7 +92,8 @@ fn all_lanes(edit app: App, columns: Size) {
   first = max(app.lane - room + 1, 1)
   end = min(first + room, app.lanes.size)
   ui.row(gap: 1, () => {
-    ui.label(" {app.site}", style: Style { bold: true }, width: :fill)
+    heading = if app.search.is_empty() { app.site } else { "Finding {app.search} (Esc shows all)" }
+    ui.label(" {heading}", style: Style { bold: true }, width: :fill)
     if first > 1 { ui.label("‹ {first - 1} earlier") }
     if end < app.lanes.size { ui.label("{app.lanes.size - end} later ›") }
     cards.legend()
@@ -122,7 +127,8 @@ fn lane_panel(edit app: App, index: Size) {
 }
 
 fn lane_summary(lane: Lane) {
-  pages = lane.pages.size.with_noun("page", "pages")
+  shown = if lane.pages.size < lane.total { "{lane.pages.size} of " } else { "" }
+  pages = "{shown}{lane.total.with_noun("page", "pages")}"
   survey = lane.surveyed?.survey else return ui.label(pages)
   spread = survey.spread.map(dates => " ↔ {wording.span(dates.length())}") else ""
   ui.label("{pages}{spread}")

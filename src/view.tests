@@ -146,7 +146,9 @@ test "whatever is typed, each page is in one lane, and the screen shows what's s
   var desk = Desk.with_editions((Int(columns), Int(rows % 50)))
   for choice in choices {
     _ = desk.wander(choice)
-    shown = desk.app.lanes.flat_map(lane => lane.pages.map(page => page.label))
+    var unfiltered = copy desk.app
+    unfiltered.find("")
+    shown = unfiltered.lanes.flat_map(lane => lane.pages.map(page => page.label))
     expect shown.sorted() == desk.app.archive.pages.map(page => page.label).sorted()
   }
 
@@ -187,4 +189,15 @@ test "an edition's report lists its doubtful pages, gaps and dead links" {
   expect screen.contains("✗ /counter.cgi") and screen.contains("embedded in /fares.html")
   expect screen.contains("✗ /guestbook.html") and screen.contains("never captured; linked from /")
   expect desk.press("{escape}{right}r").contains("0 pages and 0 files")
+}
+
+test "a search narrows every lane by address, date and visit, and Esc ends it" {
+  var desk = Desk.with_editions()
+  expect desk.press("11/TIMEtable\r").contains("1 of 2 pages")
+  expect desk.labels(0) == ["times-2", "times-3"] and desk.labels(1) == ["times-1"]
+  _ = desk.press("/ 2004\r2")
+  expect desk.labels(0).is_empty() and desk.labels(2) == ["times-3"]
+  _ = desk.press("/{clear}storm\r")
+  expect desk.labels(0) == ["home-3", "news-1"]
+  expect desk.press(escape).contains("7 pages") and desk.labels(1).size == 2
 }
