@@ -1,7 +1,7 @@
 // The state of the interface, and what the curator can do to it.
 import time { Date }
 import ./archive { Archive, Capture }
-import ./board { Board }
+import ./board { Board, days_apart }
 import ./export
 import ./lanes { Lane, Surveyed }
 import ./survey { Survey }
@@ -14,11 +14,15 @@ pub data Form { editing: Date?, date: Text, title: Text = "" }
 // A page, and the lane that's proposed for it.
 pub data Move { page: Capture, lane: Size }
 
+// An edition to fill, and the most days that its new pages may be from it, as that's being typed.
+pub data Fill { date: Date, days: Text = "30" }
+
 pub type Mode =
   | browsing
   | naming(Form)
   | removing(Date)
   | moving(Move)
+  | filling(Fill)
   | finding(Text)
   | reading_page(Capture)
   | reading_report(Frozen<Survey>)
@@ -156,10 +160,6 @@ pub fn App.begin_move(edit self) {
   @mode = :moving(Move { page, lane: if @lane == 0 { nearest + 1 } else { 0 } })
 }
 
-fn days_apart(date: Date, page: Capture) -> Int {
-  time.days_between(date, time.date(page.date.earliest)).abs()
-}
-
 // Moves the selected page at once, unless that would displace another, which is asked about first.
 pub fn App.send_to(edit self, lane: Size) {
   page = @current().selected() else return
@@ -181,6 +181,26 @@ pub fn App.finish_move(edit self, move: Move) {
   var board = copy @workspace.board.value
   if target.date() is some(date) { board.place(page, date) } else { board.unsort(page) }
   if @commit(board, description) { @lanes[move.lane].select(page) }
+}
+
+pub fn App.begin_fill(edit self) {
+  surveyed = @selected_edition() else return
+  @mode = :filling(Fill { date: surveyed.date })
+}
+
+// Only the unsorted pages that the search shows are candidates. It's none if the days aren't a
+// number.
+pub fn App.fillers(self, fill: Fill) -> List<Capture>? {
+  days = try Size.of(try fill.days.trim().to_int())
+  @workspace.board.fillers(fill.date, @lanes[0].pages.value, days)
+}
+
+pub fn App.finish_fill(edit self, fill: Fill) {
+  pages = @fillers(fill) else return @warn("Write a whole number of days, 0 or more.")
+  if pages.is_empty() { return @warn("There's nothing to add.") }
+  var board = copy @workspace.board.value
+  for page in pages { board.place(page, fill.date) }
+  _ = @commit(board, "Added {pages.size.with_noun("page", "pages")} to edition {fill.date}.")
 }
 
 pub fn App.export_all(edit self) {

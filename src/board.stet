@@ -92,3 +92,23 @@ pub fn Board.place(edit self, page: Capture, date: Date) {
 
   @editions[date].edit_value(edition => edition.pages[page.address] = page)
 }
+
+pub fn days_apart(date: Date, page: Capture) -> Int {
+  time.days_between(date, time.date(page.date.earliest)).abs()
+}
+
+// For each address that the edition lacks, returns the candidate that's nearest to its date, if
+// that's at most `max_days` away. A tie goes to the first.
+pub fn Board.fillers(self, date: Date, candidates: [Capture], max_days: Int) -> List<Capture> {
+  require @editions.has(date)
+
+  var nearest = Map<Text, Capture>()
+  for page in candidates {
+    days = days_apart(date, page)
+    if days > max_days or @editions[date].pages.has(page.address) { continue }
+    edit best = nearest.get_or_insert(page.address, page)
+    if days < days_apart(date, best) { best = page }
+  }
+
+  nearest.values()
+}

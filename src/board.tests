@@ -43,3 +43,15 @@ test "an edition keeps its pages under a new date, and frees them when it's remo
   board.remove_edition(day("2009-01-01"))
   expect board.is_unsorted(home("2001-01-01"))
 }
+
+test "an edition is filled with the nearest captures in reach, and keeps what it has" {
+  var board = two_editions()
+  date = day("2001-01-01")
+  news = capture(:page, "news", "2001-01-11", "N")
+  candidates = [home("2000-12-22"), home("2000-12-30"), home("2001-01-03"), news]
+  expect board.fillers(date, candidates, 10) == [home("2000-12-30"), news]
+  expect board.fillers(date, candidates, 9) == [home("2000-12-30")]
+  expect board.fillers(date, candidates, 0).is_empty()
+  board.place(home("2009-01-01"), date)
+  expect board.fillers(date, candidates, 10) == [news]
+}

@@ -2,7 +2,7 @@
 import time { Date }
 import extra/term_ui as ui
 import extra/tui { Style }
-import ./app { App, Form, Move }
+import ./app { App, Fill, Form, Move }
 import ./archive { Capture }
 import ./wording
 
@@ -41,6 +41,21 @@ pub fn confirm_removal(edit app: App, date: Date) {
   question(edit app, "Delete edition {date}?", "delete", (edit inner) => {
     ui.text("Its pages go back to Unsorted.")
     if ui.is_pressed(:enter) { inner.remove_edition(date) }
+  })
+}
+
+pub fn fill_form(edit app: App, take fill: Fill) {
+  question(edit app, "Fill edition {fill.date}", "fill", (edit inner) => {
+    among = if inner.search.is_empty() { "" } else { " that the search shows" }
+    ui.text(
+      "For each address that it lacks, add the nearest unsorted page{among}, if that's within so many days of its date."
+    )
+    is_entered = field("Days", edit fill.days)
+    ui.label(
+      inner.fillers(fill).map(pages => "That adds {pages.size.with_noun("page", "pages")}.") else ""
+    )
+    inner.mode = :filling(fill)
+    if is_entered { inner.finish_fill(fill) }
   })
 }
 

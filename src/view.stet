@@ -29,6 +29,7 @@ pub fn show(edit app: App) {
     :naming(form) => dialogs.edition_form(edit app, form)
     :removing(date) => dialogs.confirm_removal(edit app, date)
     :moving(move) => dialogs.choose_lane(edit app, move)
+    :filling(fill) => dialogs.fill_form(edit app, fill)
     :finding(search) => dialogs.find(edit app, search)
     :reading_page(page) => sheets.page_sheet(edit app, page)
     :reading_report(report) => sheets.edition_sheet(edit app, report.value)
@@ -51,6 +52,7 @@ fn lane_keys(edit app: App) {
   if ui.is_pressed(:char('q')) { ui.quit() }
 
   if ui.is_pressed(:char('n')) { app.begin_edition() }
+  if ui.is_pressed(:char('f')) { app.begin_fill() }
   if ui.is_pressed(:char('r')) { app.open_report() }
   if ui.is_pressed(:char('e')) { app.begin_revision() }
   if ui.is_pressed(:char('d')) { app.begin_removal() }
@@ -69,6 +71,7 @@ fn key_help() {
   ])
   help_line("Editions", [
     ("n", "new"),
+    ("f", "fill"),
     ("r", "report"),
     ("e", "edit"),
     ("d", "delete"),

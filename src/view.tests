@@ -201,3 +201,14 @@ test "a search narrows every lane by address, date and visit, and Esc ends it" {
   expect desk.labels(0) == ["home-3", "news-1"]
   expect desk.press(escape).contains("7 pages") and desk.labels(1).size == 2
 }
+
+test "a fill says how many pages it will add, and is undone in one step" {
+  var desk = Desk.with_editions()
+  expect desk.press("{right}{right}f").contains("That adds 3 pages.")
+  expect desk.press("{clear}-1\r").contains("Write a whole number")
+  expect desk.press("{clear}0\r").contains("There's nothing to add.")
+  expect desk.press("{clear}200\r").contains("Added 4 pages")
+  expect desk.labels(2) == ["home-3", "fares-2", "news-1", "times-2"]
+  _ = desk.press("u/autumn\rf\r")
+  expect desk.labels(2) == ["home-2", "times-2"] and desk.app.lanes[2].total == 2
+}
