@@ -199,7 +199,7 @@ pub fn App.finish_fill(edit self, fill: Fill) {
   pages = @fillers(fill) else return @warn("Write a whole number of days, 0 or more.")
   if pages.is_empty() { return @warn("There's nothing to add.") }
   var board = copy @workspace.board.value
-  for page in pages { board.place(page, fill.date) }
+  board.fill(fill.date, pages)
   _ = @commit(board, "Added {pages.size.with_noun("page", "pages")} to edition {fill.date}.")
 }
 

@@ -93,6 +93,34 @@ pub fn Board.place(edit self, page: Capture, date: Date) {
   @editions[date].edit_value(edition => edition.pages[page.address] = page)
 }
 
+// Adds unsorted pages to an edition, skipping any whose address it has. Inside a key's handler each
+// `edit_value` copies the edition, so calling `place` for every page would take quadratic time.
+pub fn Board.fill(edit self, date: Date, pages: [Capture]) {
+  require @editions.has(date)
+  require every page in pages { @is_unsorted(page) }
+
+  // No page is displaced.
+  claim every any_date: Date {
+    every page: Capture {
+      if (old self).holds(any_date, page) { @holds(any_date, page) }
+    }
+  }
+
+  var filled = copy @editions[date].pages
+  for page in pages {
+    invariant every address, held in @editions[date].pages { filled.get(address) == held }
+    invariant every address, held in filled {
+      held.address == address and every other_date, other in @editions {
+        other_date == date or other.pages.get(address) != held
+      }
+    }
+
+    if not filled.has(page.address) { filled[page.address] = page }
+  }
+
+  @editions[date] = Frozen.of(Edition { title: @editions[date].title, pages: filled })
+}
+
 pub fn days_apart(date: Date, page: Capture) -> Int {
   time.days_between(date, time.date(page.date.earliest)).abs()
 }

@@ -54,4 +54,6 @@ test "an edition is filled with the nearest captures in reach, and keeps what it
   expect board.fillers(date, candidates, 0).is_empty()
   board.place(home("2009-01-01"), date)
   expect board.fillers(date, candidates, 10) == [news]
+  board.fill(date, candidates)
+  expect board.editions[date].pages.values() == [home("2009-01-01"), news]
 }

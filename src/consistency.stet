@@ -42,12 +42,41 @@ fn find_bracket(history: [Capture], page: Capture) -> Bracket? {
     }
   }
 
-  before = try history
-    .filter(capture => capture.date.latest < page.date.earliest)
-    .max_by(capture => capture.date.earliest)
-  after = try history
-    .filter(capture => page.date.latest < capture.date.earliest)
-    .min_by(capture => capture.date.latest)
+  // The nearest on each side leave the least room for a different capture between them.
+  var last_before: Size? = none, first_after: Size? = none
+  for index, capture in history {
+    invariant if last_before is some(at) {
+      at < index and history[at].date.latest < page.date.earliest
+    }
+
+    invariant if first_after is some(at) {
+      at < index and page.date.latest < history[at].date.earliest
+    }
+
+    invariant every seen in history[..index] {
+      if seen.date.latest < page.date.earliest {
+        last_before is some(at) and seen.date.earliest <= history[at].date.earliest
+      }
+    }
+
+    invariant every seen in history[..index] {
+      if page.date.latest < seen.date.earliest {
+        first_after is some(at) and history[at].date.latest <= seen.date.latest
+      }
+    }
+
+    if capture.date.latest < page.date.earliest {
+      if last_before is some(at) and capture.date.earliest <= history[at].date.earliest { continue }
+      last_before = index
+    } else if page.date.latest < capture.date.earliest {
+      if first_after is some(at) and history[at].date.latest <= capture.date.latest { continue }
+      first_after = index
+    }
+  }
+
+  before = history[try last_before]
+  after = history[try first_after]
+  if before.label != after.label { return none }
   has_changed = history.any(other => {
     before.date.earliest <= other.date.latest
       and other.date.earliest <= after.date.latest

@@ -130,7 +130,7 @@ fn lane_panel(edit app: App, index: Size) {
 }
 
 fn lane_summary(lane: Lane) {
-  shown = if lane.pages.size < lane.total { "{lane.pages.size} of " } else { "" }
+  shown = if lane.pages.size < lane.total { "{lane.pages.size.with_commas()} of " } else { "" }
   pages = "{shown}{lane.total.with_noun("page", "pages")}"
   survey = lane.surveyed?.survey else return ui.label(pages)
   spread = survey.spread.map(dates => " ↔ {wording.span(dates.length())}") else ""

@@ -1,6 +1,5 @@
 // Types into the built program, PROGRAM, on a terminal of its own, and checks what it draws.
-//
-// Keep this to starting, a key or two and quitting. Test whole screens with a ui.Session.
+// The list has 100,000 captures.
 import exec
 import io
 import net
@@ -11,12 +10,35 @@ import extra/tui
 // Plays the program's output on `screen`, which is a terminal emulator, until that shows `text`.
 fn wait_for(terminal: net.Conn, edit screen: tui.Pane, text: Str) {
   while not screen.frame(0).text().contains(text) {
-    output = tasks.limit_waits(10s, () => terminal.next()) catch _ { none }
+    output = tasks.limit_waits(60s, () => terminal.next()) catch _ { none }
     _ = screen.push(output else panic("it didn't show {text}, but {screen.frame(0).text()}"))
   }
 }
 
-fn main() {
+const visits = 5
+const pages = 19_000
+const images = 1_000
+
+// Every visit has every page and image. Each page has an image, a gap, a link and a dead link.
+fn large_list() -> Text {
+  var list = "address,date,kind,label,visit,embeds,links\n"
+  for visit in 1..=visits {
+    date = "200{visit}-01-01"
+    for page in 0..pages {
+      files = "i{page % images}.gif lost.gif"
+      list.add("http://a.org/p{page},{date},page,P{visit},v{visit},{files},p0 gone\n")
+    }
+
+    for image in 0..images {
+      list.add("http://a.org/i{image}.gif,{date},image,I{visit},v{visit},,\n")
+    }
+  }
+
+  list
+}
+
+// Runs the program, typing each step's keys and waiting for its text, and then quits.
+fn run(steps: [(Str, Str)]) {
   program = settings.program("PROGRAM") else panic("PROGRAM isn't set")
   options = exec.Start {
     input: :terminal,
@@ -26,14 +48,42 @@ fn main() {
     input_permit: exec.any_input(),
   }
 
-  io.save("list.csv", "address,date,kind,label,embeds\nhttp://a.org/home,2001-03-04,page,H1,\n")
   :started(child) = exec.start("{program} list.csv work", options) else panic("it didn't start")
   terminal = Exec.stream(child, :input) else panic("it has no terminal")
   var screen = tui.Pane.new(80, 24, 0)
-  wait_for(terminal, edit screen, "/home")
+  wait_for(terminal, edit screen, "Unsorted")
+  for (keys, text) in steps {
+    terminal.add(keys.bytes)
+    wait_for(terminal, edit screen, text)
+  }
+
   terminal.add("q".bytes)
 
   // Read to the end, since it can't end while the terminal's buffer is full.
-  while tasks.limit_waits(10s, () => terminal.next()) is not none {}
+  while tasks.limit_waits(60s, () => terminal.next()) is not none {}
   if not exec.wait_for_end(child) is :exited(0) { panic("it didn't end cleanly") }
+}
+
+fn main() {
+  io.save("list.csv", large_list())
+  right = "\x1b[C"
+  run([
+    ("n\r", "Made edition 2001-01-01"),
+    ("{right}f\r", "Added 19,000 pages"),
+    ("0", "18,999 pages"),
+  ])
+  run([
+    ("", "18,999 pages"),
+    ("/v5\r", "19,000 of 76,001 pages"),
+    ("1", "Moved /p0"),
+    ("{right}/\x15\r", "!1 ✗1 1 dead link"),
+    ("r", "19,000 pages and 1,000 files"),
+    ("\rx", "Exported 1 edition"),
+  ])
+
+  rows = io.read_text("work/export/2001-01-01.csv").lines()
+  if rows.size != 1 + 4 * pages { panic("the export has {rows.size} rows") }
+  if rows[2] != "file,http://a.org/p0,http://a.org/i0.gif,substitute,2001-01-01,I1,v1,,," {
+    panic("the substitute's row is {rows[2]}")
+  }
 }
