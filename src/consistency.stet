@@ -131,16 +131,65 @@ pub fn best_capture(history: [Capture], pages: [Capture]) -> Capture? {
   claim (result is none) == history.is_empty()
   claim if result is some(best) { history.has(best) }
 
-  bracketed_labels = pages.map(page => find_bracket(history, page).map(pair => pair.before.label))
+  // **The best there is.** No other capture is consistent with more of the pages.
+  claim if result is some(best) {
+    every other in history {
+      suited_count(history, pages, other) <= suited_count(history, pages, best)
+    }
+  }
+
+  labels = pages.map(page => bracketed_label(history, page))
   dates = pages.map(page => page.date.earliest)
   first = dates.min() else panic("there's a page")
   last = dates.max() else panic("there's a page")
-  history.min_by(file => {
-    var suited = 0
-    for index, page in pages {
-      if is_same_visit(page, file) or bracketed_labels[index] == file.label { suited += 1 }
+  var best: Capture? = none, most_suited = 0, least_reach = 0s
+  for at, file in history {
+    invariant (best is none) == (at == 0)
+    invariant if best is some(chosen) {
+      history.has(chosen) and most_suited == suited_count(history, pages, chosen)
     }
 
-    (-suited, max(file.date.earliest - first, last - file.date.earliest))
-  })
+    invariant every other in history[..at] { suited_count(history, pages, other) <= most_suited }
+
+    suited = count_suited(history, pages, labels, file)
+    reach = max(file.date.earliest - first, last - file.date.earliest)
+    if best is none or suited > most_suited or (suited == most_suited and reach < least_reach) {
+      (best, most_suited, least_reach) = (file, suited, reach)
+    }
+  }
+
+  best
+}
+
+spec fn suited_count(history: [Capture], pages: [Capture], file: Capture) -> Int {
+  pages.count(page => is_consistent(history, page, file))
+}
+
+spec fn is_bracketed_label(history: [Capture], page: Capture, label: Text?) -> Bool {
+  every file in history {
+    is_consistent(history, page, file) == (is_same_visit(page, file) or label == file.label)
+  }
+}
+
+fn bracketed_label(history: [Capture], page: Capture) -> Text? {
+  claim is_bracketed_label(history, page, result)
+
+  find_bracket(history, page).map(pair => pair.before.label)
+}
+
+// `labels` has each page's bracketed label, which is the same for every capture of the file.
+fn count_suited(history: [Capture], pages: [Capture], labels: [Text?], file: Capture) -> Int {
+  proved require labels.size == pages.size and history.has(file)
+  proved require every at in 0..pages.size { is_bracketed_label(history, pages[at], labels[at]) }
+
+  claim result == suited_count(history, pages, file)
+
+  var suited = 0
+  for at, page in pages {
+    invariant suited == suited_count(history, pages[..at], file)
+
+    if is_same_visit(page, file) or labels[at] == file.label { suited += 1 }
+  }
+
+  suited
 }
