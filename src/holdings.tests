@@ -76,3 +76,19 @@ test "what's held is just what the pages need, and only what was never captured 
 
   expect needed == Set.of(held.by_address.keys())
 }
+
+test "a file is chosen for the pages that embed it, and for no others" (
+  pages: [(Drawn, Bool); 4],
+  files: List<Drawn>,
+) {
+  var captures = files.map(drawn => drawn.to_capture(:image, "logo.gif"))
+  for index, (drawn, has_logo) in pages {
+    captures.push(drawn.to_capture(:page, "{index}", if has_logo { "logo.gif" } else { "" }))
+  }
+
+  archive = Archive.new(captures)
+  users = archive.pages.filter(page => not page.embeds.is_empty())
+  if users.is_empty() { return }
+  expect holdings_of(archive).by_address.get("{site}logo.gif")
+    == consistency.best_capture(archive.history("{site}logo.gif"), users)
+}

@@ -22,7 +22,7 @@ pub fn encode(board: Board) -> Text {
     SavedEdition { date, title: edition.title, pages }
   })
 
-  json.encode(SavedBoard { editions })
+  json.pretty(json.encode(SavedBoard { editions }))
 }
 
 // The file may have been edited, or the list changed. Whatever doesn't fit is refused, since the

@@ -62,6 +62,7 @@ fn lane_keys(edit app: App) {
 // The help has a fixed height, so that the lanes don't jump.
 fn key_help() {
   help_line("Pages   ", [
+    ("←→↑↓", "select"),
     ("Enter", "open"),
     ("m/0-9", "move"),
     ("/", "find"),

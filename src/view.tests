@@ -212,3 +212,26 @@ test "a fill says how many pages it will add, and is undone in one step" {
   _ = desk.press("u/autumn\rf\r")
   expect desk.labels(2) == ["home-2", "times-2"] and desk.app.lanes[2].total == 2
 }
+
+test "dates at the ends of the calendar are refused at the start, or work throughout" {
+  date = each("0000-01-01", "0000-01-01T00:00:00+23:59", "9999-12-31", "9999-12-31T23:59:59-23:59")
+  list = """
+    address,date,kind,label,embeds
+    http://a.org/,{date},page,H,a b
+    http://a.org/a,0000-01-01,image,A,
+    http://a.org/b,9999-12-31,image,B,
+    """
+  var desk = Desk.new(list) catch capture_list.BadList { line: 2, .. } {
+    expect date.contains("T")
+    return
+  }
+
+  expect desk.press("n\rm\r{right}\r").contains("Captured {date},")
+  expect desk.press("\rx").contains("Exported 1 edition")
+}
+
+test "no key does harm to an empty list" {
+  var desk = Desk.new("address,date,kind,label,embeds\n")
+  _ = desk.press("\rm01zun2001-01-01\r{right}\rm0f\r{escape}r\r")
+  expect desk.press("x").contains("Exported 1 edition")
+}

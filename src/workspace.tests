@@ -1,3 +1,4 @@
+import sim
 import system { FakeDisk }
 import ./samples { day }
 
@@ -30,4 +31,16 @@ test "what can't be saved isn't done" {
   expect workspace.board.value == board_of(["2001-01-01"]) and reopen().board == workspace.board
   Fs.free_bytes = 1 << 20
   expect workspace.undo() == "first"
+}
+
+test "on a failing disk, a commit that succeeds is kept, and one that fails damages nothing" {
+  var workspace = reopen()
+  (first, second) = (board_of(["2001-01-01"]), board_of(["2002-01-01"]))
+  workspace.commit(first, "first")
+  simulate(() => {
+    workspace.commit(second, "second") catch _ {}
+  })
+
+  Disk.restart(Sim.below(9))
+  expect reopen().board == workspace.board or reopen().board.value == second
 }
