@@ -14,3 +14,21 @@
 4. A capture's date is shown, saved and exported exactly as the list gave it.
 5. A page gets the best capture that there is of each file, and no gap or dead link goes unreported.
 6. The curator's sorting is never lost: every page is in exactly one lane, and a change that's on the screen has been saved.
+
+## Other rules
+- The best capture of a file is the one that's consistent with the most pages that share it. A tie goes to the one that's nearest to its farthest page, and then to the oldest. An unsorted page shares with no other.
+- Files that embed others are chosen first, outermost first, and each for the pages that are known by then to need it. Their own files are judged against the page's date.
+- A page that's a frame in another is the edition's own capture of it, if the edition has one. A frame's links count as its page's.
+- A bracket's captures have to be strictly before and after the page. A date with no time is a whole day in UTC, so a capture on that day is on neither side. Spreads count it from midnight.
+- A blank or `-` visit is unknown, and matches no other. A blank or `-` label is refused.
+- Addresses are compared without their fragments, default ports, `.` and `..`, the case of the scheme and host, or needless percent escapes. `about:`, `data:`, `javascript:`, `mailto:` and `tel:` references are ignored, and one that can't be read is reported as a gap or a dead link.
+- A link is dead if its edition doesn't hold the address, even if that's on another site.
+- A row that's repeated counts once. Any mistake in the list stops the program at the start, with its line.
+- No two editions have the same date. An edition's date only orders the lanes and guides `m` and `f`, and never limits what may go in.
+- Moving a page into an edition that has its address asks first, and sends the other capture back to Unsorted.
+- `f` takes only the unsorted pages that the search shows. A search never narrows a report or an export.
+- Undo goes back as far as the start of the session.
+- A change that can't be saved isn't made, and the curator is told. If the disk failed at the very end of the save, that change may still be there at the next start.
+- The list may grow between sessions. If it has lost a page that's in an edition, or editions.json breaks a rule, the program names the fault and doesn't start.
+- Only one copy of the program may have a folder open, and the list may not be inside its export folder.
+- The exit code is 0 after `q`, 130 after Ctrl-C, 2 for a wrong command line and 1 for any other failure to start.
