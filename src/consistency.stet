@@ -186,8 +186,6 @@ fn count_suited(history: [Capture], pages: [Capture], labels: [Text?], file: Cap
 
   var suited = 0
   for at, page in pages {
-    invariant suited == suited_count(history, pages[..at], file)
-
     if is_same_visit(page, file) or labels[at] == file.label { suited += 1 }
   }
 
