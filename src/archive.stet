@@ -34,11 +34,40 @@ pub type Archive {
   claim every address, history in @histories {
     every capture in history { capture.address == address }
   }
+  claim every _, history in @histories { is_oldest_first(history) }
+
+pub spec fn is_oldest_first(captures: [Capture]) -> Bool {
+  every later in 0..captures.size {
+    every earlier in 0..later {
+      captures[earlier].date.earliest <= captures[later].date.earliest
+    }
+  }
+}
 
 pub fn Archive.new(take captures: List<Capture>) -> Archive {
+  // **Nothing goes missing.** A history has each capture of its address, and no other.
+  claim every capture in old captures { result.history(capture.address).has(capture) }
+  claim every address: Text {
+    every capture in result.history(address) { (old captures).has(capture) }
+  }
+
+  claim every capture: Capture {
+    result.pages.has(capture) == ((old captures).has(capture) and capture.kind is :page)
+  }
+
   captures.sort_by(capture => (capture.date.earliest, capture.address[..]))
   var histories = Map<Text, List<Capture>>(), origins = Map<Text, Int>()
-  for capture in captures {
+  for at, capture in captures {
+    invariant every done in captures[..at] {
+      histories.get(done.address) is some(history) and history.has(done)
+    }
+
+    invariant every address, history in histories {
+      every done in history { done.address == address and captures[..at].has(done) }
+    }
+
+    invariant every _, history in histories { is_oldest_first(history) }
+
     histories.get_or_insert(capture.address, []).push(capture)
     origins.increment(addresses.origin(capture.address))
   }
@@ -49,6 +78,7 @@ pub fn Archive.new(take captures: List<Capture>) -> Archive {
 // Returns every capture of this address, the oldest first.
 pub fn Archive.history(self, address: Str) -> [Capture] {
   claim every capture in result { capture.address == address }
+  claim is_oldest_first(result)
 
   @histories.get(address) else return []
 }

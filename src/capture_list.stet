@@ -9,6 +9,11 @@ const required_columns: List<Text> = ["address", "date", "kind", "label", "embed
 pub data BadList { line: Size, reason: Text }
 
 pub fn parse(text: Str) -> Archive {
+  // **No row is dropped.** Each one that's read is in its address's history.
+  claim if succeeds {
+    every read_row(_) returned row { result.history(row.address).has(Frozen.of(row)) }
+  }
+
   captures = read_rows(text) catch csv.ParseError(e) {
     fail BadList { line: e.line, reason: "{e.kind.message()}" }
   }
@@ -17,6 +22,10 @@ pub fn parse(text: Str) -> Archive {
 }
 
 fn read_rows(text: Str) -> List<Capture> {
+  claim if succeeds {
+    every read_row(_) returned row { result.has(Frozen.of(row)) }
+  }
+
   var reader = csv.named_reader(text, ',')
   reader.rename_columns(name => name.trim().lower_ascii())
   for column in required_columns {
@@ -28,6 +37,8 @@ fn read_rows(text: Str) -> List<Capture> {
   // Lists that were joined together repeat rows, and a repeat isn't a second capture.
   var captures = Map<Identity, Capture>()
   while reader.next() {
+    invariant every read_row(_) returned row { captures.get(row.identity()) == Frozen.of(row) }
+
     capture = Frozen.of(read_row(reader))
     if captures.get_or_insert(capture.identity(), capture) != capture {
       fail BadList {
@@ -41,6 +52,11 @@ fn read_rows(text: Str) -> List<Capture> {
 }
 
 fn read_row(reader: csv.Reader) -> Details {
+  // **Dates are never altered,** apart from any spaces around them.
+  claim if succeeds {
+    reader.get("date") is some(text) and result.date.written == text.trim()
+  }
+
   line = reader.line
   address = addresses.normalize(required_cell(reader, "address"))
     else fail BadList { line, reason: "the address has to be whole, like http://example.org/" }

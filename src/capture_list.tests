@@ -1,3 +1,5 @@
+import ./samples { Drawn, site }
+
 const header = "address,date,kind,label,visit,embeds\n"
 
 test "pages come in order of date, and files aren't among them" {
@@ -50,6 +52,20 @@ test "a capture is found under one spelling of its address, and a repeated row c
   loaded = parse(header + rows)
   expect loaded.history("http://a.org/logo.gif").map(file => file.label) == ["A", "B"]
   expect loaded.history("http://a.org/").is_empty()
+}
+
+test "every row is in its address's history, once, whatever the order of the list" (
+  rows: List<(Bool, Drawn)>,
+) {
+  captures = rows.map(((is_a, drawn)) => drawn.to_capture(:image, if is_a { "a" } else { "b" }))
+  lines =
+    captures.map(one => "{one.address},{one.date.written},image,{one.label},{one.visit else ""},\n")
+  loaded = parse(header + lines.join(""))
+  for address in ["{site}a", "{site}b"] {
+    var expected = List<Capture>()
+    for one in captures.filter(one => one.address == address) { expected.push_unique(one) }
+    expect loaded.history(address) == expected.sorted_by(one => one.date.earliest)
+  }
 }
 
 test "files and links are relative to their page" {
