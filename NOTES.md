@@ -2,6 +2,7 @@
 
 ## Open questions about the spec
 - **Does "at most one capture of any address" cover images and style sheets?** We take it to. Pages in one edition then share one capture of a file, so a page can get a substitute although a consistent capture exists.
+- **Which capture is best if files embed each other in a ring?** The choice of each then decides which pages need the other, and there may be no answer in which both are the best. A file in a ring keeps its capture once that has been changed 8 times, even if an answer exists. Its marks are still true.
 - **Is a bracket enough if a different capture lies inside it?** The spec says "only if". We say no: A, B, A shows that the file changed, so the two As vouch for nothing between them.
 - **Does a capture count as "from the same visit" if it's identical to one that is?** We say no, as the spec's words do.
 - **What is a content label?** We take it to be a digest or any other name for the bytes. Two captures of an address are identical if their labels are equal.
@@ -12,12 +13,12 @@
 2. A file is called consistent with a page only if it came from the same visit, or identical captures bracket the page's date.
 3. Every other file is marked as a substitute, on the screen and in the export.
 4. A capture's date is shown, saved and exported exactly as the list gave it.
-5. A page gets the best capture that there is of each file, and no gap or dead link goes unreported.
+5. Each file's capture is the best there is for all of the pages that end up with it, unless the file is in a ring (see above). No gap or dead link goes unreported.
 6. The curator's sorting is never lost: every page is in exactly one lane, and a change that's on the screen has been saved.
 
 ## Other rules
 - The best capture of a file is the one that's consistent with the most pages that share it. A tie goes to the one that's nearest to its farthest page, and then to the oldest. An unsorted page shares with no other.
-- Files that embed others are chosen first, outermost first, and each for the pages that are known by then to need it. Their own files are judged against the page's date.
+- A page shares a file whether it embeds it directly or through the captures of other files that its edition holds. Either way the file is judged against the page's date. A style sheet or a frame is chosen for its own fit, whatever it embeds.
 - A page that's a frame in another is the edition's own capture of it, if the edition has one. A frame's links count as its page's.
 - A bracket's captures have to be strictly before and after the page. A date with no time is a whole day in UTC, so a capture on that day is on neither side. Spreads count it from midnight.
 - A blank or `-` visit is unknown, and matches no other. A blank or `-` label is refused.

@@ -1,6 +1,7 @@
 // What an edition holds once each of its pages has been given its files.
 import ./archive { Archive, Capture }
 import ./consistency { Fit }
+import ./rings
 
 pub type Holdings { pub readonly by_address: Map<Text, Capture> }
   // **One capture of any address,** since each is held under its own.
@@ -13,57 +14,70 @@ pub fn Holdings.of(archive: Archive, pages: Map<Text, Capture>) -> Holdings {
   // A file never takes a page's place, even if the page is also a frame in another.
   claim every address, page in pages { result.by_address.get(address) == page }
 
-  var held = copy pages
+  // Which pages need a file depends on which captures of the other files are held. So it chooses
+  // for the pages that need each file now, and does so again until that changes nothing.
+  var held = copy pages, choices = Map<Text, Choice>()
   loop {
-    var wanted = wanted_files(archive, pages, held)
-    if wanted.is_empty() { return Holdings { by_address: held } }
-
-    // Which pages need an image can depend on the choice of a style sheet, so those go first.
-    if wanted.any((address, _) => may_embed(archive, address)) {
-      wanted.retain((address, _) => may_embed(archive, address))
+    var next = copy pages
+    for address, users in users_by_file(pages, held) {
+      if pages.has(address) or archive.history(address).is_empty() { continue }
+      next[address] = choose(archive, address, users, edit choices)
     }
 
-    for address, users in wanted {
-      best = consistency.best_capture(archive.history(address), users)
-        else panic("only files that were captured are wanted")
-      held[address] = best
-    }
+    if next == held { return Holdings { by_address: held } }
+    held = next
   }
 }
 
-fn may_embed(archive: Archive, address: Str) -> Bool {
-  archive.history(address).any(capture => not capture.embeds.is_empty())
-}
+// A file's capture, the pages that it was chosen for, and how many times it has been changed.
+data Choice { capture: Capture, users: List<Capture>, changes: Size }
 
-// Returns each file that was captured but isn't held yet, with the pages that need it.
-fn wanted_files(
+// Files in a ring can overturn each other's choices forever, so each may change only this often.
+// Any other file stops changing once those above it have.
+const max_changes_in_ring = 8
+
+// Returns the capture of a file for these users, and notes it in `choices` for the next round.
+fn choose(
   archive: Archive,
-  pages: Map<Text, Capture>,
-  held: Map<Text, Capture>,
-) -> Map<Text, List<Capture>> {
-  claim every address, _ in result { not held.has(address) }
-
-  var wanted = Map<Text, List<Capture>>()
-  for _, page in pages {
-    for (address, _) in embedded_in(page, held) {
-      if held.has(address) or archive.history(address).is_empty() { continue }
-      wanted.get_or_insert(address, []).push(page)
+  address: Str,
+  users: [Capture],
+  edit choices: Map<Text, Choice>,
+) -> Capture {
+  if choices.get(address) is some(earlier) {
+    if earlier.users == users { return earlier.capture }
+    if earlier.changes >= max_changes_in_ring and rings.is_in_ring(archive, address) {
+      return earlier.capture
     }
   }
 
-  wanted
+  capture = consistency.best_capture(archive.history(address), users)
+    else panic("only files that were captured are chosen")
+  changes =
+    choices.get(address).map(earlier => earlier.changes + Int(earlier.capture != capture)) else 0
+  choices[address] = Choice { capture, users, changes }
+  capture
+}
+
+// Returns each address that the pages need if these captures are held, with those that need it.
+fn users_by_file(pages: Map<Text, Capture>, held: Map<Text, Capture>) -> Map<Text, List<Capture>> {
+  var users = Map<Text, List<Capture>>()
+  for _, page in pages {
+    for (address, _) in embedded_in(page, held) { users.get_or_insert(address, []).push(page) }
+  }
+
+  users
 }
 
 // Lists what a page embeds, and under each held file what that embeds, with its depth. An address
 // comes once, even if style sheets import each other.
 fn embedded_in(page: Capture, held: Map<Text, Capture>) -> List<(Text, Size)> {
   var found = List<(Text, Size)>(), seen = Set.of([page.address])
-  var waiting: List<(Text, Size)> = page.embeds.reversed().map(address => (address, 0))
+  var waiting = List<(Text, Size)>()
+  for address in reverse page.embeds { waiting.push((address, 0)) }
   while waiting.pop() is some((address, depth)) {
-    if seen.has(address) { continue }
-    seen.add(address)
+    if not seen.add(address) { continue }
     if held.get(address) is some(file) {
-      for inner in file.embeds.reversed() { waiting.push((inner, depth + 1)) }
+      for inner in reverse file.embeds { waiting.push((inner, depth + 1)) }
     }
 
     found.push((address, depth))

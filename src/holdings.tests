@@ -1,3 +1,4 @@
+import ./archive { Kind }
 import ./samples { Drawn, capture, site }
 
 fn holdings_of(archive: Archive) -> Holdings {
@@ -39,6 +40,73 @@ test "pages share the capture that suits most of them, and the rest get a marked
   ])
   expect outline(Nest.alone(archive, early)) == ["0 logo.gif L1"]
   expect outline(holdings_of(archive).nest(archive, early)) == ["0 logo.gif L2!"]
+}
+
+test "a style sheet is chosen for the pages that reach it through another one too" {
+  first = capture(:page, "1", "2001-01-01", "P1", "v1", embeds: "b.css")
+  second = capture(:page, "2", "2002-01-01", "P2", "v2", embeds: "a.css")
+  archive = Archive.new([
+    first,
+    second,
+    capture(:page, "3", "2002-01-01", "P3", "v2", embeds: "a.css"),
+    capture(:style, "a.css", "2002-01-01", "A", "v2", embeds: "b.css"),
+    capture(:style, "b.css", "2001-01-01", "B1", "v1", embeds: each("", "old.gif", "a.css")),
+    capture(:style, "b.css", "2002-01-01", "B2", "v2", embeds: "new.gif"),
+    capture(:image, "old.gif", "2001-01-01", "O", "v1"),
+    capture(:image, "new.gif", "2002-01-01", "N", "v2"),
+  ])
+  held = holdings_of(archive)
+  expect outline(held.nest(archive, first)) == ["0 b.css B2!", "1 new.gif N!"]
+  expect outline(held.nest(archive, second)) == ["0 a.css A", "1 b.css B2", "2 new.gif N"]
+  expect not held.by_address.has("{site}old.gif")
+}
+
+// A1 is best unless b.css leads to it, and B1 is best only if a.css does. But A1 leads to b.css and
+// B1 leads to a.css, so whichever two are held, one of them isn't the best.
+test "a ring that has no best answer still gets one, and what's under it is the best" {
+  archive = Archive.new([
+    capture(:page, "p1", "2001-01-01", "P", "a1", embeds: "a.css"),
+    capture(:page, "p2", "2001-01-01", "P", "b1", embeds: "a.css"),
+    capture(:page, "p3", "2001-01-01", "P", "b1", embeds: "a.css"),
+    capture(:page, "q1", "2001-01-01", "Q", "b2", embeds: "b.css"),
+    capture(:page, "q2", "2001-01-01", "Q", "a2", embeds: "b.css"),
+    capture(:page, "q3", "2001-01-01", "Q", "a2", embeds: "b.css"),
+    capture(:style, "a.css", "2001-01-01", "A1", "a1", embeds: "b.css logo.gif"),
+    capture(:style, "a.css", "2001-01-01", "A2", "a2", embeds: "logo.gif"),
+    capture(:style, "b.css", "2001-01-01", "B1", "b1", embeds: "a.css"),
+    capture(:style, "b.css", "2001-01-01", "B2", "b2"),
+    capture(:image, "logo.gif", "2001-01-01", "L1", "a1"),
+    capture(:image, "logo.gif", "2001-01-01", "L2", "a2"),
+  ])
+  held = holdings_of(archive)
+  expect held.by_address.size == 9
+  expect files_not_best(archive, held) is [only] and only.ends_with(".css")
+
+  // A board that's read back may list its pages in another order.
+  expect Holdings.of(archive, Map.of(archive.pages.reversed(), page => (page.address, page)))
+    == held
+}
+
+// Each page reaches last.css by a longer chain of imports than the one before. So each round finds
+// one more of them, which changes the capture that's nearest.
+test "a file that's in no ring is chosen again as often as it takes" {
+  var captures = List<Capture>()
+  for length in 0..=20 {
+    date = "{2000 + 2 * length}-01-01"
+    var next = "last.css"
+    for link in 0..length {
+      captures.push(capture(:style, "{length}-{link}.css", date, "S", embeds: next))
+      next = "{length}-{link}.css"
+    }
+
+    captures.push(capture(:page, "{length}", date, "P", embeds: next))
+  }
+
+  for year in 2000..=2040 {
+    captures.push(capture(:style, "last.css", "{year}-01-01", "{year}", embeds: "last.css"))
+  }
+
+  expect holdings_of(Archive.new(captures)).by_address["{site}last.css"].label == "2020"
 }
 
 test "a frame is the edition's own capture of that page" {
@@ -91,4 +159,62 @@ test "a file is chosen for the pages that embed it, and for no others" (
   if users.is_empty() { return }
   expect holdings_of(archive).by_address.get("{site}logo.gif")
     == consistency.best_capture(archive.history("{site}logo.gif"), users)
+}
+
+// Whether a page ends up with a file. It adds what each held file embeds until there's no more.
+fn plainly_needs(held: Holdings, page: Capture, address: Str) -> Bool {
+  var needed = Set.of(page.embeds)
+  for _ in 0..held.by_address.size {
+    for _, file in held.by_address {
+      if needed.has(file.address) { needed.extend(file.embeds) }
+    }
+  }
+
+  needed.has(address)
+}
+
+// The files that aren't the best for the pages that end up with them. Every page is in the edition.
+fn files_not_best(archive: Archive, held: Holdings) -> List<Text> {
+  files = held.by_address.values().filter(file => file.kind is not :page)
+  files.filter_map(file => {
+    users = archive.pages.filter(page => plainly_needs(held, page, file.address))
+    best = consistency.best_capture(archive.history(file.address), users)
+    if best == file { none } else { file.address }
+  })
+}
+
+// A capture, and whether it embeds each of the files f0 to f3.
+data DrawnEmbedder { drawn: Drawn, embeds: [Bool; 4] }
+
+fn DrawnEmbedder.to_capture(self, kind: Kind, path: Str, lowest: Size = 0) -> Capture {
+  embeds = [0, 1, 2, 3].filter(file => file >= lowest and @embeds[file]).map(file => "f{file}")
+  @drawn.to_capture(kind, path, embeds.join(" "))
+}
+
+test "without a ring, each file is the best for the pages that end up with it" (
+  pages: [DrawnEmbedder; 5],
+  files: [[DrawnEmbedder; 3]; 4],
+) {
+  var captures = List.filled_by(pages.size, at => pages[at].to_capture(:page, "p{at}"))
+  for at, history in files {
+    captures.append(history.map(one => one.to_capture(:style, "f{at}", lowest: at)))
+  }
+
+  archive = Archive.new(captures)
+  expect files_not_best(archive, holdings_of(archive)).is_empty()
+}
+
+test "so is each file in a ring, if its captures all embed the same files" (
+  pages: [DrawnEmbedder; 5],
+  files: [([Drawn; 3], [Bool; 4]); 4],
+) {
+  var captures = List.filled_by(pages.size, at => pages[at].to_capture(:page, "p{at}"))
+  for at, (history, embeds) in files {
+    captures.append(
+      history.map(drawn => DrawnEmbedder { drawn, embeds }.to_capture(:style, "f{at}"))
+    )
+  }
+
+  archive = Archive.new(captures)
+  expect files_not_best(archive, holdings_of(archive)).is_empty()
 }
