@@ -1,6 +1,7 @@
 // What an edition holds once each of its pages has been given its files.
 import ./archive { Archive, Capture }
 import ./consistency { Fit }
+import ./embeds { Embed }
 import ./rings
 
 pub type Holdings { pub readonly by_address: Map<Text, Capture> }
@@ -62,28 +63,10 @@ fn choose(
 fn users_by_file(pages: Map<Text, Capture>, held: Map<Text, Capture>) -> Map<Text, List<Capture>> {
   var users = Map<Text, List<Capture>>()
   for _, page in pages {
-    for (address, _) in embedded_in(page, held) { users.get_or_insert(address, []).push(page) }
+    for one in embeds.of(page, held) { users.get_or_insert(one.address, []).push(page) }
   }
 
   users
-}
-
-// Lists what a page embeds, and under each held file what that embeds, with its depth. An address
-// comes once, even if style sheets import each other.
-fn embedded_in(page: Capture, held: Map<Text, Capture>) -> List<(Text, Size)> {
-  var found = List<(Text, Size)>(), seen = Set.of([page.address])
-  var waiting = List<(Text, Size)>()
-  for address in reverse page.embeds { waiting.push((address, 0)) }
-  while waiting.pop() is some((address, depth)) {
-    if not seen.add(address) { continue }
-    if held.get(address) is some(file) {
-      for inner in reverse file.embeds { waiting.push((inner, depth + 1)) }
-    }
-
-    found.push((address, depth))
-  }
-
-  found
 }
 
 pub data Found { capture: Capture, fit: Fit }
@@ -97,6 +80,15 @@ pub data Nest { page: Capture, parts: List<Part> }
 pub fn Holdings.nest(self, archive: Archive, page: Capture) -> Nest {
   claim result.page == page
 
+  // **Every file is listed,** once, at whatever depth it's embedded.
+  claim every address: Text {
+    embeds.needs(@by_address, page, address) == result.parts.any(part => part.address == address)
+  }
+
+  claim every later in 0..result.parts.size {
+    every earlier in 0..later { result.parts[earlier].address != result.parts[later].address }
+  }
+
   // Every page is given the edition's one capture of a file, and it's judged against that page.
   claim every part in result.parts {
     match part.found {
@@ -108,7 +100,7 @@ pub fn Holdings.nest(self, archive: Archive, page: Capture) -> Nest {
   }
 
   var parts = List<Part>()
-  for (address, depth) in embedded_in(page, @by_address) {
+  for Embed { address, depth } in embeds.of(page, @by_address) {
     found = @by_address.get(address).map(capture => Found {
       capture,
       fit: consistency.fit(archive.history(address), page, capture),
