@@ -122,16 +122,53 @@ pub fn fit(history: [Capture], page: Capture, file: Capture) -> Fit {
   :substitute
 }
 
-// Returns the one capture of a file that these pages should share. That's the one that's consistent
-// with the most of them. Among equals it's the nearest to the page that's farthest from it, which
-// keeps the spread small, and then the first in `history`.
+// **The best there is.** No other capture is consistent with more of the pages. Among equals it's
+// the nearest to the page that's farthest from it, which keeps the spread small, and then the
+// first.
+pub spec fn is_best(history: [Capture], pages: [Capture], file: Capture) -> Bool {
+  any at in 0..history.size {
+    history[at] == file and is_best_at(history, pages, at, history.size)
+  }
+}
+
+// Whether the capture at `at` is the best of those before `end`.
+spec fn is_best_at(history: [Capture], pages: [Capture], at: Int, end: Int) -> Bool {
+  0 <= at < end <= history.size and every other in 0..end {
+    if other < at {
+      is_better(history, pages, history[at], history[other])
+    } else {
+      not is_better(history, pages, history[other], history[at])
+    }
+  }
+}
+
+spec fn is_better(history: [Capture], pages: [Capture], file: Capture, other: Capture) -> Bool {
+  (suited, other_suited) = (suited_count(history, pages, file), suited_count(history, pages, other))
+  suited > other_suited
+    or (suited == other_suited and farthest(pages, file) < farthest(pages, other))
+}
+
+// How far the file's date is from that of the page that's farthest from it, in microseconds.
+spec fn farthest(pages: [Capture], file: Capture) -> Int {
+  claim every page in pages { distance(page, file) <= result }
+  claim pages.is_empty() or any page in pages { distance(page, file) == result }
+
+  last = pages.last() else return 0
+  max(farthest(pages[..pages.size - 1], file), distance(last, file))
+}
+
+spec fn distance(page: Capture, file: Capture) -> Int {
+  (page.date.earliest.micros() - file.date.earliest.micros()).abs()
+}
+
+// Returns the one capture of a file that these pages should share.
 pub fn best_capture(history: [Capture], pages: [Capture]) -> Capture? {
   require not pages.is_empty()
 
   claim (result is none) == history.is_empty()
-  claim if result is some(best) { history.has(best) }
+  claim if result is some(best) { history.has(best) and is_best(history, pages, best) }
 
-  // **The best there is.** No other capture is consistent with more of the pages.
+  // No other capture would leave fewer of the pages with a substitute.
   claim if result is some(best) {
     every other in history {
       suited_count(history, pages, other) <= suited_count(history, pages, best)
@@ -143,18 +180,22 @@ pub fn best_capture(history: [Capture], pages: [Capture]) -> Capture? {
   first = dates.min() else panic("there's a page")
   last = dates.max() else panic("there's a page")
   var best: Capture? = none, most_suited = 0, least_reach = 0s
+  spec var best_at = 0
   for at, file in history {
     invariant (best is none) == (at == 0)
     invariant if best is some(chosen) {
-      history.has(chosen) and most_suited == suited_count(history, pages, chosen)
+      is_best_at(history, pages, best_at, at)
+        and history[best_at] == chosen
+        and most_suited == suited_count(history, pages, chosen)
+        and least_reach.micros() == farthest(pages, chosen)
     }
-
-    invariant every other in history[..at] { suited_count(history, pages, other) <= most_suited }
 
     suited = count_suited(history, pages, labels, file)
     reach = max(file.date.earliest - first, last - file.date.earliest)
+    prove reach.micros() == farthest(pages, file)
     if best is none or suited > most_suited or (suited == most_suited and reach < least_reach) {
       (best, most_suited, least_reach) = (file, suited, reach)
+      spec best_at = at
     }
   }
 

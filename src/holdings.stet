@@ -1,8 +1,8 @@
 // What an edition holds once each of its pages has been given its files.
 import ./archive { Archive, Capture }
+import ./choices
 import ./consistency { Fit }
 import ./embeds { Embed }
-import ./rings
 
 pub type Holdings { pub readonly by_address: Map<Text, Capture> }
   // **One capture of any address,** since each is held under its own.
@@ -14,59 +14,9 @@ pub fn Holdings.of(archive: Archive, pages: Map<Text, Capture>) -> Holdings {
 
   // A file never takes a page's place, even if the page is also a frame in another.
   claim every address, page in pages { result.by_address.get(address) == page }
+  claim choices.has_best_files(archive, pages, result.by_address)
 
-  // Which pages need a file depends on which captures of the other files are held. So it chooses
-  // for the pages that need each file now, and does so again until that changes nothing.
-  var held = copy pages, choices = Map<Text, Choice>()
-  loop {
-    var next = copy pages
-    for address, users in users_by_file(pages, held) {
-      if pages.has(address) or archive.history(address).is_empty() { continue }
-      next[address] = choose(archive, address, users, edit choices)
-    }
-
-    if next == held { return Holdings { by_address: held } }
-    held = next
-  }
-}
-
-// A file's capture, the pages that it was chosen for, and how many times it has been changed.
-data Choice { capture: Capture, users: List<Capture>, changes: Size }
-
-// Files in a ring can overturn each other's choices forever, so each may change only this often.
-// Any other file stops changing once those above it have.
-const max_changes_in_ring = 8
-
-// Returns the capture of a file for these users, and notes it in `choices` for the next round.
-fn choose(
-  archive: Archive,
-  address: Str,
-  users: [Capture],
-  edit choices: Map<Text, Choice>,
-) -> Capture {
-  if choices.get(address) is some(earlier) {
-    if earlier.users == users { return earlier.capture }
-    if earlier.changes >= max_changes_in_ring and rings.is_in_ring(archive, address) {
-      return earlier.capture
-    }
-  }
-
-  capture = consistency.best_capture(archive.history(address), users)
-    else panic("only files that were captured are chosen")
-  changes =
-    choices.get(address).map(earlier => earlier.changes + Int(earlier.capture != capture)) else 0
-  choices[address] = Choice { capture, users, changes }
-  capture
-}
-
-// Returns each address that the pages need if these captures are held, with those that need it.
-fn users_by_file(pages: Map<Text, Capture>, held: Map<Text, Capture>) -> Map<Text, List<Capture>> {
-  var users = Map<Text, List<Capture>>()
-  for _, page in pages {
-    for one in embeds.of(page, held) { users.get_or_insert(one.address, []).push(page) }
-  }
-
-  users
+  Holdings { by_address: choices.settle(archive, pages) }
 }
 
 pub data Found { capture: Capture, fit: Fit }

@@ -1,0 +1,155 @@
+// Chooses the one capture of each file that an edition's pages will share.
+import ./archive { Archive, Capture }
+import ./consistency
+import ./embeds
+import ./referrers { Referrers }
+import ./rings
+
+// The pages that end up with this file.
+pub spec fn users_of(held: Map<Text, Capture>, pages: [Capture], address: Text) -> [Capture] {
+  pages.filter(page => embeds.needs(held, page, address))
+}
+
+// Files in a ring can each be the reason for the other's users, so there may be no best answer.
+spec fn is_good_choice(archive: Archive, address: Text, users: [Capture], file: Capture) -> Bool {
+  archive.history(address).has(file)
+    and (consistency.is_best(archive.history(address), users, file)
+      or rings.has_ring(archive, address))
+}
+
+// **The best there is.** An edition holds just the files that its pages need and that were ever
+// captured, and each is the best for all of the pages that end up with it.
+pub spec fn has_best_files(
+  archive: Archive,
+  pages: Map<Text, Capture>,
+  held: Map<Text, Capture>,
+) -> Bool {
+  every address: Text {
+    users = users_of(held, pages.values(), address)
+    if pages.has(address) {
+      held.get(address) == pages.get(address)
+    } else if users.is_empty() or archive.history(address).is_empty() {
+      not held.has(address)
+    } else {
+      held.get(address) is some(file) and is_good_choice(archive, address, users, file)
+    }
+  }
+}
+
+// Returns the pages and their files, by address.
+pub fn settle(archive: Archive, pages: Map<Text, Capture>) -> Map<Text, Capture> {
+  claim has_best_files(archive, pages, result)
+
+  // Which pages need a file depends on which captures of the other files are held. So it chooses
+  // for the pages that need each file now, and does so again until that changes nothing.
+  var held = copy pages, choices = Map<Text, Choice>()
+  listed = pages.values()
+  loop {
+    invariant are_good_choices(archive, choices)
+
+    next = choose_all(archive, pages, users_by_file(listed, held), edit choices)
+    if next == held { return held }
+    held = next
+  }
+}
+
+// Returns the pages, and a capture of each of their files that has one.
+fn choose_all(
+  archive: Archive,
+  pages: Map<Text, Capture>,
+  wanted: Referrers,
+  edit choices: Map<Text, Choice>,
+) -> Map<Text, Capture> {
+  proved require are_good_choices(archive, choices)
+
+  claim are_good_choices(archive, choices)
+  claim every address: Text {
+    if pages.has(address) or archive.history(address).is_empty() or not wanted.has(address) {
+      result.get(address) == pages.get(address)
+    } else {
+      result.get(address) is some(file) and is_good_choice(archive, address, wanted[address], file)
+    }
+  }
+
+  var chosen = copy pages
+  for address, users in wanted {
+    invariant are_good_choices(archive, choices)
+    invariant every other: Text {
+      if pages.has(other)
+          or archive.history(other).is_empty()
+          or not wanted.has(other)
+          or _rest.has(other) {
+        chosen.get(other) == pages.get(other)
+      } else {
+        chosen.get(other) is some(file) and is_good_choice(archive, other, wanted[other], file)
+      }
+    }
+
+    if pages.has(address) or archive.history(address).is_empty() { continue }
+    chosen[address] = choose(archive, address, users, edit choices)
+  }
+
+  chosen
+}
+
+spec fn are_good_choices(archive: Archive, choices: Map<Text, Choice>) -> Bool {
+  every address, choice in choices {
+    is_good_choice(archive, address, choice.users, choice.capture)
+  }
+}
+
+// A file's capture, the pages that it was chosen for, and how many times it has been changed.
+data Choice { capture: Capture, users: List<Capture>, changes: Size }
+
+// Files in a ring can overturn each other's choices forever, so each may change only this often.
+// Any other file stops changing once those above it have.
+const max_changes_in_ring = 8
+
+// Returns the capture of a file for these users, and notes it in `choices` for the next round.
+fn choose(
+  archive: Archive,
+  address: Str,
+  users: [Capture],
+  edit choices: Map<Text, Choice>,
+) -> Capture {
+  proved require are_good_choices(archive, choices)
+
+  claim are_good_choices(archive, choices)
+  claim is_good_choice(archive, address, users, result)
+
+  if choices.get(address) is some(earlier) {
+    if earlier.users == users { return earlier.capture }
+    if earlier.changes >= max_changes_in_ring and rings.is_in_ring(archive, address) {
+      return earlier.capture
+    }
+  }
+
+  capture = consistency.best_capture(archive.history(address), users)
+    else panic("only files that were captured are chosen")
+  changes =
+    choices.get(address).map(earlier => earlier.changes + Int(earlier.capture != capture)) else 0
+  choices[address] = Choice { capture, users, changes }
+  capture
+}
+
+// Returns each address that the pages need if these captures are held, with those that need it.
+fn users_by_file(pages: [Capture], held: Map<Text, Capture>) -> Referrers {
+  claim every address: Text {
+    referrers.of(result, address) == users_of(held, pages, address)
+  }
+
+  claim every _, users in result { not users.is_empty() }
+
+  var users = Referrers()
+  for at, page in pages {
+    invariant every address: Text {
+      referrers.of(users, address) == users_of(held, pages[..at], address)
+    }
+
+    invariant every _, listed in users { not listed.is_empty() }
+
+    referrers.add(edit users, embeds.of(page, held).map(one => one.address), page)
+  }
+
+  users
+}
