@@ -90,19 +90,22 @@ fn is_same_visit(page: Capture, file: Capture) -> Bool {
   page.visit is some(visit) and file.visit == visit
 }
 
-// `history` is every capture of the file's address.
-pub fn fit(history: [Capture], page: Capture, file: Capture) -> Fit {
-  // **Consistent or marked.** A file is a substitute exactly when it isn't consistent.
-  claim (result is :substitute) == not is_consistent(history, page, file)
-
-  // The reason that's given is true.
-  claim if result is :same_visit { page.visit is not none and page.visit == file.visit }
-  claim if result is :bracketed(pair) {
-    history.has(pair.before)
+// **Consistent or marked.** A file is a substitute exactly when it isn't consistent, and otherwise
+// the reason that's given is true.
+pub spec fn is_true_fit(history: [Capture], page: Capture, file: Capture, given: Fit) -> Bool {
+  (given is :substitute) == (not is_consistent(history, page, file)) and match given {
+    :same_visit => page.visit is not none and page.visit == file.visit
+    :bracketed(pair) => history.has(pair.before)
       and history.has(pair.after)
       and pair.before.label == file.label
       and brackets(history, page, pair.before, pair.after)
+    :substitute => true
   }
+}
+
+// `history` is every capture of the file's address.
+pub fn fit(history: [Capture], page: Capture, file: Capture) -> Fit {
+  claim is_true_fit(history, page, file, result)
 
   // No reader is told that a file is of its page's time when the archive saw something else there
   // at that very moment, or saw nothing there until later, or ever again.

@@ -27,6 +27,36 @@ pub data Part { address: Text, depth: Size, found: Found? }
 // A page with its files under it.
 pub data Nest { page: Capture, parts: List<Part> }
 
+// Whether the edition's capture of this address is one that the page may never have been seen with.
+pub spec fn Holdings.is_substitute(self, archive: Archive, page: Capture, address: Text) -> Bool {
+  @by_address.get(address) is some(file)
+    and not consistency.is_consistent(archive.history(address), page, file)
+}
+
+pub spec fn Holdings.has_substitute(self, archive: Archive, page: Capture) -> Bool {
+  any address: Text {
+    embeds.needs(@by_address, page, address) and @is_substitute(archive, page, address)
+  }
+}
+
+// Whether the page needs this address, and the edition has nothing for it.
+pub spec fn Holdings.is_gap(self, page: Capture, address: Text) -> Bool {
+  embeds.needs(@by_address, page, address) and not @by_address.has(address)
+}
+
+pub spec fn Holdings.has_gap(self, page: Capture) -> Bool {
+  any address: Text { @is_gap(page, address) }
+}
+
+// Every page is given the edition's one capture of a file, and it's judged against that page.
+pub spec fn Holdings.is_part(self, archive: Archive, page: Capture, part: Part) -> Bool {
+  match part.found {
+    none => not @by_address.has(part.address)
+    some(found) => @by_address.get(part.address) == found.capture
+      and consistency.is_true_fit(archive.history(part.address), page, found.capture, found.fit)
+  }
+}
+
 pub fn Holdings.nest(self, archive: Archive, page: Capture) -> Nest {
   claim result.page == page
 
@@ -39,15 +69,16 @@ pub fn Holdings.nest(self, archive: Archive, page: Capture) -> Nest {
     every earlier in 0..later { result.parts[earlier].address != result.parts[later].address }
   }
 
-  // Every page is given the edition's one capture of a file, and it's judged against that page.
+  claim every part in result.parts { @is_part(archive, page, part) }
+
+  // **Substitutes are marked,** and so is each page that has one.
   claim every part in result.parts {
-    match part.found {
-      none => not @by_address.has(part.address)
-      some(found) => @by_address.get(part.address) == found.capture
-        and (found.fit is :substitute)
-          == not consistency.is_consistent(archive.history(part.address), page, found.capture)
-    }
+    (part.standing() is :substitute) == @is_substitute(archive, page, part.address)
+      and (part.standing() is :gap) == @is_gap(page, part.address)
   }
+
+  claim (result.standing() is :substitute) == @has_substitute(archive, page)
+  claim (result.standing() is :consistent) == not (@has_substitute(archive, page) or @has_gap(page))
 
   var parts = List<Part>()
   for Embed { address, depth } in embeds.of(page, @by_address) {
@@ -77,6 +108,8 @@ pub fn Part.standing(self) -> Standing {
 }
 
 pub fn Nest.count(self, standing: Standing) -> Size {
+  claim (result > 0) == @parts.any(part => part.standing() == standing)
+
   @parts.count(part => part.standing() == standing)
 }
 
@@ -88,6 +121,10 @@ pub fn Nest.standing(self) -> Standing {
 
 // The page and the files that were found for it.
 pub fn Nest.captures(self) -> List<Capture> {
+  claim every capture: Capture {
+    result.has(capture) == (capture == @page or @parts.any(part => part.found?.capture == capture))
+  }
+
   [@page] + @parts.filter_map(part => part.found?.capture)
 }
 
