@@ -11,7 +11,12 @@ pub spec fn users_of(held: Map<Text, Capture>, pages: [Capture], address: Text) 
 }
 
 // Files in a ring can each be the reason for the other's users, so there may be no best answer.
-spec fn is_good_choice(archive: Archive, address: Text, users: [Capture], file: Capture) -> Bool {
+pub spec fn is_good_choice(
+  archive: Archive,
+  address: Text,
+  users: [Capture],
+  file: Capture,
+) -> Bool {
   archive.history(address).has(file)
     and (consistency.is_best(archive.history(address), users, file)
       or rings.has_ring(archive, address))

@@ -95,9 +95,37 @@ pub fn Holdings.nest(self, archive: Archive, page: Capture) -> Nest {
 
 // A page that's in no edition shares its files with no other.
 pub fn Nest.alone(archive: Archive, page: Capture) -> Nest {
+  claim result.page == page
+
+  // It lists all that the page embeds, through the captures that it lists.
+  claim any held: Map<Text, Capture> {
+    (every address: Text {
+      embeds.needs(held, page, address) == result.parts.any(part => part.address == address)
+    }) and every part in result.parts { held.get(part.address) == part.found?.capture }
+  }
+
+  // Only what was never captured is a gap, and the rest are the best for this page.
+  claim every part in result.parts {
+    history = archive.history(part.address)
+    match part.found {
+      none => history.is_empty()
+      some(found) => choices.is_good_choice(archive, part.address, [page], found.capture)
+        and consistency.is_true_fit(history, page, found.capture, found.fit)
+    }
+  }
+
   var pages = Map<Text, Capture>()
   pages[page.address] = page
-  Holdings.of(archive, pages).nest(archive, page)
+  holdings = Holdings.of(archive, pages)
+  prove pages.values() == [page]
+  prove every address: Text {
+    if embeds.needs(holdings.by_address, page, address) {
+      not pages.has(address)
+        and choices.users_of(holdings.by_address, pages.values(), address) == [page]
+    }
+  }
+
+  holdings.nest(archive, page)
 }
 
 pub type Standing = consistent | substitute | gap

@@ -5,11 +5,15 @@ pub type Referrers = Map<Text, List<Capture>>
 
 pub spec fn of(lists: Referrers, address: Text) -> [Capture] { lists.get(address) else [] }
 
-// Lists the page under each of these addresses, which have no repeats.
-pub fn add(edit lists: Referrers, addresses: [Text], page: Capture) {
-  proved require every later in 0..addresses.size {
+pub spec fn are_distinct(addresses: [Text]) -> Bool {
+  every later in 0..addresses.size {
     every earlier in 0..later { addresses[earlier] != addresses[later] }
   }
+}
+
+// Lists the page under each of these addresses.
+pub fn add(edit lists: Referrers, addresses: [Text], page: Capture) {
+  proved require are_distinct(addresses)
 
   claim every address: Text {
     of(lists, address) == of(old lists, address) + if addresses.has(address) { [page] } else { [] }

@@ -2,7 +2,10 @@
 import ./addresses
 import ./archive { Archive, Capture }
 import ./board { Edition }
+import ./choices
+import ./embeds
 import ./holdings { Holdings, Nest, Spread }
+import ./referrers { Referrers }
 
 // An address that the edition doesn't hold, and the pages that refer to it.
 pub data Missing { address: Text, pages: List<Capture> }
@@ -19,21 +22,88 @@ pub data Survey {
   spread: Spread?,
 }
 
+// Whether the list names this address, with this page.
+pub spec fn reports(all: [Missing], address: Text, page: Capture) -> Bool {
+  all.any(missing => missing.address == address and missing.pages.has(page))
+}
+
+// Whether the page, or a frame in it, links to this address, and the edition has nothing for it.
+pub spec fn is_dead_link(holdings: Holdings, page: Capture, link: Text) -> Bool {
+  held = holdings.by_address
+  not held.has(link)
+    and (page.links.has(link)
+      or any address, file in held { embeds.needs(held, page, address) and file.links.has(link) })
+}
+
 pub fn Survey.of(archive: Archive, edition: Edition) -> Survey {
+  claim choices.has_best_files(archive, edition.pages, result.holdings.by_address)
+  claim is_permutation(result.pages, edition.pages.values())
+
+  // **Nothing goes unreported,** and nothing is reported falsely.
+  claim every address: Text {
+    every page: Capture {
+      reports(result.gaps, address, page)
+        == (result.pages.has(page) and result.holdings.is_gap(page, address))
+    }
+  }
+
+  claim every link: Text {
+    every page: Capture {
+      reports(result.dead_links, link, page)
+        == (result.pages.has(page) and is_dead_link(result.holdings, page, link))
+    }
+  }
+
+  claim every page: Capture {
+    result.doubtful.has(page)
+      == (result.pages.has(page) and result.holdings.has_substitute(archive, page))
+  }
+
+  // The library is never told that it lacks a file that it has.
+  claim every gap in result.gaps { archive.history(gap.address).is_empty() }
+
+  // The spread covers every page and file.
+  claim every _, capture in result.holdings.by_address {
+    result.spread is some(spread)
+      and spread.oldest.date.earliest <= capture.date.earliest <= spread.newest.date.earliest
+  }
+
   holdings = Holdings.of(archive, edition.pages)
   pages = edition.pages.values().sorted_by(page => page.address[..])
-  var gaps = Map<Text, List<Capture>>(), dead_links = Map<Text, List<Capture>>()
-  var doubtful = List<Capture>()
-  for page in pages {
-    nest = holdings.nest(archive, page)
-    if nest.standing() is :substitute { doubtful.push(page) }
-    for part in nest.parts {
-      if part.found is none { gaps.get_or_insert(part.address, []).push(page) }
+  var gaps = Referrers(), dead_links = Referrers(), doubtful = List<Capture>()
+  for at, page in pages {
+    invariant every address: Text {
+      every other: Capture {
+        referrers.of(gaps, address).has(other)
+          == (pages[..at].has(other) and holdings.is_gap(other, address))
+      }
     }
 
-    for address in dead_links_of(nest, holdings) {
-      dead_links.get_or_insert(address, []).push(page)
+    invariant every link: Text {
+      every other: Capture {
+        referrers.of(dead_links, link).has(other)
+          == (pages[..at].has(other) and is_dead_link(holdings, other, link))
+      }
     }
+
+    invariant every other: Capture {
+      doubtful.has(other) == (pages[..at].has(other) and holdings.has_substitute(archive, other))
+    }
+
+    invariant every address, _ in gaps { archive.history(address).is_empty() }
+
+    nest = holdings.nest(archive, page)
+    if nest.standing() is :substitute { doubtful.push(page) }
+    prove edition.pages.values().has(page)
+    prove every address: Text {
+      if holdings.is_gap(page, address) { archive.history(address).is_empty() }
+    } by {
+      prove choices.users_of(holdings.by_address, edition.pages.values(), address).has(page)
+    }
+
+    lacking = nest.parts.filter(part => part.found is none).map(part => part.address)
+    referrers.add(edit gaps, lacking, page)
+    referrers.add(edit dead_links, dead_links_of(nest, holdings), page)
   }
 
   Survey {
@@ -46,15 +116,44 @@ pub fn Survey.of(archive: Archive, edition: Edition) -> Survey {
   }
 }
 
-fn by_address(missing: Map<Text, List<Capture>>) -> List<Missing> {
+fn by_address(missing: Referrers) -> List<Missing> {
+  claim every address: Text {
+    every page: Capture {
+      reports(result, address, page) == referrers.of(missing, address).has(page)
+    }
+  }
+
+  claim every one in result { missing.has(one.address) }
+
   missing.map((address, pages) => Missing { address, pages }).sorted_by(one => one.address[..])
 }
 
 // The links on a page, or in its frames, that lead to nothing in its edition.
 pub fn dead_links_of(nest: Nest, holdings: Holdings) -> List<Text> {
+  claim referrers.are_distinct(result)
+  claim every link: Text {
+    result.has(link)
+      == (not holdings.by_address.has(link)
+        and (nest.page.links.has(link)
+          or nest.parts.any(part => part.found is some(found) and found.capture.links.has(link))))
+  }
+
   var dead = Set<Text>()
-  for capture in nest.captures() {
-    for link in capture.links {
+  captures = nest.captures()
+  for at, capture in captures {
+    invariant every link: Text {
+      dead.has(link)
+        == (not holdings.by_address.has(link) and captures[..at].any(done => done.links.has(link)))
+    }
+
+    spec before = dead
+    for link_at, link in capture.links {
+      invariant every other: Text {
+        dead.has(other)
+          == (before.has(other)
+            or (not holdings.by_address.has(other) and capture.links[..link_at].has(other)))
+      }
+
       if not holdings.by_address.has(link) { dead.add(link) }
     }
   }
@@ -70,6 +169,8 @@ pub table Cause  | text: Str {
 }
 
 pub fn Cause.of(archive: Archive, link: Str) -> Cause {
+  claim (result is :left_out) == not archive.history(link).is_empty()
+
   if not archive.history(link).is_empty() { return :left_out }
   if archive.origins.has(addresses.origin(link)) { :never_captured } else { :off_site }
 }
