@@ -2,7 +2,9 @@
 // links.
 import csv
 import ./archive { Archive, Capture }
-import ./holdings { Nest, Part }
+import ./consistency
+import ./embeds
+import ./holdings { Holdings, Part }
 import ./survey { Cause, Survey }
 
 type Record = page | file | dead_link
@@ -22,40 +24,150 @@ data Row {
 
 Row is csv.Csv
 
+// **Dates are never altered.**
+spec fn describes(row: Row, capture: Capture) -> Bool {
+  row.address == capture.address
+    and row.date == capture.date.written
+    and row.label == capture.label
+    and row.visit == capture.visit
+}
+
+// **Substitutes are marked.** Any other status has its reason in the row.
+spec fn is_true_file_row(history: [Capture], page: Capture, file: Capture, row: Row) -> Bool {
+  if not consistency.is_consistent(history, page, file) { return row.status == "substitute" }
+  if row.status == "same_visit" { return page.visit is not none and page.visit == file.visit }
+  row.status == "bracketed" and any before in history {
+    any after in history {
+      before.label == file.label
+        and consistency.brackets(history, page, before, after)
+        and row.identical_before == before.date.written
+        and row.identical_after == after.date.written
+    }
+  }
+}
+
+spec fn is_true_row(archive: Archive, holdings: Holdings, page: Capture, row: Row) -> Bool {
+  history = archive.history(row.address)
+  row.page == page.address and match row.record {
+    :page => describes(row, page)
+      and if holdings.has_substitute(archive, page) {
+        row.status == "has_substitutes"
+      } else if holdings.has_gap(page) {
+        row.status == "has_gaps"
+      } else {
+        row.status == "consistent"
+      }
+    :file => embeds.needs(holdings.by_address, page, row.address)
+      and match holdings.by_address.get(row.address) {
+        none => row.status == "gap" and row.date is none
+        some(file) => describes(row, file) and is_true_file_row(history, page, file, row)
+      }
+    :dead_link => survey.is_dead_link(holdings, page, row.address)
+      and (row.status == "left_out") == (not history.is_empty())
+  }
+}
+
+// Whether the page has to have a row of this kind for this address.
+spec fn is_due(holdings: Holdings, page: Capture, record: Record, address: Text) -> Bool {
+  match record {
+    :page => address == page.address
+    :file => embeds.needs(holdings.by_address, page, address)
+    :dead_link => survey.is_dead_link(holdings, page, address)
+  }
+}
+
+// Every row is true of the page, and none is left out.
+spec fn are_rows_of(archive: Archive, holdings: Holdings, page: Capture, all: [Row]) -> Bool {
+  (every row in all { is_true_row(archive, holdings, page, row) }) and every record: Record {
+    every address: Text {
+      if is_due(holdings, page, record, address) {
+        all.any(row => row.record == record and row.address == address)
+      }
+    }
+  }
+}
+
 pub fn of(archive: Archive, report: Survey) -> Text {
+  // It writes the rows of each page, and no others.
+  claim every page in report.pages {
+    any write(_, all) returned _ { are_rows_of(archive, report.holdings, page, all) }
+  }
+
+  claim before write(_, all) {
+    any page in report.pages { are_rows_of(archive, report.holdings, page, all) }
+  }
+
   // A writer for people would put quote marks into some labels.
   var writer = csv.Writer.for_programs(',')
   writer.write_header<Row>()
-  for page in report.pages {
-    for row in rows(archive, report, report.holdings.nest(archive, page)) {
-      writer.write_record(row) catch e { panic("every Row can be written: {e}") }
+  for at, page in report.pages {
+    invariant every done in report.pages[..at] {
+      any write(_, all) returned _ { are_rows_of(archive, report.holdings, done, all) }
     }
+
+    write(edit writer, rows(archive, report.holdings, page))
   }
 
   writer.take_text()
 }
 
-fn rows(archive: Archive, report: Survey, nest: Nest) -> List<Row> {
-  page = nest.page
+fn write(edit writer: csv.Writer, all: [Row]) {
+  claim every row in all { csv.Writer.write_record<Row>(_, row) returned _ }
+  claim before csv.Writer.write_record<Row>(_, row) { all.has(row) }
+
+  for at, row in all {
+    invariant every done in all[..at] { csv.Writer.write_record<Row>(_, done) returned _ }
+
+    writer.write_record(row) catch e { panic("every Row can be written: {e}") }
+  }
+}
+
+fn rows(archive: Archive, holdings: Holdings, page: Capture) -> List<Row> {
+  claim are_rows_of(archive, holdings, page, result)
+
+  nest = holdings.nest(archive, page)
   status = match nest.standing() {
     :consistent => "consistent"
     :substitute => "has_substitutes"
     :gap => "has_gaps"
   }
 
-  var all: List<Row> = [
-    Row {
-      ..capture_row(:page, page, page, status),
-      spread_seconds: nest.spread().length().seconds(),
-    },
-  ]
-  for part in nest.parts { all.push(part_row(page, part)) }
-  for address in survey.dead_links_of(nest, report.holdings) {
-    cause = Cause.of(archive, address)
-    all.push(Row { record: :dead_link, page: page.address, address, status: cause.name })
+  first = Row {
+    ..capture_row(:page, page, page, status),
+    spread_seconds: nest.spread().length().seconds(),
   }
 
-  all
+  files = nest.parts.map(part => part_row(page, part))
+  dead = survey.dead_links_of(nest, holdings)
+  links = dead.map(address => Row {
+    record: :dead_link,
+    page: page.address,
+    address,
+    status: Cause.of(archive, address).name,
+  })
+
+  prove is_true_row(archive, holdings, page, first)
+  prove every link: Text { dead.has(link) == survey.is_dead_link(holdings, page, link) }
+  prove every at, part in nest.parts {
+    files[at].record is :file and files[at].address == part.address
+  }
+
+  prove every at, link in dead { links[at].record is :dead_link and links[at].address == link }
+  prove every row in files { is_true_row(archive, holdings, page, row) }
+  prove every row in links { is_true_row(archive, holdings, page, row) }
+  prove every address: Text {
+    if embeds.needs(holdings.by_address, page, address) {
+      files.any(row => row.record is :file and row.address == address)
+    }
+  }
+
+  prove every address: Text {
+    if survey.is_dead_link(holdings, page, address) {
+      links.any(row => row.record is :dead_link and row.address == address)
+    }
+  }
+
+  [first] + files + links
 }
 
 fn part_row(page: Capture, part: Part) -> Row {
