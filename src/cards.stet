@@ -42,7 +42,12 @@ pub fn card(nest: Nest, site: Str, is_selected: Bool, is_folded: Bool) {
     })
   })
 
-  ui.label("  {nest.page.date.written}", style: muted)
+  // A label would cut the offset off a long date in a narrow lane.
+  ui.row(() => {
+    ui.label("", width: :fixed(2))
+    ui.text(nest.page.date.written, style: muted, width: :fill)
+  })
+
   if is_folded { return }
 
   for part in nest.parts.first_items(max_parts_shown) { part_row(nest, part) }

@@ -71,7 +71,9 @@ const max_choices_shown = 8
 
 pub fn choose_lane(edit app: App, move: Move) {
   page = move.page
-  title = "Move {wording.short_address(app.site, page.address)} of {page.date.written}"
+
+  // The date goes first, since a long title is cut short.
+  title = "Move the {page.date.written} capture of {wording.short_address(app.site, page.address)}"
   question(edit app, title, "move  ↑↓ choose", (edit inner) => {
     height: ui.Length = :fixed(min(inner.lanes.size, max_choices_shown))
     lane = ui.list("lanes", inner.lanes.size, move.lane, height: height, index => {

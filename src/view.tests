@@ -50,6 +50,16 @@ test "a substitute is marked even if the card has no room for it" {
   expect desk.press("").contains("! and 2 more")
 }
 
+test "a long date is shown whole in a narrow lane, and beside a long address" {
+  date = "2001-03-04T10:20:30+02:00"
+  list = "address,date,kind,label,embeds\nhttp://a.org/{"long/".repeat(20)},{date},page,H,"
+  var desk = Desk.new(list, (80, 24))
+  lines = desk.press("n\rn{clear}2002-01-01\r").lines()
+  unsorted = lines.filter_map(line => line.split_text("│").get(1))
+  expect unsorted.map(cell => cell.trim()).join("").contains(date)
+  expect desk.press("m").lines().any(line => line.contains("Move") and line.contains(date))
+}
+
 fn Desk.lane_names(self) -> List<Text> { @app.lanes.map(lane => lane.name()) }
 
 test "editions are made, redated, deleted and brought back" {
@@ -95,6 +105,11 @@ fn Desk.with_editions(size: (Int, Int) = (100, 30)) -> Desk {
   var desk = Desk.new(size: size)
   _ = desk.press("n\rn{clear}2001-10-01\r")
   desk
+}
+
+test "a date with a time in UTC takes one line, even in a narrow lane" {
+  var desk = Desk.with_editions((80, 24))
+  expect desk.press("").contains("│ 1999-05-12T09:15:40Z")
 }
 
 fn Desk.labels(self, lane: Size) -> List<Text> { @app.lanes[lane].pages.map(page => page.label) }
