@@ -16,6 +16,10 @@ pub table sign(standing: Standing) -> Str {
   :gap        => "✗"
 }
 
+claim every one: Standing {
+  every other: Standing { one == other or sign(one) != sign(other) }
+}
+
 pub table color(standing: Standing) -> Style {
   :consistent => Style { color: :green }
   :substitute => Style { color: :yellow }
@@ -32,6 +36,21 @@ pub fn legend() {
 }
 
 pub fn card(nest: Nest, site: Str, is_selected: Bool, is_folded: Bool) {
+  claim ui.label(content: sign(nest.standing())) called
+  claim ui.text(content: nest.page.date.written) called
+
+  // **Substitutes are marked,** even on a card that's folded or has no room for them.
+  claim if nest.parts.any(part => part.standing() is :substitute) { ui.label(content: "!") called }
+  claim if not is_folded {
+    every at, part in nest.parts {
+      if at < max_parts_shown {
+        part_row(_, part) called
+      } else if part.standing() is :substitute {
+        any ui.label(content: line) returned _ { line.starts_with("  ! and ") }
+      }
+    }
+  }
+
   standing = nest.standing()
   ui.row(gap: 1, () => {
     ui.label(sign(standing), style: color(standing))
@@ -50,7 +69,12 @@ pub fn card(nest: Nest, site: Str, is_selected: Bool, is_folded: Bool) {
 
   if is_folded { return }
 
-  for part in nest.parts.first_items(max_parts_shown) { part_row(nest, part) }
+  for at, part in nest.parts.first_items(max_parts_shown) {
+    invariant every done in nest.parts[..at] { part_row(_, done) called }
+
+    part_row(nest, part)
+  }
+
   if nest.parts.size > max_parts_shown {
     rest = Nest { page: nest.page, parts: copy nest.parts[max_parts_shown..] }
     rest_standing = rest.standing()
@@ -61,6 +85,8 @@ pub fn card(nest: Nest, site: Str, is_selected: Bool, is_folded: Bool) {
 }
 
 fn part_row(nest: Nest, part: Part) {
+  claim any ui.label(content: line) returned _ { line.ends_with(sign(part.standing())) }
+
   standing = part.standing()
   note = match part.found {
     none => "gap"

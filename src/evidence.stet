@@ -15,13 +15,21 @@ pub fn for_part(archive: Archive, page: Capture, part: Part) -> Text {
 
 fn for_substitute(history: [Capture], page: Capture, file: Capture) -> Text {
   distance = "{wording.offset_from_page(page, file)} from the page"
-  own_best = consistency.best_capture(history, [page]) else panic("the file is in its history")
-  if consistency.fit(history, page, own_best) is :substitute {
-    "{distance}; no capture is consistent with it"
-  } else {
-    "{distance}; the capture of {own_best.date.written} is consistent with it, "
+  match consistent_capture(history, page) {
+    none => "{distance}; no capture is consistent with it"
+    some(other) => "{distance}; the capture of {other.date.written} is consistent with it, "
       + "but an edition holds only one"
   }
+}
+
+fn consistent_capture(history: [Capture], page: Capture) -> Capture? {
+  claim match result {
+    none => every file in history { not consistency.is_consistent(history, page, file) }
+    some(file) => history.has(file) and consistency.is_consistent(history, page, file)
+  }
+
+  own_best = try consistency.best_capture(history, [page])
+  if consistency.fit(history, page, own_best) is :substitute { none } else { own_best }
 }
 
 pub fn for_spread(spread: Spread) -> Text {

@@ -31,6 +31,8 @@ fn heading(text: Str) {
 
 // A line for the name and its timeline, and the explanation below.
 fn entry(standing: Standing, name: Str, note: Str, line: Str = "") {
+  claim ui.label(content: cards.sign(standing)) called and ui.text(content: name) called
+
   ui.column(width: :fill, () => {
     ui.row(gap: 1, () => {
       ui.label(cards.sign(standing), style: cards.color(standing))
@@ -64,6 +66,10 @@ pub fn page_sheet(edit app: App, page: Capture) {
 }
 
 fn page_facts(nest: Nest) {
+  claim any ui.text(content: line) returned _ {
+    line.starts_with("Captured {nest.page.date.written},")
+  }
+
   page = nest.page
   standing = nest.standing()
   verdict = match standing {
@@ -82,6 +88,12 @@ fn page_facts(nest: Nest) {
 }
 
 fn part_entry(app: App, page: Capture, part: Part, spread: Spread) {
+  // The file has its own mark, and its date as the list wrote it.
+  claim any entry(standing: mark, name: title) returned _ {
+    mark == part.standing()
+      and if part.found is some(found) { title.ends_with(found.capture.date.written) }
+  }
+
   standing = part.standing()
   date = part.found.map(found => "  {found.capture.date.written}") else ""
   name = "{wording.short_address(app.site, part.address)}{date}"
