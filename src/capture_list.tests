@@ -1,4 +1,4 @@
-import ./samples { Drawn, site }
+import ./samples { Drawn, list_of, site }
 
 const header = "address,date,kind,label,visit,embeds\n"
 
@@ -58,9 +58,7 @@ test "every row is in its address's history, once, whatever the order of the lis
   rows: List<(Bool, Drawn)>,
 ) {
   captures = rows.map(((is_a, drawn)) => drawn.to_capture(:image, if is_a { "a" } else { "b" }))
-  lines =
-    captures.map(one => "{one.address},{one.date.written},image,{one.label},{one.visit else ""},\n")
-  loaded = parse(header + lines.join(""))
+  loaded = parse(list_of(captures))
   for address in ["{site}a", "{site}b"] {
     var expected = List<Capture>()
     for one in captures.filter(one => one.address == address) { expected.push_unique(one) }

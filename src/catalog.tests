@@ -1,5 +1,5 @@
 import ./board { Board }
-import ./samples { capture, day }
+import ./samples { DrawnSite, capture, day }
 
 test "the catalog marks substitutes, lists what's missing, and escapes what it's given" {
   home = capture(:page, "", "20010102000000", "H", "v1", "a b <c>", links: "gone")
@@ -21,4 +21,59 @@ test "the catalog marks substitutes, lists what's missing, and escapes what it's
   expect page.contains("<td>/&lt;c&gt;</td><td></td><td><b>gap</b>")
   expect page.contains("<td>/&lt;c&gt;</td><td>never captured</td><td><div>/</div>")
   expect page.contains("<td>/gone</td><td>never captured</td><td><div>/</div>")
+}
+
+// Each row of the tables in some HTML, as the text of its cells with a | between them.
+fn table_rows(html: Str) -> List<Text> {
+  with_cells = html.split_text("<tr").filter(row => row.contains("<td>"))
+  with_cells.map(row => {
+    cells = row.split_text("<td>").list()[1..].map(cell => cell.cut_text("</td>").0)
+    cells.join("|").replace("↳ ", "")
+  })
+}
+
+fn missing_rows(archive: Archive, all: [Missing]) -> List<Text> {
+  all.map(missing => {
+    pages = missing.pages.map(page => "<div>{page.address}</div>").join("")
+    "{missing.address}|{Cause.of(archive, missing.address).text}|{pages}"
+  })
+}
+
+// What's in a survey and a nest is proved, so this only has to show that the page says the same.
+test "the catalog has each page, file, gap and dead link, with its own mark and date" (
+  drawn: DrawnSite,
+  is_left_out: [Bool; 3],
+) {
+  archive = Archive.new(drawn.captures())
+  var board = Board.new()
+  board.add_edition(day("2001-01-01"), "")
+  for at, page in archive.pages {
+    if not is_left_out[at] { board.place(page, day("2001-01-01")) }
+  }
+
+  report = Survey.of(archive, board.editions[day("2001-01-01")].value)
+  html = of(archive, "", report).text().replace("\n", "")
+  [_, contents, gaps, dead_links] = html.split_text("<h2").list() else panic("it has three parts")
+  expect table_rows(gaps) == missing_rows(archive, report.gaps)
+  expect table_rows(dead_links) == missing_rows(archive, report.dead_links)
+
+  sections = contents.split_text("<h3>").list()
+  expect sections.size == 1 + report.pages.size
+  for at, page in report.pages {
+    section = sections[1 + at]
+    nest = report.holdings.nest(archive, page)
+    expect section.starts_with("{page.address}</h3><p>Captured {page.date.written}. ")
+    expect section.contains("may never have existed together") == report.doubtful.has(page)
+    expect table_rows(section) == nest.parts.map(part => {
+      (mark, reason) = match part.found?.fit {
+        none => ("gap", "never captured")
+        some(:same_visit) => ("consistent", "from the same visit as the page")
+        some(:bracketed(pair)) =>
+          ("consistent", "identical on {pair.before.date.written} and {pair.after.date.written}")
+        some(:substitute) => ("substitute", evidence.for_part(archive, page, part))
+      }
+
+      "{part.address}|{part.found?.capture.date.written else ""}|<b>{mark}</b>: {reason}"
+    })
+  }
 }

@@ -1,13 +1,15 @@
 import ./board { Board }
-import ./samples { Drawn, capture, day }
+import ./samples { Drawn, DrawnSite, capture, day }
 
-// The manifest of an edition that has the latest capture of every page.
-fn manifest_of(archive: Archive) -> Text {
+// The survey of an edition that has the latest capture of every page.
+fn survey_of(archive: Archive) -> Survey {
   var board = Board.new()
   board.add_edition(day("2001-01-01"), "")
   for page in archive.pages { board.place(page, day("2001-01-01")) }
-  of(archive, Survey.of(archive, board.editions[day("2001-01-01")].value))
+  Survey.of(archive, board.editions[day("2001-01-01")].value)
 }
+
+fn manifest_of(archive: Archive) -> Text { of(archive, survey_of(archive)) }
 
 test "the manifest has each page, file, gap and dead link, with dates as the list wrote them" {
   archive = Archive.new([
@@ -58,4 +60,14 @@ test "the manifest keeps the spec's rules" (pages: [Drawn; 3], files: List<(Bool
       and twins.any(one => one.date.earliest > page.date.latest)
     expect is_bracketed or (row.visit is not none and row.visit == page.visit)
   }
+}
+
+test "the text reads back as the rows that are proved, whatever a label holds" (
+  drawn: DrawnSite,
+  label: Text,
+) {
+  archive = Archive.new(drawn.captures() + [capture(:page, "odd", "2001-01-01", "={label}.")])
+  report = survey_of(archive)
+  expect csv.decode<Row>(of(archive, report), ',')
+    == report.pages.flat_map(page => rows(archive, report.holdings, page))
 }

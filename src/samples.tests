@@ -31,7 +31,54 @@ pub fn day(written: Str) -> time.Date { time.Date.parse(written) else panic("{wr
 pub data Drawn { day: u8, hour: u8?, label: Bool, visit: Bool? }
 
 pub fn Drawn.to_capture(self, kind: Kind, path: Str, embeds: Str = "", links: Str = "") -> Capture {
-  time_of_day = if @hour is some(hour) { "T0{hour % 3}:00:00Z" } else { "" }
-  date = "2001-01-0{1 + @day % 7}{time_of_day}"
-  capture(kind, path, date, "{@label}", @visit.map(visit => "{visit}"), embeds, links)
+  capture(kind, path, @date(), "{@label}", @visit.map(visit => "{visit}"), embeds, links)
+}
+
+// A moment has three spellings, so that a test notices one that's been written out afresh.
+fn Drawn.date(self) -> Text {
+  day_of_month = 1 + @day % 7
+  hour = @hour else return "2001-01-0{day_of_month}"
+  match hour / 3 % 3 {
+    0 => "2001-01-0{day_of_month}T0{hour % 3}:00:00Z"
+    1 => "2001-01-0{day_of_month}T0{hour % 3 + 2}:00:00+02:00"
+    else => "2001010{day_of_month}0{hour % 3}0000"
+  }
+}
+
+const paths = ["p0", "p1", "p2", "f0", "f1", "f2", "lost"]
+
+data DrawnRow { drawn: Drawn, embeds: [u8; 3], links: [u8; 2] }
+
+// A generated site, with the pages p0 to p2 and some captures of the files f0 to f2. Any of them
+// may embed or link to any other, or to an address that was never captured.
+pub data DrawnSite { pages: [DrawnRow; 3], files: List<(u8, DrawnRow)> }
+
+fn some_paths(picks: [u8]) -> Text { picks.filter_map(pick => paths.get(pick % 10)).join(" ") }
+
+pub fn DrawnSite.captures(self) -> List<Capture> {
+  var all = List<Capture>()
+  for at, row in @pages {
+    all.push(row.drawn.to_capture(:page, "p{at}", some_paths(row.embeds), some_paths(row.links)))
+  }
+
+  for (pick, row) in @files {
+    file =
+      row.drawn.to_capture(:style, "f{pick % 3}", some_paths(row.embeds), some_paths(row.links))
+
+    // A list that has one capture twice, with different files, is refused.
+    if not all.any(one => one.identity() == file.identity()) { all.push(file) }
+  }
+
+  all
+}
+
+// Writes captures as the curator's list.
+pub fn list_of(captures: [Capture]) -> Text {
+  var list = "address,date,kind,label,visit,embeds,links\n"
+  for one in captures {
+    list.add("{one.address},{one.date.written},{one.kind.name},{one.label},{one.visit else ""},")
+    list.add("{one.embeds.join(" ")},{one.links.join(" ")}\n")
+  }
+
+  list
 }

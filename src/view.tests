@@ -1,6 +1,9 @@
 // A Session runs the view with no terminal.
 import system { FakeDisk }
 import ./capture_list
+import ./holdings { Nest, Part }
+import ./samples { DrawnSite, list_of }
+import ./survey
 import ./workspace { Workspace }
 
 with Fs, Disk, FileInfo, FileControl = FakeDisk.new()
@@ -165,11 +168,75 @@ test "whatever is typed, each page is in one lane, and the screen shows what's s
     unfiltered.find("")
     shown = unfiltered.lanes.flat_map(lane => lane.pages.map(page => page.label))
     expect shown.sorted() == desk.app.archive.pages.map(page => page.label).sorted()
+
+    // A fresh start has no surveys to reuse, so this would show a stale one.
+    archive = desk.app.archive.value
+    expect App.new(archive, Workspace.open(".", archive)).lanes.map(lane => lane.surveyed)
+      == desk.app.lanes.map(lane => lane.surveyed)
+  }
+}
+
+// Whether the screen has these pieces of text in this order, each on a line of its own.
+fn has_lines(screen: Str, expected: [Text]) -> Bool {
+  var next = 0
+  for line in screen.lines() {
+    if next < expected.size and line.contains(expected[next]) { next += 1 }
   }
 
-  // A fresh start has no surveys to reuse, so this would show a stale one.
-  expect Desk.new().app.lanes.map(lane => lane.surveyed)
-    == desk.app.lanes.map(lane => lane.surveyed)
+  next == expected.size
+}
+
+fn sign_of(part: Part) -> Str {
+  match part.found?.fit {
+    none => "✗"
+    some(:substitute) => "!"
+    some(:same_visit | :bracketed(_)) => "✓"
+  }
+}
+
+fn card_lines(nest: Nest) -> List<Text> {
+  signs = nest.parts.map(part => sign_of(part))
+  worst = ["!", "✗"].first_where(sign => signs.has(sign)) else "✓"
+  files = nest.parts.map(part => "{sign_of(part)} {part.address.trim_prefix(samples.site)} ")
+  ["{worst} /{nest.page.address.trim_prefix(samples.site)} ", nest.page.date.written] + files
+}
+
+fn path_of(address: Str) -> Str { address.trim_prefix("http://a.org") }
+
+// What's in a survey and a nest is proved, so this only has to show that the screen says the same.
+test "cards, sheets and the report have each file, gap and dead link, with its mark and date" (
+  drawn: DrawnSite,
+) {
+  var desk = Desk.new(list_of(drawn.captures()), (110, 60))
+  archive = copy desk.app.archive.value
+  expect has_lines(
+    desk.press(""),
+    archive.pages.flat_map(page => card_lines(Nest.alone(archive, page))),
+  )
+
+  screen = desk.press("n\r111{right}\x1b[H")
+  report = desk.app.lanes[1].surveyed?.survey else panic("it's an edition")
+  nests = report.pages.map(page => report.holdings.nest(archive, page))
+  expect nests.size == 3 and has_lines(screen, nests.flat_map(nest => card_lines(nest)))
+  for nest in nests {
+    files = nest.parts.map(part => {
+      "{sign_of(part)} {path_of(part.address)} {part.found?.capture.date.written else ""}"
+    })
+
+    links = survey.dead_links_of(nest, report.holdings).map(link => "✗ {path_of(link)} ")
+    expect has_lines(desk.press("\r"), ["Captured {nest.page.date.written},"] + files + links)
+    _ = desk.press("{escape}{down}")
+  }
+
+  expect has_lines(
+    desk.press("r"),
+    ["together: {report.doubtful.size}"]
+      + report.doubtful.map(page => "! {path_of(page.address)} ")
+      + ["Gaps: {report.gaps.size}"]
+      + report.gaps.map(gap => "✗ {path_of(gap.address)} ")
+      + ["Dead links: {report.dead_links.size}"]
+      + report.dead_links.map(link => "✗ {path_of(link.address)} "),
+  )
 }
 
 test "a page's sheet gives each file's date and the reason for its mark" {
