@@ -14,6 +14,9 @@ pub fn parse(text: Str) -> Archive {
     every read_row(_) returned row { result.history(row.address).has(Frozen.of(row)) }
   }
 
+  // No two pages have the same identity, which is how the lanes and the saved file know them.
+  claim if succeeds { have_own_identities(result.pages) }
+
   captures = read_rows(text) catch csv.ParseError(e) {
     fail BadList { line: e.line, reason: "{e.kind.message()}" }
   }
@@ -21,7 +24,14 @@ pub fn parse(text: Str) -> Archive {
   Archive.new(captures)
 }
 
+spec fn have_own_identities(captures: [Capture]) -> Bool {
+  every one in captures {
+    every other in captures { one == other or one.identity() != other.identity() }
+  }
+}
+
 fn read_rows(text: Str) -> List<Capture> {
+  claim if succeeds { have_own_identities(result) }
   claim if succeeds {
     every read_row(_) returned row { result.has(Frozen.of(row)) }
   }
@@ -37,6 +47,7 @@ fn read_rows(text: Str) -> List<Capture> {
   // Lists that were joined together repeat rows, and a repeat isn't a second capture.
   var captures = Map<Identity, Capture>()
   while reader.next() {
+    invariant every identity, capture in captures { capture.identity() == identity }
     invariant every read_row(_) returned row { captures.get(row.identity()) == Frozen.of(row) }
 
     capture = Frozen.of(read_row(reader))

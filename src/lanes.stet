@@ -48,12 +48,31 @@ fn mentions(page: Capture, word: Str) -> Bool {
 }
 
 fn unsorted_pages(archive: Archive, board: Board) -> List<Capture> {
+  // **One lane.** A page is listed as unsorted exactly when no edition has a page with its
+  // identity.
+  claim every page: Capture {
+    result.has(page)
+      == (archive.pages.has(page) and not any _, edition in board.editions {
+        has_identity(edition.pages.values(), page.identity())
+      })
+  }
+
   var sorted = Set<Identity>()
   for _, edition in board.editions {
-    for _, page in edition.pages { sorted.add(page.identity()) }
+    invariant every identity: Identity {
+      sorted.has(identity) == any date, done in board.editions {
+        not _rest.has(date) and has_identity(done.pages.values(), identity)
+      }
+    }
+
+    sorted.extend(edition.pages.map((_, page) => page.identity()))
   }
 
   archive.pages.filter(page => not sorted.has(page.identity()))
+}
+
+spec fn has_identity(pages: [Capture], identity: Identity) -> Bool {
+  pages.any(page => page.identity() == identity)
 }
 
 pub fn Lane.date(self) -> Date? { @surveyed?.date }

@@ -1,8 +1,8 @@
 // The board as a JSON file. It names each page, and leaves the facts about it to the list.
 import json { Json }
 import time { Date }
-import ./archive { Archive }
-import ./board { Board }
+import ./archive { Archive, Capture }
+import ./board { Board, Edition }
 
 data SavedPage { address: Text, date: Text, label: Text, visit: Text? = none }
 data SavedEdition { date: Date, title: Text, pages: List<SavedPage> }
@@ -12,18 +12,46 @@ SavedBoard is Json { is_saved = true }
 
 pub data BadBoard { reason: Text }
 
-pub fn encode(board: Board) -> Text {
-  editions = board.dates().map(date => {
-    edition = board.editions[date]
-    pages = edition.pages.map((address, page) => {
-      SavedPage { address, date: page.date.written, label: page.label, visit: page.visit }
-    })
+// **Dates are never altered.**
+spec fn names(named: SavedPage, page: Capture) -> Bool {
+  named.address == page.address
+    and named.date == page.date.written
+    and named.label == page.label
+    and named.visit == page.visit
+}
 
-    SavedEdition { date, title: edition.title, pages }
+// Whether it has the edition's title, and names its pages and no others.
+spec fn records(saved: SavedEdition, edition: Edition) -> Bool {
+  saved.title == edition.title
+    and (every _, page in edition.pages { saved.pages.any(named => names(named, page)) })
+    and every named in saved.pages {
+      edition.pages.get(named.address) is some(page) and names(named, page)
+    }
+}
+
+fn SavedEdition.of(date: Date, edition: Edition) -> SavedEdition {
+  claim result.date == date and records(result, edition)
+
+  pages = edition.pages.map((address, page) => {
+    SavedPage { address, date: page.date.written, label: page.label, visit: page.visit }
   })
 
-  json.pretty(json.encode(SavedBoard { editions }))
+  SavedEdition { date, title: edition.title, pages }
 }
+
+fn SavedBoard.of(board: Board) -> SavedBoard {
+  // **No sorting is lost.**
+  claim every date, _ in board.editions { result.editions.any(saved => saved.date == date) }
+  claim every saved in result.editions {
+    board.editions.get(saved.date) is some(edition) and records(saved, edition.value)
+  }
+
+  SavedBoard {
+    editions: board.dates().map(date => SavedEdition.of(date, board.editions[date].value)),
+  }
+}
+
+pub fn encode(board: Board) -> Text { json.pretty(json.encode(SavedBoard.of(board))) }
 
 // The file may have been edited, or the list changed. Whatever doesn't fit is refused, since the
 // next save would drop it.

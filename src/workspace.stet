@@ -11,6 +11,8 @@ pub type Workspace {
   pub readonly board: Frozen<Board>,
   steps: List<Frozen<Step>> = [],
 }
+  // **Saved first.** No method changes the board without a save that succeeds.
+  claim every method { identical(@board, old @board) or io.save returned _ }
 
 fn board_file(folder: Path) -> Path { "{folder}/editions.json" }
 
@@ -27,6 +29,7 @@ pub fn Workspace.open(folder: Path, archive: Archive) -> Workspace {
 fn Workspace.adopt(edit self, board: Frozen<Board>) {
   claim if succeeds { io.save returned _ and identical(@board, board) }
   claim if fails { identical(@board, old @board) }
+  claim before io.save(_, bytes, _) { bytes == saved.encode(board.value) }
 
   io.save(board_file(@folder), saved.encode(board.value))
   @board = board
