@@ -46,16 +46,40 @@ pub fn settle(archive: Archive, pages: Map<Text, Capture>) -> Map<Text, Capture>
   claim has_best_files(archive, pages, result)
 
   // Which pages need a file depends on which captures of the other files are held. So it chooses
-  // for the pages that need each file now, and does so again until that changes nothing.
+  // for the pages that need each file now, and does so again until what they embed stays the same.
   var held = copy pages, choices = Map<Text, Choice>()
   listed = pages.values()
   loop {
     invariant are_good_choices(archive, choices)
+    invariant every address, page in pages { held.get(address) == page }
 
     next = choose_all(archive, pages, users_by_file(listed, held), edit choices)
-    if next == held { return held }
+    if files_embed_the_same(pages, held, next) {
+      prove every address: Text { embeds.under(held, address) == embeds.under(next, address) }
+      prove every address: Text {
+        users_of(held, listed, address) == users_of(next, listed, address)
+      } by {
+        prove every page in listed {
+          embeds.needs(held, page, address) == embeds.needs(next, page, address)
+        } by {
+          embeds.same_needs(held, next, page, address)
+        }
+      }
+
+      return next
+    }
+
     held = next
   }
+}
+
+fn files_embed_the_same(
+  pages: Map<Text, Capture>,
+  before: Map<Text, Capture>,
+  after: Map<Text, Capture>,
+) -> Bool {
+  before.all((address, file) => pages.has(address) or file.embeds == embeds.under(after, address))
+    and after.all((address, file) => before.has(address) or file.embeds.is_empty())
 }
 
 // Returns the pages, and a capture of each of their files that has one.

@@ -19,6 +19,12 @@ pub spec fn needs(held: Map<Text, Capture>, page: Capture, address: Text) -> Boo
   any depth: Depth { embeds_at(held, page, address, depth.files) }
 }
 
+// What the held capture of this address embeds, if there is one.
+pub fn under(held: Map<Text, Capture>, address: Str) -> [Text] {
+  file = held.get(address) else return []
+  file.embeds
+}
+
 // A style sheet's images are one deeper than it is.
 pub data Embed { address: Text, depth: Size }
 
@@ -144,5 +150,45 @@ proof fn closed_has_needs(held: Map<Text, Capture>, page: Capture, seen: Set<Tex
     if embeds_at(held, page, address, depth.files) { seen.has(address) and address != page.address }
   } by {
     closed_has_depth(held, page, seen, address, depth.files)
+  }
+}
+
+// What a page needs depends only on what the held captures embed.
+pub proof fn same_needs(
+  one: Map<Text, Capture>,
+  other: Map<Text, Capture>,
+  page: Capture,
+  address: Text,
+) {
+  require every outer: Text { under(one, outer) == under(other, outer) }
+  claim needs(one, page, address) == needs(other, page, address)
+
+  prove every depth: Depth {
+    embeds_at(one, page, address, depth.files) == embeds_at(other, page, address, depth.files)
+  } by {
+    same_embeds_at(one, other, page, address, depth.files)
+  }
+}
+
+proof fn same_embeds_at(
+  one: Map<Text, Capture>,
+  other: Map<Text, Capture>,
+  page: Capture,
+  address: Text,
+  depth: Int,
+) {
+  require every outer: Text { under(one, outer) == under(other, outer) }
+  decreases depth
+  claim embeds_at(one, page, address, depth) == embeds_at(other, page, address, depth)
+
+  if depth > 0 {
+    prove every outer: Text {
+      embeds_at(one, page, outer, depth - 1) == embeds_at(other, page, outer, depth - 1)
+    } by {
+      same_embeds_at(one, other, page, outer, depth - 1)
+    }
+
+    prove every outer, file in one { under(other, outer) == file.embeds }
+    prove every outer, file in other { under(one, outer) == file.embeds }
   }
 }
