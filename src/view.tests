@@ -239,6 +239,22 @@ test "cards, sheets and the report have each file, gap and dead link, with its m
   )
 }
 
+test "wherever the screen shows a capture's date, it's the list's own spelling" {
+  (first, second) = ("20010304102030", "2001-03-05T10:20:30+02:00")
+  list = """
+    address,date,kind,label,visit,embeds
+    http://a.org/,{first},page,H1,v1,logo.gif
+    http://a.org/,{second},page,H2,v2,logo.gif
+    http://a.org/logo.gif,20010309000000,image,L,,
+    """
+  var desk = Desk.new(list, (120, 30))
+  expect desk.press("").contains("{first} http://a.org/")
+  expect desk.press("n\r11").contains("the capture of {first} back")
+  expect desk.press("\r").contains("Its capture of {first} is unsorted again.")
+  expect desk.press(right).contains("{second} http://a.org/")
+  expect desk.press("r").contains("from {second} to 20010309000000")
+}
+
 test "a page's sheet gives each file's date and the reason for its mark" {
   var desk = Desk.with_editions((160, 40))
   var screen = desk.press("{down}{down}\r")
