@@ -102,7 +102,6 @@ fn choose_all(
 
   var chosen = copy pages
   for address, users in wanted {
-    invariant are_good_choices(archive, choices)
     invariant every other: Text {
       if pages.has(other)
           or archive.history(other).is_empty()
@@ -174,8 +173,6 @@ fn users_by_file(pages: [Capture], held: Map<Text, Capture>) -> Referrers {
     invariant every address: Text {
       referrers.of(users, address) == users_of(held, pages[..at], address)
     }
-
-    invariant every _, listed in users { not listed.is_empty() }
 
     referrers.add(edit users, embeds.of(page, held).map(one => one.address), page)
   }

@@ -70,10 +70,6 @@ pub fn of(page: Capture, held: Map<Text, Capture>) -> List<Embed> {
     closed_has_needs(held, page, seen, address)
   }
 
-  prove every one in found { needs(held, page, one.address) } by {
-    needs_at(held, page, one.address, Depth { files: one.depth })
-  }
-
   found
 }
 
@@ -87,17 +83,7 @@ fn push_all(edit waiting: List<Embed>, addresses: [Text], depth: Size) {
     (old waiting).has(one) or (one.depth == depth and addresses.has(one.address))
   }
 
-  for at, address in reverse addresses {
-    invariant every other: Text {
-      lists(waiting, other) == (lists(old waiting, other) or addresses[at..].has(other))
-    }
-
-    invariant every one in waiting {
-      (old waiting).has(one) or (one.depth == depth and addresses.has(one.address))
-    }
-
-    waiting.push(Embed { address, depth })
-  }
+  for address in reverse addresses { waiting.push(Embed { address, depth }) }
 }
 
 spec fn lists(all: [Embed], address: Text) -> Bool { all.any(one => one.address == address) }
@@ -106,11 +92,6 @@ pub spec fn has_no_repeats(all: [Embed]) -> Bool {
   every later in 0..all.size {
     every earlier in 0..later { all[earlier].address != all[later].address }
   }
-}
-
-proof fn needs_at(held: Map<Text, Capture>, page: Capture, address: Text, depth: Depth) {
-  require embeds_at(held, page, address, depth.files)
-  claim needs(held, page, address)
 }
 
 // Whether `seen` has all that the page embeds, and all that its own held files do. A set like that

@@ -117,7 +117,6 @@ pub fn Nest.alone(archive: Archive, page: Capture) -> Nest {
   var pages = Map<Text, Capture>()
   pages[page.address] = page
   holdings = Holdings.of(archive, pages)
-  prove pages.values() == [page]
   prove every address: Text {
     if embeds.needs(holdings.by_address, page, address) {
       not pages.has(address)

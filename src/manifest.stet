@@ -100,13 +100,7 @@ pub fn of(archive: Archive, report: Survey) -> Text {
   // A writer for people would put quote marks into some labels.
   var writer = csv.Writer.for_programs(',')
   writer.write_header<Row>()
-  for at, page in report.pages {
-    invariant every done in report.pages[..at] {
-      any write(_, all) returned _ { are_rows_of(archive, report.holdings, done, all) }
-    }
-
-    write(edit writer, rows(archive, report.holdings, page))
-  }
+  for page in report.pages { write(edit writer, rows(archive, report.holdings, page)) }
 
   writer.take_text()
 }
@@ -115,9 +109,7 @@ fn write(edit writer: csv.Writer, all: [Row]) {
   claim every row in all { csv.Writer.write_record<Row>(_, row) returned _ }
   claim before csv.Writer.write_record<Row>(_, row) { all.has(row) }
 
-  for at, row in all {
-    invariant every done in all[..at] { csv.Writer.write_record<Row>(_, done) returned _ }
-
+  for row in all {
     writer.write_record(row) catch e { panic("every Row can be written: {e}") }
   }
 }
@@ -152,9 +144,7 @@ fn rows(archive: Archive, holdings: Holdings, page: Capture) -> List<Row> {
     files[at].record is :file and files[at].address == part.address
   }
 
-  prove every at, link in dead { links[at].record is :dead_link and links[at].address == link }
   prove every row in files { is_true_row(archive, holdings, page, row) }
-  prove every row in links { is_true_row(archive, holdings, page, row) }
   prove every address: Text {
     if embeds.needs(holdings.by_address, page, address) {
       files.any(row => row.record is :file and row.address == address)

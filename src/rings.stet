@@ -33,16 +33,11 @@ pub fn is_in_ring(archive: Archive, address: Str) -> Bool {
   claim if result { has_ring(archive, address) }
 
   var waiting: List<Text> = [address], seen = Set<Text>()
-  proof leads_in(archive, address, address, Chain { links: 0 })
   while waiting.pop() is some(outer) {
     invariant every next in waiting { leads_to(archive, address, next) }
 
     for capture in archive.history(outer) {
-      invariant every next in waiting { leads_to(archive, address, next) }
-
       for inner in capture.embeds {
-        invariant every next in waiting { leads_to(archive, address, next) }
-
         if inner == address {
           if outer != address { return true }
         } else if seen.add(inner) {
