@@ -128,6 +128,14 @@ test "a digit moves a page to that lane, and the next page takes its place" {
   expect desk.labels(1) == ["home-1", "times-1"] and desk.labels(0)[0] == "fares-1"
 }
 
+test "an undo that can't be saved, or a move to the page's own lane, leaves the page where it is" {
+  var desk = Desk.with_editions()
+  expect not desk.press("1{right}1").contains("Moved") and desk.labels(1) == ["home-1"]
+  Fs.free_bytes = 0
+  expect desk.press("u").contains("Not undone") and desk.labels(1) == ["home-1"]
+  expect Desk.new().labels(1) == ["home-1"]
+}
+
 test "m proposes the edition that's nearest in date" {
   var desk = Desk.new()
   expect desk.press("m").contains("Make an edition first")
