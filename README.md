@@ -58,12 +58,30 @@ It's CSV in UTF-8, with a row for each capture. Other columns are ignored.
 | `dead_link` | `left_out`, `never_captured` or `off_site` |
 
 ## What's proved
-- An edition holds at most one capture of any address, page or file, and every page in it is given that one. Bringing different spellings of an address to one is only tested.
-- No page is in two editions. Moving a page disturbs no other but the capture that it replaces, and filling an edition displaces none.
-- A file under a page is judged consistent exactly when it's from the same visit, or identical captures bracket the page's date with no different one between. Otherwise it's judged a substitute. Gathering an address's captures from the list, and showing that judgment on the screen and in the export, are only tested.
-- No capture of a file is consistent with more of the pages that it's chosen for than the chosen one. Finding those pages, and breaking ties, are only tested.
-- Reading a date keeps its text as written. That this text is what's shown, saved and exported is only tested.
-- A spread runs from the oldest to the newest of the captures that it's given.
-- The step that takes a change into use does so only after a save has succeeded. What the saved file holds is only tested.
+Each of these is proved for every input, and says where its proof stops.
 
-Everything else is only tested: reading the list, finding gaps and dead links, undo, the keys, and surviving a kill, a power cut or a second copy of the program. A list of 100,000 captures opens in about 2 seconds and takes about 250 MB.
+**The list**
+- Every row that's read is in its address's history, which is oldest first. An archive's histories have only the captures that it was made from. A date keeps its text as written, apart from spaces around it. Splitting the text into rows, reading the other cells, working out the moment that a date means, and bringing different spellings of an address to one are only tested.
+
+**Sorting**
+- An edition holds at most one capture of any address, page or file, and every page in it is given that one.
+- No page is in two editions. Moving a page disturbs no other but the capture that it replaces, and filling an edition displaces none.
+- The unsorted pages are exactly those that no edition has. Laying them out in lanes, and narrowing those by a search, are only tested.
+- The board in use changes only after a save has succeeded. The record that's saved names each edition's pages and no others, with their dates as written. Writing that as JSON and reading it back are only tested.
+
+**Files**
+- A page's nest lists every file that it embeds, at any depth, once, and no other.
+- A file is judged consistent exactly when it's from the same visit, or identical captures bracket the page's date with no different one between. Otherwise its standing is substitute, and so is its page's.
+- An edition holds just the files that its pages need and that were ever captured. Each is the best, ties included, for all of the pages that end up with it, given the captures of the other files. An unsorted page's are the best for it alone.
+- The one exception is a file in a ring, whose captures lead to another file and back, where there may be no best answer (NOTES.md). It's tested to be the best if each file in the ring embeds the same ones in every capture. That the choosing always comes to an end is only tested.
+- A spread runs from the oldest to the newest of the captures that it's given. An edition's covers all of its pages and files.
+
+**Reports and exports**
+- An edition's survey has every gap, every dead link and every page with a substitute, and gives no page one that it doesn't have. A gap is an address that was never captured. That a lane's survey is made again when its edition changes is only tested.
+- The CSV export has a row for each page of the survey, and for each of its files and dead links, and no others. A page's or a file's status is true, and its dates are as written. A dead link is `left_out` exactly when it was captured. Telling `never_captured` from `off_site`, `spread_seconds`, and turning the rows into text and saving it are only tested.
+- The HTML export is only tested, by comparing it with the survey on generated sites.
+
+**The screen**
+- A card draws its page's mark and its date as written. It draws each file that it has room for with that file's own mark, and shows `!` if any file is a substitute. A sheet's entry for a file has its own mark and date. The proofs stop at the text that's handed to the terminal library. That each card and sheet is given the right page and files, the layout, the report and the wording of the reasons are only tested.
+
+Everything else is only tested: undo, the keys, and surviving a kill, a power cut or a second copy of the program. That a fill is given only unsorted pages is checked on every call. A list of 100,000 captures opens in about 2 seconds and takes about 250 MB.
