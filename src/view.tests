@@ -341,3 +341,14 @@ test "no key does harm to an empty list" {
   _ = desk.press("\rm01zun2001-01-01\r{right}\rm0f\r{escape}r\r")
   expect desk.press("x").contains("Exported 1 edition")
 }
+
+test "an edition takes one capture of an address, and finds its files, however they're spelled" {
+  var desk = Desk.new("""
+    address,date,kind,label,visit,embeds
+    http://a.org/p?a|b,2001-01-01,page,A,v1,x[1].gif
+    http://a.org/p?a|b#é,2001-01-02,page,B,v1,
+    http://a.org/x%5B1%5D.gif,2001-01-01,image,X,v1,
+    """)
+  expect desk.press("n\r{right}f\r").contains("Added 1 page to")
+  expect desk.press("").contains("!0 ✗0")
+}
