@@ -26,6 +26,33 @@ test "a part of an address isn't one" {
   expect normalize(each("", "/a", "a.org/a", "http://")) is none
 }
 
+// These mean something in a URL, so a server can tell them from their escapes (RFC 3986).
+const delimiters = "!#$%&'()*+,/:;=?@\\"
+
+test "neither a fragment, nor escaping what isn't a delimiter, makes another address" (
+  picks: List<(u8, Bool)>,
+  fragment: List<u8>,
+) {
+  characters = ["é"] + List.filled_by(95, at => "%{(32 + at).hex(2)}".percent_decode() else "")
+  plain = characters.filter(character => not delimiters.contains(character))
+  var written = each("http://a.org/x", "http://a.org/?x")
+  var respelled = copy written
+  for (pick, is_escaped) in picks {
+    character = plain[pick % plain.size]
+    written.add(character)
+    respelled.add(
+      if is_escaped {
+        "%{character.bytes.map(byte => "{byte.hex(2)}").join("%")}"
+      } else {
+        character
+      }
+    )
+  }
+
+  tail = fragment.map(pick => characters[pick % characters.size]).join("")
+  expect normalize("{written}x") is some(address) and normalize("{respelled}x#{tail}x") == address
+}
+
 test "normalizing twice changes nothing more" (picks: List<u8>) {
   pieces = ["%", "2", "e", "E", "5", "41", "/", ".", "?", "#", "é", " "]
   tail = picks.map(pick => pieces[pick % pieces.size]).join("")
