@@ -4,6 +4,9 @@ import url
 const unreserved =
   ascii_set_where(c => c is 'a'..='z' | 'A'..='Z' | '0'..='9' | '-' | '.' | '_' | '~')
 
+// What RFC 3986 allows in a path or a query without an escape.
+const allowed = ascii_set_where(c => unreserved.has(c) or "!$%&'()*+,/:;=?@".bytes.has(c))
+
 // Returns none unless `written` is a whole address, with a scheme and a host.
 pub fn normalize(written: Str) -> Text? {
   resolved = try url.resolve(written, written)
@@ -27,8 +30,9 @@ table default_port(scheme: Str) -> u16? {
   else    => none
 }
 
-// Turns %7e into ~ and %c3 into %C3, which RFC 3986 says are the same.
-fn normalize_escapes(text: Str) -> Text {
+// Turns %7e into ~, %c3 into %C3 and | into %7C, which are the same to a server.
+fn normalize_escapes(written: Str) -> Text {
+  text = written.percent_encode(keep: allowed)
   if not text.has('%') { return text }
   var normal = ""
   for index, piece in text.split('%').list() {

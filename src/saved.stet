@@ -1,6 +1,7 @@
 // The board as a JSON file. It names each page, and leaves the facts about it to the list.
 import json { Json }
 import time { Date }
+import ./addresses
 import ./archive { Archive, Capture }
 import ./board { Board, Edition }
 
@@ -66,7 +67,8 @@ pub fn decode(bytes: [u8], archive: Archive) -> Board {
 
     for named in edition.pages {
       name = "the page {named.address} of {named.date}"
-      page = archive.history(named.address).first_where(capture => {
+      address = addresses.normalize(named.address) else named.address
+      page = archive.history(address).first_where(capture => {
         capture.date.written == named.date
           and capture.label == named.label
           and capture.visit == named.visit

@@ -52,3 +52,12 @@ test "a file that breaks a rule, or names a page that the list lacks, is refused
     and reason.ends_with("which isn't in the list")
   expect decode(each("", "[]", `{"editions":[],"more":1}`), sample_archive()) fails BadBoard { .. }
 }
+
+test "a page is found although an earlier version spelled its address another way" {
+  archive = Archive.new([capture(:page, "p?a%7Cb", "2001-01-01", "A")])
+  file = """
+    \{"editions": [\{"date": "2001-01-01", "title": "", "pages": [
+      \{"address": "http://a.org/p?a|b", "date": "2001-01-01", "label": "A"}]}]}
+    """
+  expect decode(file, archive).holds(day("2001-01-01"), archive.pages[0])
+}
