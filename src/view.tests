@@ -352,3 +352,13 @@ test "an edition takes one capture of an address, and finds its files, however t
   expect desk.press("n\r{right}f\r").contains("Added 1 page to")
   expect desk.press("").contains("!0 ✗0")
 }
+
+test "a reference that a browser would follow is no gap or dead link" {
+  var desk = Desk.new("""
+    address,date,kind,label,visit,embeds,links
+    http://a.org/,2001-01-01,page,H,v1,images\\logo.gif,10:30.html http:10:30.html
+    http://a.org/10:30.html,2001-01-01,page,T,v1,,
+    http://a.org/images/logo.gif,2001-01-01,image,L,v1,,
+    """)
+  expect desk.press("n\r{right}f\r").contains("!0 ✗0 0 dead links")
+}
