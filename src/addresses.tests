@@ -66,6 +66,33 @@ test "references are resolved, and those that need no capture are left out" {
     == ["http://a.org/news/logo.gif", "http://a.org/a.css", "http://b.org/", "http://[oops"]
 }
 
+test "a reference that names no scheme or host leads to its page's own site" (picks: List<u8>) {
+  pieces = ["a", "1", ":", "/", "\\", ".", "?", "#", "%", "=", "@", "[", "é", "\x01", "\x7f"]
+  start = each("1", "=", "_", ":", ".", "?", "/a", "\\a", "http:a")
+  reference = start + picks.map(pick => pieces[pick % pieces.size]).join("")
+  expect resolve_all("http://a.org/news/", reference) is [address]
+    and address.starts_with("http://a.org/")
+    and normalize(address) == address
+}
+
+// The answers are those of the WHATWG URL Standard.
+test "a reference leads where it does in a browser" {
+  (reference, address) = each(
+    (`..\a\b.gif?c\d`, "http://a.org/a/b.gif?c%5Cd"),
+    (`\\b.org\c`, "http://b.org/c"),
+    ("///b.org", "http://b.org/"),
+    ("HTTP:/a", "http://a.org/a"),
+    ("http:a:b", "http://a.org/news/a:b"),
+    ("http:", "http://a.org/news/today?1"),
+    ("#top", "http://a.org/news/today?1"),
+    ("?2", "http://a.org/news/today?2"),
+    ("https:b.org", "https://b.org/"),
+    ("ftp://b.org/c", "ftp://b.org/c"),
+    ("news:a.b", "news:a.b"),
+  )
+  expect resolve_all("http://a.org/news/today?1", reference) == [address]
+}
+
 expect origin("http://a.org:81/b/c") == "http://a.org:81" and origin("oops") == ""
 
 expect normalize("http://a.org/?%%34%31") == "http://a.org/?%2541"
