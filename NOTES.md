@@ -22,7 +22,8 @@
 - A page that's a frame in another is the edition's own capture of it, if the edition has one. A frame's links count as its page's.
 - A bracket's captures have to be strictly before and after the page. A date with no time is a whole day in UTC, so a capture on that day is on neither side. Spreads count it from midnight.
 - A blank or `-` visit is unknown, and matches no other. A blank or `-` label is refused.
-- Addresses are compared without their fragments, default ports, `.` and `..`, the case of the scheme and host, or needless percent escapes. A character that a URL can't hold, such as `|` or `[`, is the same as its escape, and is shown as that. A delimiter, such as `/` or `'`, isn't. `about:`, `data:`, `javascript:`, `mailto:` and `tel:` references are ignored, and one that can't be read is reported as a gap or a dead link.
+- Addresses are compared without their fragments, default ports, `.` and `..`, the case of the scheme and host, or needless percent escapes. A character that a URL can't hold, such as `|` or `[`, is the same as its escape, and is shown as that. A delimiter, such as `/` or `'`, isn't.
+- A reference is read as a browser reads it, so `images\logo.gif` is `images/logo.gif`. `about:`, `data:`, `javascript:`, `mailto:` and `tel:` references are ignored, and one whose host can't be read is reported as a gap or a dead link.
 - A link is dead if its edition doesn't hold the address, even if that's on another site.
 - A row that's repeated counts once. Any mistake in the list stops the program at the start, with its line.
 - No two editions have the same date. An edition's date only orders the lanes and guides `m` and `f`, and never limits what may go in.

@@ -6,6 +6,8 @@ const unreserved =
 
 // What RFC 3986 allows in a path or a query without an escape.
 const allowed = ascii_set_where(c => unreserved.has(c) or "!$%&'()*+,/:;=?@".bytes.has(c))
+const printable = ascii_set_where(c => c is '!'..='~')
+const slash = ascii_set_where(c => c == '/')
 
 // Returns none unless `written` is a whole address, with a scheme and a host.
 pub fn normalize(written: Str) -> Text? {
@@ -55,17 +57,39 @@ fn normalize_escapes(written: Str) -> Text {
 pub fn resolve_all(base: Str, references: Str) -> List<Text> {
   var found = Set<Text>()
   for reference in references.words() {
-    if needs_no_capture(reference) { continue }
-    whole = url.resolve(base, reference)
+    (scheme, rest) = split_scheme(reference)
+    if scheme is some("about" | "data" | "javascript" | "mailto" | "tel") { continue }
+    is_web = scheme is none | some("http" | "https")
+    whole = url.resolve(base, if is_web { as_browsers_read(base, scheme, rest) } else { reference })
     found.add(whole.map(address => normalize(address) else address) else reference)
   }
 
   found.keys()
 }
 
-fn needs_no_capture(reference: Str) -> Bool {
-  (scheme, some(_)) = reference.cut(':') else return false
-  scheme.lower_ascii() is "about" | "data" | "javascript" | "mailto" | "tel"
+// Returns the scheme in lowercase, and what follows it. 10:30.html has a colon, but no scheme.
+fn split_scheme(reference: Str) -> (Text?, Str) {
+  (name, some(rest)) = reference.cut(':') else return (none, reference)
+  is_scheme = name.bytes.first() is some('a'..='z' | 'A'..='Z')
+    and name.bytes.all(c => c is 'a'..='z' | 'A'..='Z' | '0'..='9' | '+' | '-' | '.')
+  if is_scheme { (name.lower_ascii(), rest) } else { (none, reference) }
+}
+
+// Old pages have references that browsers follow and RFC 3986 rejects, such as images\logo.gif and
+// http:news.html. This rewrites one so that both read it alike.
+fn as_browsers_read(base: Str, scheme: Text?, rest: Str) -> Text {
+  path_end = min(rest.find_or_end('?'), rest.find_or_end('#'))
+  path = rest[..path_end].replace(`\`, "/")
+  own_scheme = base.cut(':').0
+  start = if path.starts_with("//") or (scheme is some(other) and other != own_scheme) {
+    "{scheme else own_scheme}://{path.trim_start_chars(slash)}"
+  } else if path.is_empty() or path.starts_with("/") {
+    path
+  } else {
+    "./{path}"
+  }
+
+  "{start}{rest[path_end..]}".percent_encode(keep: printable)
 }
 
 // Returns the part before the path, such as http://example.org.
