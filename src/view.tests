@@ -362,3 +362,13 @@ test "a reference that a browser would follow is no gap or dead link" {
     """)
   expect desk.press("n\r{right}f\r").contains("!0 ✗0 0 dead links")
 }
+
+test "captures that are a year apart have a spread of a year" {
+  var desk = Desk.new("""
+    address,date,kind,label,embeds
+    http://a.org/,2001-01-01,page,H,logo.gif
+    http://a.org/logo.gif,2002-01-01,image,L,
+    """)
+  screen = desk.press("")
+  expect screen.contains("! / ↔ 1y ") and screen.contains("! logo.gif +1y ")
+}
