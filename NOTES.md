@@ -21,6 +21,7 @@
 - A page shares a file whether it embeds it directly or through the captures of other files that its edition holds. Either way the file is judged against the page's date. A style sheet or a frame is chosen for its own fit, whatever it embeds.
 - A page that's a frame in another is the edition's own capture of it, if the edition has one. A frame's links count as its page's.
 - A bracket's captures have to be strictly before and after the page. A date with no time is a whole day in UTC, so a capture on that day is on neither side. Spreads count it from midnight.
+- A spread is rounded down, and its months and years are the calendar's. Those, and the day of a page that `n`, `m` and `f` go by, are in UTC.
 - A blank or `-` visit is unknown, and matches no other. A blank or `-` label is refused.
 - Addresses are compared without their fragments, default ports, `.` and `..`, the case of the scheme and host, or needless percent escapes. A character that a URL can't hold, such as `|` or `[`, is the same as its escape, and is shown as that. A delimiter, such as `/` or `'`, isn't.
 - A reference is read as a browser reads it, so `images\logo.gif` is `images/logo.gif`. `about:`, `data:`, `javascript:`, `mailto:` and `tel:` references are ignored, and one whose host can't be read is reported as a gap or a dead link.

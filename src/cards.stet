@@ -57,7 +57,7 @@ pub fn card(nest: Nest, site: Str, is_selected: Bool, is_folded: Bool) {
     ui.row(width: :fill, gap: 1, style: Style { reverse: is_selected }, () => {
       name = wording.short_address(site, nest.page.address)
       ui.label(name, style: Style { bold: true }, width: :fill)
-      ui.label("↔ {wording.span(nest.spread().length())}")
+      ui.label("↔ {wording.length_of(nest.spread())}")
     })
   })
 

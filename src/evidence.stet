@@ -33,5 +33,5 @@ fn consistent_capture(history: [Capture], page: Capture) -> Capture? {
 }
 
 pub fn for_spread(spread: Spread) -> Text {
-  "{wording.span(spread.length())}, from {spread.oldest.date.written} to {spread.newest.date.written}"
+  "{wording.length_of(spread)}, from {spread.oldest.date.written} to {spread.newest.date.written}"
 }

@@ -156,7 +156,7 @@ fn edition_facts(report: Survey) {
 
 fn doubtful_entry(app: App, nest: Nest) {
   substitutes = nest.count(:substitute).with_noun("substitute", "substitutes")
-  note = "{substitutes}, spread {wording.span(nest.spread().length())}"
+  note = "{substitutes}, spread {wording.length_of(nest.spread())}"
   entry(:substitute, wording.short_address(app.site, nest.page.address), note)
 }
 

@@ -134,7 +134,7 @@ fn lane_summary(lane: Lane) {
   shown = if lane.pages.size < lane.total { "{lane.pages.size.with_commas()} of " } else { "" }
   pages = "{shown}{lane.total.with_noun("page", "pages")}"
   survey = lane.surveyed?.survey else return ui.label(pages)
-  spread = survey.spread.map(dates => " ↔ {wording.span(dates.length())}") else ""
+  spread = survey.spread.map(dates => " ↔ {wording.length_of(dates)}") else ""
   ui.label("{pages}{spread}")
   dead_links = survey.dead_links.size
   tallies: List<Run> = [
