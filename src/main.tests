@@ -101,6 +101,15 @@ test "an export writes each edition, and clears away only those that are gone" w
   })
 }
 
+test "an export leaves the curator's own file alone, although it's named for a date"
+    with scenarios {
+  with_machine(() => {
+    write_file("work/export/2026-12-01.csv", "my accounts")
+    press(start(), "n\rx", "Exported 1 edition")
+    expect read_file("work/export/2026-12-01.csv") == "my accounts"
+  })
+}
+
 test "an export that fails says so" with scenarios {
   with_machine(() => {
     write_file("work/export", "not a folder")
