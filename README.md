@@ -49,7 +49,7 @@ It's CSV in UTF-8, with a row for each capture. Other columns are ignored.
 | `visit` (optional) | A name for the crawl that made it |
 
 ## The export
-`x` writes `export/DATE.html` for people and `export/DATE.csv` for software, in your folder. It removes those of editions that no longer exist. The CSV's cells are exact, and aren't guarded against a spreadsheet's formulas. Its rows are:
+`x` writes `export/DATE.html` for people and `export/DATE.csv` for software, in your folder. It removes those of editions that no longer exist. A file that doesn't begin as an export does is left alone, and if it has an edition's name nothing is exported until you move it. The CSV's cells are exact, and aren't guarded against a spreadsheet's formulas. Its rows are:
 
 | `record` | `status` |
 |-|-|

@@ -1,4 +1,5 @@
 // The state of the interface, and what the curator can do to it.
+import io
 import time { Date }
 import ./archive { Archive, Capture }
 import ./board { Board, days_apart }
@@ -206,7 +207,11 @@ pub fn App.finish_fill(edit self, fill: Fill) {
 pub fn App.export_all(edit self) {
   folder = @workspace.folder
   export.write_all(folder, @archive.value, @lanes) catch e {
-    return @warn("The export didn't finish: {e}")
+    return @warn(match e {
+      export.InTheWay(file) =>
+        "Not exported: export/{file.name} isn't from an export. Move it away."
+      io.Error(problem) => "The export didn't finish: {problem}"
+    })
   }
 
   count = (@lanes.size - 1).with_noun("edition", "editions")

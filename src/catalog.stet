@@ -1,6 +1,7 @@
 // An edition as a web page, for people: its contents, and then its gaps and dead links. Addresses
 // aren't links, since they'd lead a reader to the live site and not to the capture.
 import markup
+import time { Date }
 import ./archive { Archive, Capture }
 import ./evidence
 import ./holdings { Nest, Part }
@@ -32,6 +33,10 @@ pub fn of(archive: Archive, name: Str, report: Survey) -> Html {
     </html>
 
     """
+}
+
+pub fn is_start(bytes: [u8], date: Date) -> Bool {
+  bytes.starts_with("<!doctype html>") and bytes.find_bytes("<title>Edition {date}") is not none
 }
 
 fn page_section(archive: Archive, nest: Nest) -> Html {

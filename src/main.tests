@@ -105,8 +105,11 @@ test "an export leaves the curator's own file alone, although it's named for a d
     with scenarios {
   with_machine(() => {
     write_file("work/export/2026-12-01.csv", "my accounts")
-    press(start(), "n\rx", "Exported 1 edition")
+    process = start()
+    press(process, "n\rx", "Exported 1 edition")
     expect read_file("work/export/2026-12-01.csv") == "my accounts"
+    write_file("work/export/2001-03-04.html", "my essay")
+    press(process, "x", "Not exported: export/2001-03-04.html isn't from an export. Move it away.")
   })
 }
 

@@ -105,6 +105,8 @@ pub fn of(archive: Archive, report: Survey) -> Text {
   writer.take_text()
 }
 
+pub fn is_start(bytes: [u8]) -> Bool { bytes.starts_with("record,page,address,status,date,") }
+
 fn write(edit writer: csv.Writer, all: [Row]) {
   claim every row in all { csv.Writer.write_record<Row>(_, row) returned _ }
   claim before csv.Writer.write_record<Row>(_, row) { all.has(row) }
