@@ -89,8 +89,8 @@ test "a ring that has no best answer still gets one, and what's under it is the 
 
 // Each page reaches last.css by a longer chain of imports than the one before. So each round finds
 // one more of them, which changes the capture that's nearest.
-test "a file that's in no ring is chosen again as often as it takes" {
-  var captures = List<Capture>()
+test "a file is chosen again as often as it takes, even in a ring that no choice changes" {
+  var captures: List<Capture> = [capture(:style, "ring.css", "2000-01-01", "R", embeds: "last.css")]
   for length in 0..=20 {
     date = "{2000 + 2 * length}-01-01"
     var next = "last.css"
@@ -102,8 +102,9 @@ test "a file that's in no ring is chosen again as often as it takes" {
     captures.push(capture(:page, "{length}", date, "P", embeds: next))
   }
 
+  embeds = each("last.css", "ring.css")
   for year in 2000..=2040 {
-    captures.push(capture(:style, "last.css", "{year}-01-01", "{year}", embeds: "last.css"))
+    captures.push(capture(:style, "last.css", "{year}-01-01", "{year}", embeds: embeds))
   }
 
   expect holdings_of(Archive.new(captures)).by_address["{site}last.css"].label == "2020"
