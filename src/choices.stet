@@ -11,15 +11,18 @@ pub spec fn users_of(held: Map<Text, Capture>, pages: [Capture], address: Text) 
 }
 
 // Files in a ring can each be the reason for the other's users, so there may be no best answer.
+// That's an excuse only if taking the best capture would change what the file embeds.
 pub spec fn is_good_choice(
   archive: Archive,
   address: Text,
   users: [Capture],
   file: Capture,
 ) -> Bool {
-  archive.history(address).has(file)
-    and (consistency.is_best(archive.history(address), users, file)
-      or rings.has_ring(archive, address))
+  history = archive.history(address)
+  history.has(file) and any best in history {
+    consistency.is_best(history, users, best)
+      and (file == best or (rings.has_ring(archive, address) and file.embeds != best.embeds))
+  }
 }
 
 // **The best there is.** An edition holds just the files that its pages need and that were ever
