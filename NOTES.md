@@ -2,7 +2,7 @@
 
 ## Open questions about the spec
 - **Does "at most one capture of any address" cover images and style sheets?** We take it to. Pages in one edition then share one capture of a file, so a page can get a substitute although a consistent capture exists.
-- **Which capture is best if files embed each other in a ring?** The choice of each then decides which pages need the other, and there may be no answer in which both are the best. A file in a ring keeps its capture once that has been changed 8 times, even if an answer exists. Its marks are still true.
+- **Which capture is best if files embed each other in a ring?** The choice of each then decides which pages need the other, and there may be no answer in which both are the best. Once what a file in a ring embeds has been changed 8 times, it takes no capture that would change that again, even if an answer exists. Its marks are still true.
 - **Is a bracket enough if a different capture lies inside it?** The spec says "only if". We say no: A, B, A shows that the file changed, so the two As vouch for nothing between them.
 - **Does a capture count as "from the same visit" if it's identical to one that is?** We say no, as the spec's words do.
 - **What is a content label?** We take it to be a digest or any other name for the bytes. Two captures of an address are identical if their labels are equal.

@@ -73,7 +73,7 @@ Each of these is proved for every input, and says where its proof stops.
 - A page's nest lists every file that it embeds, at any depth, once, and no other.
 - A file is judged consistent exactly when it's from the same visit, or identical captures bracket the page's date with no different one between. Otherwise its standing is substitute, and so is its page's.
 - An edition holds just the files that its pages need and that were ever captured. Each is the best, ties included, for all of the pages that end up with it, given the captures of the other files. An unsorted page's are the best for it alone.
-- The one exception is a file in a ring, whose captures lead to another file and back, where there may be no best answer (NOTES.md). It's tested to be the best if each file in the ring embeds the same ones in every capture. That the choosing always comes to an end is only tested.
+- The one exception is a file in a ring, whose captures lead to another file and back, where there may be no best answer (NOTES.md). Even that is the best, unless the best capture has a different list of embedded files from the one that's held. That the choosing always comes to an end is only tested.
 - A spread runs from the oldest to the newest of the captures that it's given. An edition's covers all of its pages and files.
 
 **Reports and exports**

@@ -129,11 +129,11 @@ spec fn are_good_choices(archive: Archive, choices: Map<Text, Choice>) -> Bool {
   }
 }
 
-// A file's capture, the pages that it was chosen for, and how many times it has been changed.
+// A file's capture, the pages that it was chosen for, and how often what it embeds has changed.
 data Choice { capture: Capture, users: List<Capture>, changes: Size }
 
-// Files in a ring can overturn each other's choices forever, so each may change only this often.
-// Any other file stops changing once those above it have.
+// Files in a ring can overturn each other's choices forever, so each may change what it embeds
+// only this often. Any other file stops changing once those above it have.
 const max_changes_in_ring = 8
 
 // Returns the capture of a file for these users, and notes it in `choices` for the next round.
@@ -148,19 +148,21 @@ fn choose(
   claim are_good_choices(archive, choices)
   claim is_good_choice(archive, address, users, result)
 
-  if choices.get(address) is some(earlier) {
-    if earlier.users == users { return earlier.capture }
-    if earlier.changes >= max_changes_in_ring and rings.is_in_ring(archive, address) {
-      return earlier.capture
+  earlier: read Choice? = choices.get(address)
+  if earlier is some(choice) and choice.users == users { return choice.capture }
+  best = consistency.best_capture(archive.history(address), users)
+    else panic("only files that were captured are chosen")
+  var changes = earlier?.changes else 0
+  if earlier is some(choice) and choice.capture.embeds != best.embeds {
+    if changes >= max_changes_in_ring and rings.is_in_ring(archive, address) {
+      return choice.capture
     }
+
+    changes += 1
   }
 
-  capture = consistency.best_capture(archive.history(address), users)
-    else panic("only files that were captured are chosen")
-  changes =
-    choices.get(address).map(earlier => earlier.changes + Int(earlier.capture != capture)) else 0
-  choices[address] = Choice { capture, users, changes }
-  capture
+  choices[address] = Choice { capture: best, users, changes }
+  best
 }
 
 // Returns each address that the pages need if these captures are held, with those that need it.
