@@ -1,6 +1,8 @@
+import bytes
 import sim
 import system { FakeDisk }
-import ./samples { day }
+import ./archive { Capture }
+import ./samples { capture, day }
 
 with Fs, Disk, FileInfo, FileControl = FakeDisk.new()
 
@@ -43,4 +45,21 @@ test "on a failing disk, a commit that succeeds is kept, and one that fails dama
 
   Disk.restart(Sim.below(9))
   expect reopen().board == workspace.board or reopen().board.value == second
+}
+
+fn page(path: Str) -> Capture { capture(:page, path, "2001-01-01", "P") }
+
+// The memory that's kept to undo the last commit.
+fn undo_size(workspace: Workspace) -> Int {
+  bytes.memory_size(workspace.steps[workspace.steps.size - 1]) else panic("it can be measured")
+}
+
+test "a move into a large edition keeps little memory for undo" {
+  var workspace = reopen()
+  var board = board_of(["2001-01-01"])
+  board.fill(day("2001-01-01"), List.filled_by(1000, at => page("{at}")))
+  workspace.commit(copy board, "filled")
+  board.place(page("new"), day("2001-01-01"))
+  workspace.commit(board, "moved")
+  expect undo_size(workspace) < 2000
 }
