@@ -63,3 +63,39 @@ test "a move into a large edition keeps little memory for undo" {
   workspace.commit(board, "moved")
   expect undo_size(workspace) < 2000
 }
+
+type Edit = add | remove | revise | place | unsort | fill
+
+test "undo brings back each earlier board, and keeps memory only for the pages that moved" (
+  edits: List<(Edit, u8, u8)>,
+) {
+  dates = [day("2001-01-01"), day("2002-01-01"), day("2003-01-01")]
+  pages = List.filled_by(40, at => capture(:page, "{at % 30}", "2001-01-01", "{at}"))
+  var workspace = reopen(), earlier = List<Board>()
+  var board = board_of(["2001-01-01"])
+  board.fill(dates[0], pages)
+  workspace.commit(copy board, "")
+  for (change, lane, pick) in edits {
+    before = copy board
+    date = dates[lane % 3]
+    if change is not (:add | :unsort) and not board.editions.has(date) { continue }
+    match change {
+      :add => board.add_edition(date, "{pick}") catch _ {}
+      :remove => board.remove_edition(date)
+      :revise => board.revise_edition(date, dates[pick % 3], "{pick}") catch _ {}
+      :place => board.place(pages[pick % 40], date)
+      :unsort => board.unsort(pages[pick % 40])
+      :fill => board.fill(date, pages.filter(one => board.is_unsorted(one)))
+    }
+
+    workspace.commit(copy board, "")
+    moved = pages.count(one => dates.any(at => board.holds(at, one) != before.holds(at, one)))
+    expect undo_size(workspace) < 1000 * (1 + moved)
+    earlier.push(before)
+  }
+
+  for expected in reverse earlier {
+    _ = workspace.undo()
+    expect workspace.board.value == expected
+  }
+}
