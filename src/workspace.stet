@@ -1,10 +1,11 @@
-// The board as it's kept in the curator's folder, with the earlier boards that undo goes back to.
+// The board as it's kept in the curator's folder, with the changes that undo takes back.
 import io
 import ./archive { Archive }
 import ./board { Board }
+import ./changes { Change }
 import ./saved
 
-data Step { before: Frozen<Board>, description: Text }
+data Step { changes: List<Change>, description: Text }
 
 pub type Workspace {
   pub readonly folder: Path,
@@ -36,7 +37,7 @@ fn Workspace.adopt(edit self, board: Frozen<Board>) {
 }
 
 pub fn Workspace.commit(edit self, take board: Board, description: Str) {
-  step = Step { before: @board, description }
+  step = Step { changes: changes.between(@board.value, board), description }
   @adopt(Frozen.of(board))
   @steps.push(Frozen.of(step))
 }
@@ -44,7 +45,7 @@ pub fn Workspace.commit(edit self, take board: Board, description: Str) {
 // Takes back the last commit and returns its description, or none if there's none left.
 pub fn Workspace.undo(edit self) -> Text? {
   step = try @steps.last()
-  @adopt(step.before)
+  @adopt(Frozen.of(changes.revert(@board.value, step.changes)))
   _ = @steps.pop()
   step.description
 }
