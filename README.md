@@ -65,7 +65,7 @@ Each of these is proved for every input, and says where its proof stops.
 
 **Sorting**
 - An edition holds at most one capture of any address, page or file, and every page in it is given that one.
-- No page is in two editions. Moving a page disturbs no other but the capture that it replaces, and filling an edition displaces none.
+- No page is in two editions. Moving a page disturbs no other but the capture that it replaces, and filling an edition displaces none. A fill gives the edition each address that it's offered, and no page that it isn't. Picking the nearest captures to offer is only tested.
 - The unsorted pages are exactly those that no edition has. Laying them out in lanes, and narrowing those by a search, are only tested.
 - The board in use changes only after a save has succeeded. The record that's saved names each edition's pages and no others, with their dates as written. Writing that as JSON and reading it back are only tested.
 

@@ -106,8 +106,23 @@ pub fn Board.fill(edit self, date: Date, pages: [Capture]) {
     }
   }
 
+  // The edition ends up with each of their addresses, and gains no page but these.
+  claim every page in pages { @editions[date].pages.has(page.address) }
+  claim every any_date: Date {
+    every page: Capture {
+      if @holds(any_date, page) {
+        (old self).holds(any_date, page) or (any_date == date and pages.has(page))
+      }
+    }
+  }
+
   var filled = copy @editions[date].pages
-  for page in pages {
+  for at, page in pages {
+    invariant every done in pages[..at] { filled.has(done.address) }
+    invariant every address, held in filled {
+      @editions[date].pages.get(address) == held or pages.has(held)
+    }
+
     invariant every address, held in @editions[date].pages { filled.get(address) == held }
     invariant every address, held in filled {
       held.address == address and every other_date, other in @editions {
