@@ -36,11 +36,11 @@ The first argument is the list of captures. The second is a folder for your work
 | `z`, `u`, `q` | Fold the files away, undo, quit |
 
 ## The list
-It's CSV in UTF-8, with a row for each capture. Other columns are ignored.
+It's CSV in UTF-8, with a row for each capture. Other columns are ignored, but no two may have the same name.
 
 | Column | What it holds |
 |-|-|
-| `address` | A whole URL |
+| `address` | A whole URL, with its host in ASCII: `xn--mnchen-3ya.de` for `münchen.de` |
 | `date` | `2001-03-04`, `2001-03-04T10:20:30Z` with any offset, or `20010304102030` in UTC |
 | `kind` | `page`, `image`, `style` or `other`. Only pages are moved into editions, so list a PDF that readers open as a page |
 | `label` | A digest or another name for the content. Captures of an address are identical if their labels are equal |
@@ -61,11 +61,11 @@ It's CSV in UTF-8, with a row for each capture. Other columns are ignored.
 Each of these is proved for every input, and says where its proof stops.
 
 **The list**
-- Every row that's read is in its address's history, which is oldest first. An archive's histories have only the captures that it was made from. A date keeps its text as written, apart from spaces around it. Splitting the text into rows, reading the other cells, working out the moment that a date means, and bringing different spellings of an address to one are only tested.
+- Every row that's read is in its address's history, which is oldest first. An archive's histories have only the captures that it was made from. A date keeps its text as written, apart from spaces around it. Splitting the text into rows, reading the other cells, working out the moment that a date means, resolving a page's references, and bringing different spellings of an address to one are only tested.
 
 **Sorting**
 - An edition holds at most one capture of any address, page or file, and every page in it is given that one.
-- No page is in two editions. Moving a page disturbs no other but the capture that it replaces, and filling an edition displaces none. A fill gives the edition each address that it's offered, and no page that it isn't. Picking the nearest captures to offer is only tested.
+- No page is sorted into two editions, though another may hold it as a frame. Moving a page disturbs no other but the capture that it replaces, and filling an edition displaces none. A fill gives the edition each address that it's offered, and no page that it isn't. Picking the nearest captures to offer is only tested.
 - The unsorted pages are exactly those that no edition has. Laying them out in lanes, and narrowing those by a search, are only tested.
 - The board in use changes only after a save has succeeded. The record that's saved names each edition's pages and no others, with their dates as written. Writing that as JSON and reading it back are only tested.
 
@@ -84,4 +84,4 @@ Each of these is proved for every input, and says where its proof stops.
 **The screen**
 - A card draws its page's mark and its date as written. Unless it's folded, it draws each file that it has room for with that file's own mark. It shows `!` if any file is a substitute. A sheet's entry for a file has its own mark and date. The proofs stop at the text that's handed to the terminal library. That each card and sheet is given the right page and files, the layout, the report and the wording of the reasons are only tested.
 
-Everything else is only tested: undo, the keys, and surviving a kill, a power cut or a second copy of the program. That a fill is given only unsorted pages is checked on every call. A list of 100,000 captures opens in about 2 seconds and takes about 250 MB.
+Everything else is only tested: undo, the keys, the wording of a spread, which files an export replaces or removes, and surviving a kill, a power cut or a second copy of the program. That a fill is given only unsorted pages is checked on every call. A list of 100,000 captures opens in about 2 seconds and takes about 250 MB.
