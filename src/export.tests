@@ -28,3 +28,14 @@ test "an export replaces and removes what earlier ones wrote" (title: Text) {
   expect io.list_names("export") == ["2001-01-01.csv", "2001-01-01.html"]
   expect io.read_text("export/2001-01-01.html").contains("Renamed")
 }
+
+test "a file that only begins a little like an export is left alone" {
+  (name, contents) = each(
+    ("2002-01-01.csv", "record,page,address,status,date,"),
+    ("2002-01-01.html", "<!doctype html>\n<title>Edition 2002-01-01: my notes</title>"),
+  )
+  io.make_folders("export")
+  io.save("export/{name}", contents)
+  export([])
+  expect io.read_text("export/{name}") == contents
+}
