@@ -9,15 +9,20 @@ import ./survey { Cause, Missing, Survey }
 
 const style: Html = embed "catalog_style.html"
 
+// Earlier exports are known by this, so if it changes they'll no longer be replaced or removed.
+const opening: Html = """
+  <!doctype html>
+  <html lang="en">
+  <meta charset="utf-8">
+  <meta name="viewport" content="width=device-width">
+  """
+
 pub fn of(archive: Archive, name: Str, report: Survey) -> Html {
   spread =
     report.spread.map(dates => " The dates spread over {evidence.for_spread(dates)}.") else ""
   pages = report.pages.map(page => page_section(archive, report.holdings.nest(archive, page)))
   """
-    <!doctype html>
-    <html lang="en">
-    <meta charset="utf-8">
-    <meta name="viewport" content="width=device-width">
+    {opening}
     <title>Edition {name}</title>
     {style}
     <h1>Edition {name}</h1>
@@ -36,7 +41,7 @@ pub fn of(archive: Archive, name: Str, report: Survey) -> Html {
 }
 
 pub fn is_start(bytes: [u8], date: Date) -> Bool {
-  bytes.starts_with("<!doctype html>") and bytes.find_bytes("<title>Edition {date}") is not none
+  bytes.starts_with("{opening.text()}\n<title>Edition {date}")
 }
 
 fn page_section(archive: Archive, nest: Nest) -> Html {

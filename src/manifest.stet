@@ -105,7 +105,13 @@ pub fn of(archive: Archive, report: Survey) -> Text {
   writer.take_text()
 }
 
-pub fn is_start(bytes: [u8]) -> Bool { bytes.starts_with("record,page,address,status,date,") }
+// Earlier exports are known by their header row, so if that changes they'll no longer be replaced
+// or removed.
+pub fn is_start(bytes: [u8]) -> Bool {
+  var writer = csv.Writer.for_programs(',')
+  writer.write_header<Row>()
+  bytes.starts_with(writer.take_text())
+}
 
 fn write(edit writer: csv.Writer, all: [Row]) {
   claim every row in all { csv.Writer.write_record<Row>(_, row) returned _ }
