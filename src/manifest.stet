@@ -153,6 +153,8 @@ fn rows(archive: Archive, holdings: Holdings, page: Capture) -> List<Row> {
   }
 
   prove every row in files { is_true_row(archive, holdings, page, row) }
+
+  // No file is left out, and no dead link.
   prove every address: Text {
     if embeds.needs(holdings.by_address, page, address) {
       files.any(row => row.record is :file and row.address == address)
