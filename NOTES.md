@@ -1,40 +1,39 @@
 # Notes
 
 ## Open questions about the spec
-- **Does "at most one capture of any address" cover images and style sheets?** We take it to. Pages in one edition then share one capture of a file, so a page can get a substitute although a consistent capture exists.
-- **Which capture is best if files embed each other in a ring?** The choice of each then decides which pages need the other, and there may be no answer in which both are the best. Once what a file in a ring embeds has been changed 8 times, it takes no capture that would change that again, even if an answer exists. Its marks are still true.
-- **Is a bracket enough if a different capture lies inside it?** The spec says "only if". We say no: A, B, A shows that the file changed, so the two As vouch for nothing between them.
-- **Does a capture count as "from the same visit" if it's identical to one that is?** We say no, as the spec's words do.
-- **What is a content label?** We take it to be a digest or any other name for the bytes. Two captures of an address are identical if their labels are equal.
-- **Are `http:` and `https:`, or `www.` and no `www.`, one address?** We keep them apart, since they can serve different content.
 - **Where does the site end?** We take it to be every scheme and host that has a capture in the list. So a link to `https://a.org/` is "outside the site" if only `http://a.org/` was captured, and one captured advert brings its host inside. The curator could name the site's hosts instead.
-- **Do lists have hosts that aren't ASCII?** We take them not to. `http://münchen.de/` is refused as an address, and as a reference it's a gap or a dead link even if its `xn--` form was captured. Matching the two needs an IDNA library.
 - **Should a list with no `links` column be accepted?** We accept it, since the spec's list has no links. Its editions then report 0 dead links, as they do if the column's name is misspelled. They could say "not checked" instead.
-- **Will the CSV export be opened in a spreadsheet?** We take it to be for software, so a label or a visit such as `=1+1` is written exactly, and a spreadsheet would run it. Guarding those cells would put a `'` before them. No address can start a formula.
 
 ## Rules that must always hold
 1. An edition never holds two captures of one address, whether that's a page or a file.
 2. A file is called consistent with a page only if it came from the same visit, or identical captures bracket the page's date.
 3. Every other file is marked as a substitute, on the screen and in the export.
 4. A capture's date is shown, saved and exported exactly as the list gave it.
-5. Each file's capture is the best there is for all of the pages that end up with it, unless the file is in a ring (see above). No gap or dead link goes unreported.
+5. Each file's capture is the best there is for all of the pages that end up with it, unless the file is in a ring (see below). No gap or dead link goes unreported.
 6. The curator's sorting is never lost: every page is in exactly one lane, and a change that's on the screen has been saved.
 7. An export replaces or removes only a file that begins as an export does.
 
 ## Other rules
+- Pages in one edition share one capture of a file, so a page can get a substitute although a consistent capture exists.
 - The best capture of a file is the one that's consistent with the most pages that share it. A tie goes to the one that's nearest to its farthest page, and then to the oldest. An unsorted page shares with no other.
 - A page shares a file whether it embeds it directly or through the captures of other files that its edition holds. Either way the file is judged against the page's date. A style sheet or a frame is chosen for its own fit, whatever it embeds.
+- If files embed each other in a ring, there may be no choice in which each is the best. Once what a file in a ring embeds has been changed 8 times, it takes no capture that would change that again, even if such a choice exists. Its marks are still true.
 - A page that's a frame in another is the edition's own capture of it, if the edition has one. Otherwise it's chosen as any file is, whichever lane it's in. A frame's links count as its page's.
+- Identical captures are no bracket if a different one lies between them, as in A, B, A.
+- A capture isn't from a visit just because it's identical to one that is.
 - A bracket's captures have to be strictly before and after the page. A date with no time is a whole day in UTC, so a capture on that day is on neither side. Spreads count it from midnight.
 - A spread is rounded down, and its months and years are the calendar's. Those, and the day of a page that `n`, `m` and `f` go by, are in UTC.
 - A blank or `-` visit is unknown, and matches no other. A blank or `-` label is refused.
 - Addresses are compared without their fragments, default ports, `.` and `..`, the case of the scheme and host, or needless percent escapes. A character that a URL can't hold, such as `|` or `[`, is the same as its escape, and is shown as that. A delimiter, such as `/` or `'`, isn't.
+- `http:` and `https:`, or `www.` and no `www.`, make different addresses.
+- Hosts are ASCII. `http://münchen.de/` is refused as an address, and as a reference it's a gap or a dead link even if its `xn--` form was captured.
 - A reference is read as a browser reads it, so `images\logo.gif` is `images/logo.gif`. `about:`, `data:`, `javascript:`, `mailto:` and `tel:` references are ignored, and one whose host can't be read is reported as a gap or a dead link.
 - A link is dead if its edition doesn't hold the address, even if that's on another site. A link to a captured image that no page embeds stays dead, since only pages can be moved.
 - A row that's repeated counts once. Any mistake in the list stops the program at the start, with its line.
 - No two editions have the same date. An edition's date only orders the lanes and guides `m` and `f`, and never limits what may go in.
 - Moving a page into an edition that has its address asks first, and sends the other capture back to Unsorted.
 - `f` takes only the unsorted pages that the search shows. A search never narrows a report or an export.
+- The CSV export writes a label or a visit such as `=1+1` exactly. No address can start a formula.
 - Undo goes back as far as the start of the session.
 - A change that can't be saved isn't made, and the curator is told. If the disk failed at the very end of the save, that change may still be there at the next start.
 - The list may grow between sessions. If it has lost a page that's in an edition, or editions.json breaks a rule, the program names the fault and doesn't start.
