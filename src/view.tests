@@ -1,4 +1,5 @@
 // A Session runs the view with no terminal.
+import io
 import system { FakeDisk }
 import ./capture_list
 import ./holdings { Nest, Part }
@@ -371,4 +372,44 @@ test "captures that are a year apart have a spread of a year" {
     """)
   screen = desk.press("")
   expect screen.contains("! / ↔ 1y ") and screen.contains("! logo.gif +1y ")
+}
+
+// Exports, and returns the text of the file for the edition of 2001-03-04.
+fn Desk.export(edit self, extension: Str) -> Text {
+  expect @press("x").contains("Exported 1 edition")
+  io.read_text("export/2001-03-04.{extension}")
+}
+
+const unlinked_list = """
+  address,date,kind,label,embeds
+  http://a.org/,2001-03-04,page,h1,l.gif
+  """
+
+fn with_column(list: Str, name: Str, cell: Str) -> Text {
+  lines = list.lines()
+  (["{lines[0]},{name}"] + lines[1..].map(row => "{row},{cell}")).join("\n")
+}
+
+test "a list with no links column says that links weren't checked, until it has one" {
+  var desk = Desk.new(each(copy unlinked_list, with_column(unlinked_list, "outlinks", "lost.html")))
+  expect desk.press("n\r1").contains("!0 ✗1 links not checked")
+  expect has_lines(desk.press("{right}r"), ["Gaps: 1", "Dead links: not checked"])
+  expect has_lines(desk.press("{escape}\r"), ["✗ /l.gif", "Dead links: not checked"])
+  expect not desk.press("{escape}").contains("Dead links")
+  html = desk.export("html")
+  expect html.contains("1 gap") and html.contains("links not checked")
+  expect html.contains("Not checked: the list has no links column.")
+  expect not html.contains("0 dead links")
+  rows: List<Str> = [
+    "record,page,address,status,date,label,visit,identical_before,identical_after,spread_seconds",
+    "page,http://a.org/,http://a.org/,has_gaps,2001-03-04,h1,,,,0",
+    "file,http://a.org/,http://a.org/l.gif,gap,,,,,,",
+    "links,http://a.org/,,not_checked,,,,,,",
+  ]
+  expect desk.export("csv").lines() == rows
+
+  desk = Desk.new(with_column(unlinked_list, "Links", "-"))
+  expect desk.press("").contains("!0 ✗1 0 dead links") and desk.labels(1) == ["h1"]
+  expect desk.export("csv").lines() == rows[..3]
+  expect desk.export("html").contains("0 dead links")
 }
