@@ -413,3 +413,36 @@ test "a list with no links column says that links weren't checked, until it has 
   expect desk.export("csv").lines() == rows[..3]
   expect desk.export("html").contains("0 dead links")
 }
+
+test "dead links are counted if the list has a links column, and else are said to be unchecked" (
+  drawn: DrawnSite,
+  moves: u8,
+) {
+  (column, is_checked) = each(("links", true), (" LINKS ", true), ("link", false), ("", false))
+  list = list_of(drawn.captures()).replace(",links\n", ",{column}\n")
+  var desk = Desk.new(list, (110, 60))
+  pages = Int(moves % 4)
+  lane = desk.press("n{clear}2001-03-04\r{"1".repeat(pages)}")
+  expect lane.contains("dead link") == is_checked
+  expect lane.contains("links not checked") != is_checked
+
+  // An unsorted page has no dead links to check for.
+  expect not desk.press("\r").contains("Dead links")
+  sheet = desk.press("{escape}{right}\r")
+  expect sheet.contains("Dead links: not checked") == (pages > 0 and not is_checked)
+  expect desk.press("{escape}r").contains("Dead links: not checked") != is_checked
+
+  _ = desk.press(escape)
+  html = desk.export("html")
+  expect html.contains("dead link") == is_checked
+  expect html.contains("links not checked") != is_checked
+  expect html.ends_with("<p>Not checked: the list has no links column.</p>\n</html>\n")
+    != is_checked
+
+  by_page = desk.export("csv").split_text("\npage,").list()[1..].map(rows => copy rows)
+  expect by_page.size == pages
+  for rows in by_page {
+    expect rows.count("not_checked") == if is_checked { 0 } else { 1 }
+    expect is_checked or rows.trim().ends_with("\nlinks,{rows.cut(',').0},,not_checked,,,,,,")
+  }
+}
