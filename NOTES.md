@@ -2,7 +2,6 @@
 
 ## Open questions about the spec
 - **Where does the site end?** We take it to be every scheme and host that has a capture in the list. So a link to `https://a.org/` is "outside the site" if only `http://a.org/` was captured, and one captured advert brings its host inside. The curator could name the site's hosts instead.
-- **Should a list with no `links` column be accepted?** We accept it, since the spec's list has no links. Its editions then report 0 dead links, as they do if the column's name is misspelled. They could say "not checked" instead.
 
 ## Rules that must always hold
 1. An edition never holds two captures of one address, whether that's a page or a file.
@@ -12,6 +11,7 @@
 5. Each file's capture is the best there is for all of the pages that end up with it, unless the file is in a ring (see below). No gap or dead link goes unreported.
 6. The curator's sorting is never lost: every page is in exactly one lane, and a change that's on the screen has been saved.
 7. An export replaces or removes only a file that begins as an export does.
+8. An edition is never said to have no dead links unless its list has a `links` column.
 
 ## Other rules
 - Pages in one edition share one capture of a file, so a page can get a substitute although a consistent capture exists.

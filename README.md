@@ -45,7 +45,7 @@ It's CSV in UTF-8, with a row for each capture. Other columns are ignored, but n
 | `kind` | `page`, `image`, `style` or `other`. Only pages are moved into editions, so list a PDF that readers open as a page |
 | `label` | A digest or another name for the content. Captures of an address are identical if their labels are equal |
 | `embeds` | The addresses of its files, with spaces between. They may be relative, and a style sheet may have some too |
-| `links` (optional) | The addresses that it links to, in the same way |
+| `links` (optional) | The addresses that it links to, in the same way. A blank or `-` means none. Without this column, the screen and the exports say that links weren't checked |
 | `visit` (optional) | A name for the crawl that made it |
 
 ## The export
@@ -56,6 +56,7 @@ It's CSV in UTF-8, with a row for each capture. Other columns are ignored, but n
 | `page` | `consistent`, `has_substitutes` or else `has_gaps` |
 | `file` | `same_visit`, `bracketed`, `substitute` or `gap` |
 | `dead_link` | `left_out`, `never_captured` or `off_site` |
+| `links` | `not_checked`. It ends each page's rows if the list has no `links` column |
 
 ## What's proved
 Each of these is proved for every input, and says where its proof stops.
@@ -77,8 +78,8 @@ Each of these is proved for every input, and says where its proof stops.
 - A spread runs from the oldest to the newest of the captures that it's given. An edition's covers all of its pages and files.
 
 **Reports and exports**
-- An edition's survey has every gap, every dead link and every page with a substitute, and gives no page one that it doesn't have. A gap is an address that was never captured. That a lane's survey is made again when its edition changes is only tested.
-- The CSV export has a row for each page of the survey, and for each of its files and dead links, and no others. A page's or a file's status is true, and its dates are as written. A dead link is `left_out` exactly when it was captured. Telling `never_captured` from `off_site`, `spread_seconds`, and turning the rows into text and saving it are only tested.
+- An edition's survey has every gap, every dead link and every page with a substitute, and gives no page one that it doesn't have. A gap is an address that was never captured. In place of dead links it says that links weren't checked exactly when the list was found to have no `links` column. Finding that column is only tested, and so is making a lane's survey again when its edition changes.
+- The CSV export has a row for each page of the survey, and for each of its files and dead links, a `not_checked` row if links weren't checked, and no others. A page's or a file's status is true, and its dates are as written. A dead link is `left_out` exactly when it was captured. Telling `never_captured` from `off_site`, `spread_seconds`, the order of the rows, and turning the rows into text and saving it are only tested.
 - The HTML export is only tested, by comparing it with the survey on generated sites.
 
 **The screen**

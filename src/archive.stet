@@ -29,6 +29,8 @@ pub type Archive {
   pub readonly pages: List<Capture>,
   // How many captures each origin has, such as http://example.org.
   pub readonly origins: Map<Text, Int>,
+  // Whether the list has a links column. Without one, nothing is known of any capture's links.
+  pub readonly knows_links: Bool,
   histories: Map<Text, List<Capture>>,
 }
   claim every address, history in @histories {
@@ -44,7 +46,7 @@ pub spec fn is_oldest_first(captures: [Capture]) -> Bool {
   }
 }
 
-pub fn Archive.new(take captures: List<Capture>) -> Archive {
+pub fn Archive.new(take captures: List<Capture>, knows_links: Bool = true) -> Archive {
   // **Nothing goes missing.** A history has each capture of its address, and no other.
   claim every capture in old captures { result.history(capture.address).has(capture) }
   claim every address: Text {
@@ -54,6 +56,8 @@ pub fn Archive.new(take captures: List<Capture>) -> Archive {
   claim every capture: Capture {
     result.pages.has(capture) == ((old captures).has(capture) and capture.kind is :page)
   }
+
+  claim result.knows_links == knows_links
 
   captures.sort_by(capture => (capture.date.earliest, capture.address[..]))
   var histories = Map<Text, List<Capture>>(), origins = Map<Text, Int>()
@@ -72,7 +76,8 @@ pub fn Archive.new(take captures: List<Capture>) -> Archive {
     origins.increment(addresses.origin(capture.address))
   }
 
-  Archive { pages: captures.filter(capture => capture.kind is :page), origins, histories }
+  pages = captures.filter(capture => capture.kind is :page)
+  Archive { pages, origins, knows_links, histories }
 }
 
 // Returns every capture of this address, the oldest first.

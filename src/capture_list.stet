@@ -17,11 +17,11 @@ pub fn parse(text: Str) -> Archive {
   // No two pages have the same identity, which is how the lanes and the saved file know them.
   claim if succeeds { have_own_identities(result.pages) }
 
-  captures = read_rows(text) catch csv.ParseError(e) {
+  (captures, has_links_column) = read_rows(text) catch csv.ParseError(e) {
     fail BadList { line: e.line, reason: "{e.kind.message()}" }
   }
 
-  Archive.new(captures)
+  Archive.new(captures, knows_links: has_links_column)
 }
 
 spec fn have_own_identities(captures: [Capture]) -> Bool {
@@ -30,10 +30,11 @@ spec fn have_own_identities(captures: [Capture]) -> Bool {
   }
 }
 
-fn read_rows(text: Str) -> List<Capture> {
-  claim if succeeds { have_own_identities(result) }
+// Returns the captures, and whether there's a links column.
+fn read_rows(text: Str) -> (List<Capture>, Bool) {
+  claim if succeeds { have_own_identities(result.0) }
   claim if succeeds {
-    every read_row(_) returned row { result.has(Frozen.of(row)) }
+    every read_row(_) returned row { result.0.has(Frozen.of(row)) }
   }
 
   var reader = csv.named_reader(text, ',')
@@ -59,7 +60,7 @@ fn read_rows(text: Str) -> List<Capture> {
     }
   }
 
-  captures.values()
+  (captures.values(), reader.names.has("links"))
 }
 
 fn read_row(reader: csv.Reader) -> Details {

@@ -6,6 +6,7 @@ import ./archive { Archive, Capture }
 import ./evidence
 import ./holdings { Nest, Part }
 import ./survey { Cause, Missing, Survey }
+import ./wording
 
 const style: Html = embed "catalog_style.html"
 
@@ -21,6 +22,11 @@ pub fn of(archive: Archive, name: Str, report: Survey) -> Html {
   spread =
     report.spread.map(dates => " The dates spread over {evidence.for_spread(dates)}.") else ""
   pages = report.pages.map(page => page_section(archive, report.holdings.nest(archive, page)))
+  dead_links: Html = match report.dead_links {
+    none => "<p>Not checked: the list has no links column.</p>"
+    some(dead) => missing_table(archive, dead, "Linked from")
+  }
+
   """
     {opening}
     <title>Edition {name}</title>
@@ -28,13 +34,13 @@ pub fn of(archive: Archive, name: Str, report: Survey) -> Html {
     <h1>Edition {name}</h1>
     <p>{report.pages.size.with_noun("page", "pages")}, {report.doubtful.size} with substitutes.{spread}</p>
     <p><a href="#gaps">{report.gaps.size.with_noun("gap", "gaps")}</a>,
-    <a href="#dead-links">{report.dead_links.size.with_noun("dead link", "dead links")}</a></p>
+    <a href="#dead-links">{wording.dead_link_count(report)}</a></p>
     <h2>Contents</h2>
     {pages}
     <h2 id="gaps">Gaps</h2>
     {missing_table(archive, report.gaps, "Embedded in")}
     <h2 id="dead-links">Dead links</h2>
-    {missing_table(archive, report.dead_links, "Linked from")}
+    {dead_links}
     </html>
 
     """

@@ -55,7 +55,7 @@ test "the catalog has each page, file, gap and dead link, with its own mark and 
   html = of(archive, "", report).text().replace("\n", "")
   [_, contents, gaps, dead_links] = html.split_text("<h2").list() else panic("it has three parts")
   expect table_rows(gaps) == missing_rows(archive, report.gaps)
-  expect table_rows(dead_links) == missing_rows(archive, report.dead_links)
+  expect report.dead_links is some(dead) and table_rows(dead_links) == missing_rows(archive, dead)
 
   sections = contents.split_text("<h3>").list()
   expect sections.size == 1 + report.pages.size

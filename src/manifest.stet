@@ -1,5 +1,5 @@
 // An edition as CSV, for software: a row for each page, and then for each of its files and dead
-// links.
+// links, or one to say that its links weren't checked.
 import csv
 import ./archive { Archive, Capture }
 import ./consistency
@@ -7,7 +7,7 @@ import ./embeds
 import ./holdings { Holdings, Part }
 import ./survey { Cause, Survey }
 
-type Record = page | file | dead_link
+type Record = page | file | dead_link | links
 
 data Row {
   record: Record,
@@ -64,15 +64,23 @@ spec fn is_true_row(archive: Archive, holdings: Holdings, page: Capture, row: Ro
       }
     :dead_link => survey.is_dead_link(holdings, page, row.address)
       and (row.status == "left_out") == (not history.is_empty())
+    :links => not archive.knows_links and row.address == "" and row.status == "not_checked"
   }
 }
 
 // Whether the page has to have a row of this kind for this address.
-spec fn is_due(holdings: Holdings, page: Capture, record: Record, address: Text) -> Bool {
+spec fn is_due(
+  archive: Archive,
+  holdings: Holdings,
+  page: Capture,
+  record: Record,
+  address: Text,
+) -> Bool {
   match record {
     :page => address == page.address
     :file => embeds.needs(holdings.by_address, page, address)
     :dead_link => survey.is_dead_link(holdings, page, address)
+    :links => not archive.knows_links and address == ""
   }
 }
 
@@ -80,7 +88,7 @@ spec fn is_due(holdings: Holdings, page: Capture, record: Record, address: Text)
 spec fn are_rows_of(archive: Archive, holdings: Holdings, page: Capture, all: [Row]) -> Bool {
   (every row in all { is_true_row(archive, holdings, page, row) }) and every record: Record {
     every address: Text {
-      if is_due(holdings, page, record, address) {
+      if is_due(archive, holdings, page, record, address) {
         all.any(row => row.record == record and row.address == address)
       }
     }
@@ -167,7 +175,13 @@ fn rows(archive: Archive, holdings: Holdings, page: Capture) -> List<Row> {
     }
   }
 
-  [first] + files + links
+  unchecked: List<Row> = if archive.knows_links {
+    []
+  } else {
+    [Row { record: :links, page: page.address, address: "", status: "not_checked" }]
+  }
+
+  [first] + files + links + unchecked
 }
 
 fn part_row(page: Capture, part: Part) -> Row {

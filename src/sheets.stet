@@ -10,6 +10,7 @@ import ./survey { Cause, Missing, Survey }
 import ./wording
 
 const timeline_width = 24
+const links_not_checked = "Dead links: not checked"
 
 // Deeper files are indented no further, so that their names stay on the screen.
 const max_indents = 8
@@ -54,10 +55,13 @@ pub fn page_sheet(edit app: App, page: Capture) {
       some(surveyed) => survey.dead_links_of(nest, surveyed.survey.holdings)
     }
 
-    ui.scroll_list("rows", 1 + nest.parts.size + dead_links.size, row => {
+    is_unchecked = shown.current().surveyed is some(surveyed) and surveyed.survey.dead_links is none
+    link_rows = if is_unchecked { 1 } else { dead_links.size }
+    ui.scroll_list("rows", 1 + nest.parts.size + link_rows, row => {
       link = row - 1 - nest.parts.size
       if row == 0 { return page_facts(nest) }
       if link < 0 { return part_entry(shown, page, nest.parts[row - 1], spread) }
+      if is_unchecked { return heading(links_not_checked) }
       if link == 0 { heading("Dead links") }
       address = dead_links[link]
       entry(:gap, wording.short_address(shown.site, address), Cause.of(archive.value, address).text)
@@ -129,7 +133,7 @@ pub fn edition_sheet(edit app: App, report: Survey) {
     // Each section has a row for its heading.
     gaps_at = 1 + report.doubtful.size
     links_at = gaps_at + 1 + report.gaps.size
-    ui.scroll_list("rows", links_at + 1 + report.dead_links.size, row => {
+    ui.scroll_list("rows", links_at + 1 + (report.dead_links?.size else 0), row => {
       if row == 0 {
         edition_facts(report)
         heading("Pages whose parts may never have existed together: {report.doubtful.size}")
@@ -139,10 +143,10 @@ pub fn edition_sheet(edit app: App, report: Survey) {
         heading("Gaps: {report.gaps.size}")
       } else if row < links_at {
         missing_entry(shown, report.gaps[row - gaps_at - 1], "embedded in")
-      } else if row == links_at {
-        heading("Dead links: {report.dead_links.size}")
       } else {
-        missing_entry(shown, report.dead_links[row - links_at - 1], "linked from")
+        dead_links = report.dead_links else return heading(links_not_checked)
+        if row == links_at { return heading("Dead links: {dead_links.size}") }
+        missing_entry(shown, dead_links[row - links_at - 1], "linked from")
       }
     })
   })

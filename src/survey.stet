@@ -15,7 +15,8 @@ pub data Survey {
   // These lists are in order of address.
   pages: List<Capture>,
   gaps: List<Missing>,
-  dead_links: List<Missing>,
+  // None if links weren't checked, which mustn't be shown as a count of 0.
+  dead_links: List<Missing>?,
   // The pages that have a substitute, whose parts may never have existed together.
   doubtful: List<Capture>,
   // It covers the pages and their files, and is none if there are no pages.
@@ -47,10 +48,13 @@ pub fn Survey.of(archive: Archive, edition: Edition) -> Survey {
     }
   }
 
-  claim every link: Text {
-    every page: Capture {
-      reports(result.dead_links, link, page)
-        == (result.pages.has(page) and is_dead_link(result.holdings, page, link))
+  claim (result.dead_links is not none) == archive.knows_links
+  claim if result.dead_links is some(dead) {
+    every link: Text {
+      every page: Capture {
+        reports(dead, link, page)
+          == (result.pages.has(page) and is_dead_link(result.holdings, page, link))
+      }
     }
   }
 
@@ -111,7 +115,7 @@ pub fn Survey.of(archive: Archive, edition: Edition) -> Survey {
     holdings,
     pages,
     gaps: by_address(gaps),
-    dead_links: by_address(dead_links),
+    dead_links: if archive.knows_links { by_address(dead_links) } else { none },
     doubtful,
   }
 }

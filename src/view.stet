@@ -136,13 +136,14 @@ fn lane_summary(lane: Lane) {
   survey = lane.surveyed?.survey else return ui.label(pages)
   spread = survey.spread.map(dates => " ↔ {wording.length_of(dates)}") else ""
   ui.label("{pages}{spread}")
-  dead_links = survey.dead_links.size
   tallies: List<Run> = [
     tally(survey.doubtful.size, :substitute, "!{survey.doubtful.size}"),
     tally(survey.gaps.size, :gap, " ✗{survey.gaps.size}"),
-    tally(dead_links, :gap, " {dead_links.with_noun("dead link", "dead links")}"),
+    tally(survey.dead_links?.size else 0, :gap, " {wording.dead_link_count(survey.value)}"),
   ]
-  ui.styled_text(tallies, wraps: false)
+
+  // A count that's cut short still shows its number, but "links not checked" needs all its words.
+  ui.styled_text(tallies, wraps: survey.dead_links is none)
 }
 
 fn tally(count: Size, standing: Standing, text: Str) -> Run {

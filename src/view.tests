@@ -237,14 +237,15 @@ test "cards, sheets and the report have each file, gap and dead link, with its m
     _ = desk.press("{escape}{down}")
   }
 
+  dead_links = report.dead_links else panic("the list has a links column")
   expect has_lines(
     desk.press("r"),
     ["together: {report.doubtful.size}"]
       + report.doubtful.map(page => "! {path_of(page.address)} ")
       + ["Gaps: {report.gaps.size}"]
       + report.gaps.map(gap => "✗ {path_of(gap.address)} ")
-      + ["Dead links: {report.dead_links.size}"]
-      + report.dead_links.map(link => "✗ {path_of(link.address)} "),
+      + ["Dead links: {dead_links.size}"]
+      + dead_links.map(link => "✗ {path_of(link.address)} "),
   )
 }
 
@@ -445,4 +446,10 @@ test "dead links are counted if the list has a links column, and else are said t
     expect rows.count("not_checked") == if is_checked { 0 } else { 1 }
     expect is_checked or rows.trim().ends_with("\nlinks,{rows.cut(',').0},,not_checked,,,,,,")
   }
+}
+
+test "a narrow lane doesn't cut short that links weren't checked" {
+  files = List.filled_by(1000, at => "{at}.gif").join(" ")
+  var desk = Desk.new(unlinked_list.replace("l.gif", files), (80, 24))
+  expect has_lines(desk.press("n\r1n2002-01-01\r"), ["!0 ✗1000 links not", "checked"])
 }

@@ -2,6 +2,7 @@
 import time
 import ./archive { Capture }
 import ./holdings { Spread }
+import ./survey { Survey }
 
 const short_units: List<(Duration, Text)> = [(24h, "d"), (1h, "h"), (1m, "min")]
 
@@ -31,6 +32,11 @@ pub fn offset(from: Moment, to: Moment) -> Text {
 
 pub fn offset_from_page(page: Capture, file: Capture) -> Text {
   offset(page.date.earliest, file.date.earliest)
+}
+
+pub fn dead_link_count(report: Survey) -> Text {
+  dead_links = report.dead_links else return "links not checked"
+  dead_links.size.with_noun("dead link", "dead links")
 }
 
 // Leaves the site's own origin off an address.
