@@ -453,3 +453,52 @@ test "a narrow lane doesn't cut short that links weren't checked" {
   var desk = Desk.new(unlinked_list.replace("l.gif", files), (80, 24))
   expect has_lines(desk.press("n\r1n2002-01-01\r"), ["!0 ✗1000 links not", "checked"])
 }
+
+// Expects the report and the HTML export to give each address this reason.
+fn Desk.expect_causes(edit self, addresses: Str, cause: Str) {
+  report = @press("{right}r").lines()
+  _ = @press(escape)
+  html = @export("html")
+  for address in addresses.words() {
+    name = wording.short_address(@app.site, address)
+    expect report.find_where(line => line.contains("✗ {name} ")) is some(at)
+      and report[at + 1].contains("{cause};")
+    expect html.contains("<tr><td>{address}</td><td>{cause}</td>")
+  }
+}
+
+test "a dead link is outside the site only if nothing on its host was captured" {
+  inside = "https://a.org/ http://www.a.org/news http://a.org:8080/x ftp://anon@a.org/f.zip "
+    + "http://ads.example/click"
+  outside = "http://news.a.org/ http://wwwa.org/ http://b.org/"
+  var desk = Desk.new(
+    """
+      address,date,kind,label,embeds,links
+      http://a.org/,2001-03-04,page,h1,,{inside} {outside}
+      http://ads.example/b.gif,2001-03-04,image,b1,,
+      """,
+    (100, 40),
+  )
+  expect desk.press("n\r1").contains("8 dead links")
+  desk.expect_causes(inside, "never captured")
+  desk.expect_causes(outside, "outside the site")
+  expect desk.export("csv").lines()[2..].map(row => copy row)
+    == inside.words().map(link => "dead_link,http://a.org/,{link},never_captured,,,,,,")
+      + outside.words().map(link => "dead_link,http://a.org/,{link},off_site,,,,,,")
+}
+
+test "a capture's scheme, port and www. don't put a gap or a dead link outside the site" {
+  var desk = Desk.new(
+    with_column(
+      """
+        address,date,kind,label,embeds
+        https://www.a.org:8443/,2001-03-04,page,h1,http://a.org/l.gif http://img.a.org/m.gif
+        """,
+      "links",
+      "http://A.org/old http://www.www.a.org/",
+    )
+  )
+  expect desk.press("n\r1").contains("!0 ✗2 2 dead links")
+  desk.expect_causes("http://a.org/l.gif http://a.org/old", "never captured")
+  desk.expect_causes("http://img.a.org/m.gif http://www.www.a.org/", "outside the site")
+}
