@@ -1,14 +1,14 @@
 # Notes
 
 ## Open questions about the spec
-- **Where does the site end?** We take it to be every scheme and host that has a capture in the list. So a link to `https://a.org/` is "outside the site" if only `http://a.org/` was captured, and one captured advert brings its host inside. The curator could name the site's hosts instead.
+None.
 
 ## Rules that must always hold
 1. An edition never holds two captures of one address, whether that's a page or a file.
 2. A file is called consistent with a page only if it came from the same visit, or identical captures bracket the page's date.
 3. Every other file is marked as a substitute, on the screen and in the export.
 4. A capture's date is shown, saved and exported exactly as the list gave it.
-5. Each file's capture is the best there is for all of the pages that end up with it, unless the file is in a ring (see below). No gap or dead link goes unreported.
+5. Each file's capture is the best there is for all of the pages that end up with it, unless the file is in a ring (see below). Every gap and dead link is in the report and in both exports, however many there are, and none on a captured host is called "outside the site".
 6. The curator's sorting is never lost: every page is in exactly one lane, and a change that's on the screen has been saved.
 7. An export replaces or removes only a file that begins as an export does.
 8. An edition is never said to have no dead links unless its list has a `links` column.
@@ -26,9 +26,10 @@
 - A blank or `-` visit is unknown, and matches no other. A blank or `-` label is refused.
 - Addresses are compared without their fragments, default ports, `.` and `..`, the case of the scheme and host, or needless percent escapes. A character that a URL can't hold, such as `|` or `[`, is the same as its escape, and is shown as that. A delimiter, such as `/` or `'`, isn't.
 - `http:` and `https:`, or `www.` and no `www.`, make different addresses.
-- Hosts are ASCII. `http://münchen.de/` is refused as an address, and as a reference it's a gap or a dead link even if its `xn--` form was captured.
+- Hosts are ASCII. `http://münchen.de/` is refused as an address, and as a reference it's a gap or a dead link even if its `xn--` form was captured. It's "outside the site" too, since it can't be matched with that host.
 - A reference is read as a browser reads it, so `images\logo.gif` is `images/logo.gif`. `about:`, `data:`, `javascript:`, `mailto:` and `tel:` references are ignored, and one whose host can't be read is reported as a gap or a dead link.
 - A link is dead if its edition doesn't hold the address, even if that's on another site. A link to a captured image that no page embeds stays dead, since only pages can be moved.
+- A gap is called "outside the site" only in the report and in the HTML export's table of gaps. Among its page's files, any gap is "never captured", and in the CSV its status is `gap`.
 - A row that's repeated counts once. Any mistake in the list stops the program at the start, with its line.
 - No two editions have the same date. An edition's date only orders the lanes and guides `m` and `f`, and never limits what may go in.
 - Moving a page into an edition that has its address asks first, and sends the other capture back to Unsorted.

@@ -48,6 +48,9 @@ It's CSV in UTF-8, with a row for each capture. Other columns are ignored, but n
 | `links` (optional) | The addresses that it links to, in the same way. A blank or `-` means none. Without this column, the screen and the exports say that links weren't checked |
 | `visit` (optional) | A name for the crawl that made it |
 
+## Outside the site
+A gap or a dead link whose address has no capture is "outside the site" only if no capture in the list, of any kind, has its host. Otherwise it's "never captured". For this alone, the scheme, any user name, the port and one leading `www.` are ignored, on both sides. So if `http://a.org/` was captured, a link to `https://www.a.org/` is dead and "never captured", and one to `http://news.a.org/` is "outside the site".
+
 ## The export
 `x` writes `export/DATE.html` for people and `export/DATE.csv` for software, in your folder. It removes those of editions that no longer exist. A file that doesn't begin as an export does is left alone, and if it has an edition's name nothing is exported until you move it. The CSV's cells are exact, and aren't guarded against a spreadsheet's formulas. Its rows are:
 

@@ -8,6 +8,8 @@ const unreserved =
 const allowed = ascii_set_where(c => unreserved.has(c) or "!$%&'()*+,/:;=?@".bytes.has(c))
 const printable = ascii_set_where(c => c is '!'..='~')
 const slash = ascii_set_where(c => c == '/')
+const either_slash = ascii_set(`/\`)
+const ends_authority = ascii_set(`/\?#`)
 
 // Returns none unless `written` is a whole address, with a scheme and a host.
 pub fn normalize(written: Str) -> Text? {
@@ -96,4 +98,30 @@ fn as_browsers_read(base: Str, scheme: Text?, rest: Str) -> Text {
 pub fn origin(address: Str) -> Str {
   (scheme, some(rest)) = address.cut_text("://") else return ""
   address[..scheme.size + "://".size + rest.find_or_end('/')]
+}
+
+// Returns the host without one leading www., by which an address is inside the site or outside it.
+// The address may be a reference that was too broken to normalize, such as //a.org:99999/.
+pub fn site_host(address: Str) -> Text? {
+  (scheme, rest) = split_scheme(address)
+
+  // Under these schemes, a browser takes any number of slashes before the host.
+  after_slashes = if scheme is none | some("ftp" | "http" | "https") {
+    rest.trim_start_chars(either_slash)
+  } else {
+    try rest.strip_prefix("//")
+  }
+
+  host_in(after_slashes).trim_prefix("www.")
+}
+
+// Reads the host from what follows an address's //, without testing that any of it is valid.
+fn host_in(rest: Str) -> Text {
+  authority = rest[..rest.find_in(ends_authority) else rest.size]
+  host_and_port = authority.cut_last('@').1 else authority
+
+  // An IPv6 address has colons of its own, in brackets.
+  end = host_and_port.find(']').map(at => at + 1) else host_and_port.find_or_end(':')
+  host = host_and_port[..end]
+  (host.percent_decode() else host).lower_ascii().trim_suffix(".")
 }

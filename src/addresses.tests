@@ -96,3 +96,10 @@ test "a reference leads where it does in a browser" {
 expect origin("http://a.org:81/b/c") == "http://a.org:81" and origin("oops") == ""
 
 expect normalize("http://a.org/?%%34%31") == "http://a.org/?%2541"
+
+test "a reference that's too broken to normalize still has the host that a browser would read" {
+  reference = each("ftp:a.org/x", `ftp://A.org\x`, "http://%61.org/", "https:www.a.org.:99999")
+  expect resolve_all("http://b.org/", reference) is [kept] and site_host(kept) == "a.org"
+}
+
+expect site_host("news:a.org") is none and site_host("file:///a.org/x") == ""

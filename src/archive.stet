@@ -29,6 +29,8 @@ pub type Archive {
   pub readonly pages: List<Capture>,
   // How many captures each origin has, such as http://example.org.
   pub readonly origins: Map<Text, Int>,
+  // The site's hosts, which are those that have a capture, as `addresses.site_host` gives them.
+  pub readonly hosts: Set<Text>,
   // Whether the list has a links column. Without one, nothing is known of any capture's links.
   pub readonly knows_links: Bool,
   histories: Map<Text, List<Capture>>,
@@ -77,7 +79,8 @@ pub fn Archive.new(take captures: List<Capture>, knows_links: Bool = true) -> Ar
   }
 
   pages = captures.filter(capture => capture.kind is :page)
-  Archive { pages, origins, knows_links, histories }
+  hosts = Set.of(origins.filter_map((origin, _) => addresses.site_host(origin)))
+  Archive { pages, origins, hosts, knows_links, histories }
 }
 
 // Returns every capture of this address, the oldest first.

@@ -176,5 +176,6 @@ pub fn Cause.of(archive: Archive, link: Str) -> Cause {
   claim (result is :left_out) == not archive.history(link).is_empty()
 
   if not archive.history(link).is_empty() { return :left_out }
-  if archive.origins.has(addresses.origin(link)) { :never_captured } else { :off_site }
+  host = addresses.site_host(link) else return :off_site
+  if archive.hosts.has(host) { :never_captured } else { :off_site }
 }
