@@ -126,3 +126,20 @@ test "a list that an export could erase is refused" with scenarios {
     expect run_command("work/export/2001-03-04.csv work").stderr.contains("could erase it")
   })
 }
+
+test "an address whose host isn't in ASCII is refused for that, and not as a part of one"
+    with scenarios {
+  with_machine(() => {
+    for (address, reason) in [
+      ("http://münchen.de/", "the host has to be in ASCII, in its xn-- form"),
+      ("münchen.de/", "the address has to be whole, like http://example.org/"),
+    ] {
+      write_file("list.csv", list.replace("http://a.org/home", address))
+      expect run_command("list.csv work")
+        == CommandResult { exit_code: 1, stderr: "editions: line 2 of the list: {reason}\n" }
+    }
+
+    write_file("list.csv", list.replace("http://a.org/home", "http://xn--mnchen-3ya.de/é.html"))
+    expect screen(start()).contains("2 pages")
+  })
+}
