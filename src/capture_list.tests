@@ -77,3 +77,31 @@ test "a damaged list is read or refused, without a panic" (position: u16, replac
   at = position % whole.size
   _ = parse(whole[..at] + replacement + whole[at + 1..]) catch BadList(_) { return }
 }
+
+test "an address is refused for its host exactly when it's whole and only that isn't in ASCII" {
+  (start, is_whole) =
+    each(("http://", true), ("FTP://ann:pw@", true), ("", false), ("//", false), ("http:", false))
+  host = each("a.org", "xn--mnchen-3ya.de", "münchen.de", "www.a.рф", "m%C3%BCnchen.de")
+  rest = each("", ":81/", "/é", "?é@é", "#é")
+  list = "{header}{start}{host}{rest},2001-01-01,page,A,v1,"
+  if not is_whole {
+    expect parse(list) fails BadList {
+      line: 2,
+      reason: "the address has to be whole, like http://example.org/",
+    }
+  } else if host is "a.org" | "xn--mnchen-3ya.de" {
+    expect parse(list).pages.size == 1
+  } else {
+    expect parse(list) fails BadList {
+      line: 2,
+      reason: "the host has to be in ASCII, in its xn-- form",
+    }
+  }
+}
+
+test "a user name that isn't in ASCII isn't blamed on the host" {
+  expect parse("{header}http://zoë@a.org/,2001-01-01,page,A,v1,") fails BadList {
+    line: 2,
+    reason: "the address has to be whole, like http://example.org/",
+  }
+}
