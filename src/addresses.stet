@@ -115,6 +115,12 @@ pub fn site_host(address: Str) -> Text? {
   host_in(after_slashes).trim_prefix("www.")
 }
 
+// Whether `written` has a scheme and a host, and that host isn't in ASCII.
+pub fn has_non_ascii_host(written: Str) -> Bool {
+  (some(_), rest) = split_scheme(written) else return false
+  rest.strip_prefix("//") is some(after_slashes) and not host_in(after_slashes).is_ascii()
+}
+
 // Reads the host from what follows an address's //, without testing that any of it is valid.
 fn host_in(rest: Str) -> Text {
   authority = rest[..rest.find_in(ends_authority) else rest.size]

@@ -70,8 +70,7 @@ fn read_row(reader: csv.Reader) -> Details {
   }
 
   line = reader.line
-  address = addresses.normalize(required_cell(reader, "address"))
-    else fail BadList { line, reason: "the address has to be whole, like http://example.org/" }
+  address = read_address(required_cell(reader, "address"), line)
   written = required_cell(reader, "date")
   date = Stamp.parse(written) else fail BadList {
     line,
@@ -90,6 +89,15 @@ fn read_row(reader: csv.Reader) -> Details {
     embeds: addresses.resolve_all(address, cell(reader, "embeds") else ""),
     links: addresses.resolve_all(address, cell(reader, "links") else ""),
   }
+}
+
+fn read_address(written: Str, line: Size) -> Text {
+  if addresses.normalize(written) is some(address) { return address }
+  if addresses.has_non_ascii_host(written) {
+    fail BadList { line, reason: "the host has to be in ASCII, in its xn-- form" }
+  }
+
+  fail BadList { line, reason: "the address has to be whole, like http://example.org/" }
 }
 
 // Web archives' indexes write a dash for what's unknown, and two unknowns mustn't count as equal.
