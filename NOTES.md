@@ -39,4 +39,5 @@ None.
 - A change that can't be saved isn't made, and the curator is told. If the disk failed at the very end of the save, that change may still be there at the next start.
 - The list may grow between sessions. If it has lost a page that's in an edition, or editions.json breaks a rule, the program names the fault and doesn't start.
 - Only one copy of the program may have a folder open, and the list may not be inside its export folder.
+- A list that has no place on a disk, such as `<(cat list.csv)`, is refused. A named pipe or `/dev/stdin` isn't.
 - The exit code is 0 after `q`, 130 after Ctrl-C, 2 for a wrong command line and 1 for any other failure to start.

@@ -60,6 +60,11 @@ fn open_workspace(folder: Path, archive: Archive) -> Workspace {
 
 fn check_apart(list: Path, folder: Path) {
   is_inside = io.is_within(list, export.folder_in(folder)) catch e {
+    // A list such as <(cat list.csv) can be read, but has no place to compare with the folder's.
+    if e.path == list.display() {
+      fail Failure { message: "can't use the list: give it as an ordinary file" }
+    }
+
     fail Failure { message: "can't use the folder: {e}" }
   }
 

@@ -18,8 +18,6 @@ expect() {
 not_a_file="can't use the list: give it as an ordinary file"
 expect "$not_a_file" <(cat list.csv) work
 expect "$not_a_file" /dev/fd/3 work 3<<< "$(cat list.csv)"
-ln -s /dev/fd/3 link.csv
-expect "$not_a_file" link.csv work 3< <(cat list.csv)
 cp list.csv removed.csv
 { rm removed.csv; expect "$not_a_file" /dev/fd/3 work; } 3< removed.csv
 
@@ -29,6 +27,8 @@ echo nonsense > spoiled/editions.json
 accepted="can't use editions.json: *"
 expect "$accepted" /dev/fd/3 spoiled 3< list.csv
 expect "$accepted" /dev/stdin spoiled < <(cat list.csv)
+ln -s /dev/fd/3 link.csv
+expect "$accepted" link.csv spoiled 3< <(cat list.csv)
 
 # The export folder is a link to itself.
 mkdir looped
