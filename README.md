@@ -86,6 +86,6 @@ Each of these is proved for every input, and says where its proof stops.
 - The HTML export is only tested, by comparing it with the survey on generated sites.
 
 **The screen**
-- A card draws its page's mark and its date as written. Unless it's folded, it draws each file that it has room for with that file's own mark. It shows `!` if any file is a substitute. A sheet's entry for a file has its own mark and date. The proofs stop at the text that's handed to the terminal library. That each card and sheet is given the right page and files, the layout, the report and the wording of the reasons are only tested.
+- A card draws its page's mark and its date as written. Unless it's folded, it draws each file that it has room for with that file's own mark. It shows `!` if any file is a substitute. A sheet's entry for a file has its own mark and date. The report's scrolling list has as many rows as it has headings, pages with substitutes, gaps and dead links. The proofs stop at the text that's handed to the terminal library. That each card and sheet is given the right page and files, the layout, what the report's rows say and the wording of the reasons are only tested.
 
 Everything else is only tested: undo, the keys, the wording of a spread, which files an export replaces or removes, and surviving a kill, a power cut or a second copy of the program. That a fill is given only unsorted pages is checked on every call. A list of 100,000 captures opens in about 2 seconds and takes about 250 MB.

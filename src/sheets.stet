@@ -129,6 +129,11 @@ fn column_of(spread: Spread, capture: Capture) -> Int {
 }
 
 pub fn edition_sheet(edit app: App, report: Survey) {
+  // The list has room for its three headings and every entry, however many there are.
+  claim before ui.scroll_list(count: rows) {
+    rows == 3 + report.doubtful.size + report.gaps.size + (report.dead_links?.size else 0)
+  }
+
   sheet(edit app, "Edition {app.current().name()}", shown => {
     // Each section has a row for its heading.
     gaps_at = 1 + report.doubtful.size

@@ -11,6 +11,7 @@ with Fs, Disk, FileInfo, FileControl = FakeDisk.new()
 
 const ferry: Str = embed "../example/ferry.csv"
 const down = "\x1b[B"
+const page_down = "\x1b[6~"
 const right = "\x1b[C"
 const left = "\x1b[D"
 const escape = "\x1b"
@@ -501,4 +502,46 @@ test "a capture's scheme, port and www. don't put a gap or a dead link outside t
   expect desk.press("n\r1").contains("!0 ✗2 2 dead links")
   desk.expect_causes("http://a.org/l.gif http://a.org/old", "never captured")
   desk.expect_causes("http://img.a.org/m.gif http://www.www.a.org/", "outside the site")
+}
+
+// Presses the key that many times in a sheet, and returns each name that had a ✗, in order.
+fn Desk.scroll_through(edit self, key: Str, steps: Int) -> List<Text> {
+  var seen = Set<Text>()
+  for step in 0..=steps {
+    for line in @press(if step == 0 { "" } else { key }).lines() {
+      if line.cut_text("│ ✗ ").1 is some(rest) { seen.add(rest.cut(' ').0) }
+    }
+  }
+
+  seen.keys()
+}
+
+test "scrolling the report, or the page's sheet, shows each of 60 dead links" {
+  (keys, heading) = each(("r", "Dead links: 60"), ("\r", "Dead links"))
+  paths = List.filled_by(60, at => "/d{(at + 1).zero_pad(2)}")
+  list = with_column(unlinked_list.replace("l.gif", ""), "links", paths.join(" "))
+  var desk = Desk.new(list, (80, 24))
+  expect desk.press("n\r1{right}{keys}").contains(heading)
+  expect desk.scroll_through(down, 130) == paths
+}
+
+test "the report and both exports have every gap and dead link, on the site or off it" (
+  gaps: u8,
+  links: u8,
+) {
+  hosts = ["a.org", "b.org"]
+  embeds = List.filled_by(gaps, at => "http://{hosts[at % 2]}/g{at}").sorted()
+  dead = List.filled_by(links, at => "http://{hosts[at % 2]}/d{at}").sorted()
+  list = with_column(unlinked_list.replace("l.gif", embeds.join(" ")), "links", dead.join(" "))
+  var desk = Desk.new(list, (60, 60))
+  _ = desk.press("n\r1")
+  (html, table) = (desk.export("html"), desk.export("csv"))
+  for address in embeds + dead {
+    cause = if address.starts_with(samples.site) { "never captured" } else { "outside the site" }
+    expect html.contains("<tr><td>{address}</td><td>{cause}</td>") and table.contains(",{address},")
+  }
+
+  _ = desk.press("{right}r")
+  expect desk.scroll_through(page_down, (embeds.size + dead.size) / 20 + 1)
+    == (embeds + dead).map(address => copy path_of(address))
 }

@@ -20,13 +20,15 @@ const pages = 19_000
 const images = 1_000
 
 // Every visit has every page and image. Each page has an image, a gap, a link and a dead link.
-fn large_list() -> Text {
+// Either they all lack the same two addresses, or each lacks its own.
+fn large_list(are_losses_shared: Bool) -> Text {
   var list = "address,date,kind,label,visit,embeds,links\n"
   for visit in 1..=visits {
     date = "200{visit}-01-01"
     for page in 0..pages {
-      files = "i{page % images}.gif lost.gif"
-      list.add("http://a.org/p{page},{date},page,P{visit},v{visit},{files},p0 gone\n")
+      own = if are_losses_shared { "" } else { page.zero_pad(5) }
+      files = "i{page % images}.gif lost{own}.gif"
+      list.add("http://a.org/p{page},{date},page,P{visit},v{visit},{files},p0 gone{own}\n")
     }
 
     for image in 0..images {
@@ -65,7 +67,7 @@ fn run(steps: [(Str, Str)]) {
 }
 
 fn main() {
-  io.save("list.csv", large_list())
+  io.save("list.csv", large_list(are_losses_shared: true))
   right = "\x1b[C"
   run([
     ("n\r", "Made edition 2001-01-01"),
@@ -86,4 +88,14 @@ fn main() {
   if rows[2] != "file,http://a.org/p0,http://a.org/i0.gif,substitute,2001-01-01,I1,v1,,," {
     panic("the substitute's row is {rows[2]}")
   }
+
+  // However many gaps and dead links there are, the report ends with the last, and none is dropped.
+  io.save("list.csv", large_list(are_losses_shared: false))
+  run([("{right}r", "Gaps: 19000"), ("\x1b[F", "/gone18999"), ("\rx", "Exported 1 edition")])
+  html = io.read_text("work/export/2001-01-01.html")
+  in_html = html.count("<td>never captured</td>")
+  if in_html != 2 * pages { panic("the HTML export has {in_html} gaps and dead links") }
+  table = io.read_text("work/export/2001-01-01.csv")
+  in_csv = table.count(",gap,") + table.count(",never_captured,")
+  if in_csv != 2 * pages { panic("the CSV export has {in_csv} gaps and dead links") }
 }
