@@ -8,16 +8,18 @@ None.
 2. A file is called consistent with a page only if it came from the same visit, or identical captures bracket the page's date.
 3. Every other file is marked as a substitute, on the screen and in the export.
 4. A capture's date is shown, saved and exported exactly as the list gave it.
-5. Each file's capture is the best there is for all of the pages that end up with it, unless the file is in a ring (see below). Every gap and dead link is in the report and in both exports, however many there are, and none on a captured host is called "outside the site".
+5. Each file's capture is the best there is for all of the pages that end up with it, unless the file is pinned or in a ring (see below). Every gap and dead link is in the report and in both exports, however many there are, and none on a captured host is called "outside the site".
 6. The curator's sorting is never lost: every page is in exactly one lane, and a change that's on the screen has been saved.
 7. An export replaces or removes only a file that begins as an export does.
 8. An edition is never said to have no dead links unless its list has a `links` column.
+9. A comparison's row has exactly the figures and the mark that the lane shows once it's chosen.
+10. A pin decides which capture is held, and never how it's judged. An idle pin affects no figure or export.
 
 ## Other rules
 - Pages in one edition share one capture of a file, so a page can get a substitute although a consistent capture exists.
 - The best capture of a file is the one that's consistent with the most pages that share it. A tie goes to the one that's nearest to its farthest page, and then to the oldest. An unsorted page shares with no other.
 - A page shares a file whether it embeds it directly or through the captures of other files that its edition holds. Either way the file is judged against the page's date. A style sheet or a frame is chosen for its own fit, whatever it embeds.
-- If files embed each other in a ring, there may be no choice in which each is the best. Once what a file in a ring embeds has been changed 8 times, it takes no capture that would change that again, even if such a choice exists. Its marks are still true.
+- If files embed each other in a ring, there may be no choice in which each is the best. Once what a file in a ring embeds has been changed 8 times, it takes no capture that would change that again, even if such a choice exists. Its marks are still true. A pin holds even in a ring, and doesn't change which other files count as being in one.
 - A page that's a frame in another is the edition's own capture of it, if the edition has one. Otherwise it's chosen as any file is, whichever lane it's in. A frame's links count as its page's.
 - Identical captures are no bracket if a different one lies between them, as in A, B, A.
 - A capture isn't from a visit just because it's identical to one that is.
@@ -32,12 +34,17 @@ None.
 - A gap is called "outside the site" only in the report and in the HTML export's table of gaps. Among its page's files, any gap is "never captured", and in the CSV its status is `gap`.
 - A row that's repeated counts once. Any mistake in the list stops the program at the start, with its line.
 - No two editions have the same date. An edition's date only orders the lanes and guides `m` and `f`, and never limits what may go in.
-- Moving a page into an edition that has its address asks first, and sends the other capture back to Unsorted.
+- Moving a page into an edition that has its address sends the other capture back to Unsorted. `m` and the digits ask first. A comparison asks only if the page is in another edition, and Esc at that question goes back to its rows.
+- A comparison of pages starts on the held one, or else on the nearest to the edition's date in whole days, whichever lane it's in. A tie goes to the oldest.
+- Choosing what already stands leaves nothing to undo. Choosing a file's held capture pins it, unless it's pinned already.
+- A comparison returns to the entry that it was opened on. If that has gone, it returns to the nearest one that's left.
+- A pin belongs to one edition. It stays through moves, fills, a change of date and restarts, and goes when the edition is deleted.
+- A frame can be pinned whichever lane its capture is in, and nothing is asked, since no page moves.
 - `f` takes only the unsorted pages that the search shows. A search never narrows a report or an export.
 - The CSV export writes a label or a visit such as `=1+1` exactly. No address can start a formula.
 - Undo goes back as far as the start of the session.
 - A change that can't be saved isn't made, and the curator is told. If the disk failed at the very end of the save, that change may still be there at the next start.
-- The list may grow between sessions. If it has lost a page that's in an edition, or editions.json breaks a rule, the program names the fault and doesn't start.
+- The list may grow between sessions. If it has lost a page that's in an edition or a pinned capture, even an idle one, or editions.json breaks a rule, the program names the fault and doesn't start.
 - Only one copy of the program may have a folder open, and the list may not be inside its export folder.
 - A list that has no place on a disk, such as `<(cat list.csv)`, is refused. A named pipe or `/dev/stdin` isn't.
 - The exit code is 0 after `q`, 130 after Ctrl-C, 2 for a wrong command line and 1 for any other failure to start.
