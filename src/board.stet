@@ -1,10 +1,17 @@
-// The curator's sorting: the editions, and the pages in each. A page that's in none is unsorted.
+// The curator's sorting: the editions, and the pages and pins in each. A page that's in none is
+// unsorted.
 import time { Date }
 import ./archive { Capture }
 
-pub type Edition { pub readonly title: Text, pub readonly pages: Map<Text, Capture> }
+pub type Edition {
+  pub readonly title: Text,
+  pub readonly pages: Map<Text, Capture>,
+  // The captures that the curator wants for its files, whether or not a page needs them now.
+  pub readonly pins: Map<Text, Capture>,
+}
   // **One capture of any address,** since each is held under its own.
   claim every address, page in @pages { page.address == address }
+  claim every address, file in @pins { file.address == address }
 
 // An edition is known by its date. Copies of a board share the editions that they agree on.
 pub type Board { pub readonly editions: Map<Date, Frozen<Edition>> }
@@ -30,6 +37,17 @@ pub fn Board.is_unsorted(self, page: Capture) -> Bool {
   not @editions.any((_, edition) => edition.pages.get(page.address) == page)
 }
 
+pub spec fn Board.pin_of(self, date: Date, address: Text) -> Capture? {
+  edition = @editions.get(date) else return none
+  edition.pins.get(address)
+}
+
+spec fn have_same_pins(one: Board, other: Board) -> Bool {
+  every date: Date {
+    every address: Text { one.pin_of(date, address) == other.pin_of(date, address) }
+  }
+}
+
 pub fn Board.add_edition(edit self, date: Date, title: Str) {
   claim fails == (old @editions).has(date)
   claim every any_date: Date {
@@ -37,27 +55,29 @@ pub fn Board.add_edition(edit self, date: Date, title: Str) {
   }
 
   if @editions.has(date) { fail DateTaken {} }
-  @editions[date] = Frozen.of(Edition { title, pages: Map() })
+  @editions[date] = Frozen.of(Edition { title, pages: Map(), pins: Map() })
 }
 
-// Gives an edition another date or title. It keeps its pages, and they keep their dates.
+// Gives an edition another date or title. It keeps its pages and pins, which keep their dates.
 pub fn Board.revise_edition(edit self, date: Date, new_date: Date, title: Str) {
   require @editions.has(date)
 
   claim fails == (new_date != date and (old @editions).has(new_date))
   claim if succeeds {
     identical(@editions[new_date].pages, (old @editions)[date].pages)
+      and identical(@editions[new_date].pins, (old @editions)[date].pins)
   }
 
   if new_date != date and @editions.has(new_date) { fail DateTaken {} }
   edition = @editions.swap_remove(date) else panic("that's required")
-  @editions[new_date] = Frozen.of(Edition { title, pages: edition.pages })
+  @editions[new_date] = Frozen.of(Edition { title, pages: edition.pages, pins: edition.pins })
 }
 
 // Its pages become unsorted.
 pub fn Board.remove_edition(edit self, date: Date) { _ = @editions.swap_remove(date) }
 
 pub fn Board.unsort(edit self, page: Capture) {
+  claim have_same_pins(self, old self)
   claim every date: Date { @editions.has(date) == (old @editions).has(date) }
   claim every date: Date {
     every other: Capture {
@@ -75,6 +95,7 @@ pub fn Board.place(edit self, page: Capture, date: Date) {
   require @editions.has(date)
 
   claim @holds(date, page)
+  claim have_same_pins(self, old self)
 
   // No other page moves, apart from the one that's replaced.
   claim every any_date: Date {
@@ -98,6 +119,8 @@ pub fn Board.place(edit self, page: Capture, date: Date) {
 pub fn Board.fill(edit self, date: Date, pages: [Capture]) {
   require @editions.has(date)
   require every page in pages { @is_unsorted(page) }
+
+  claim have_same_pins(self, old self)
 
   // No page is displaced.
   claim every any_date: Date {
@@ -133,7 +156,36 @@ pub fn Board.fill(edit self, date: Date, pages: [Capture]) {
     if not filled.has(page.address) { filled[page.address] = page }
   }
 
-  @editions[date] = Frozen.of(Edition { title: @editions[date].title, pages: filled })
+  @editions[date] = Frozen.of(Edition { ..copy @editions[date].value, pages: filled })
+}
+
+// Pins a capture of this address in an edition, or with none removes its pin.
+pub fn Board.set_pin(edit self, date: Date, address: Str, file: Capture?) {
+  require @editions.has(date)
+  require if file is some(capture) { capture.address == address }
+
+  // No other pin changes, here or in another edition.
+  claim every any_date: Date {
+    every other: Text {
+      @pin_of(any_date, other)
+        == if any_date == date and other == address {
+          file
+        } else {
+          (old self).pin_of(any_date, other)
+        }
+    }
+  }
+
+  // **No page moves,** even if the file is a frame.
+  claim every any_date: Date { @editions.has(any_date) == (old @editions).has(any_date) }
+  claim every any_date: Date {
+    every page: Capture { @holds(any_date, page) == (old self).holds(any_date, page) }
+  }
+
+  @editions[date].edit_value(edition => match file {
+    none => _ = edition.pins.swap_remove(address)
+    some(capture) => edition.pins[address] = capture
+  })
 }
 
 pub fn days_apart(date: Date, page: Capture) -> Int {

@@ -57,3 +57,27 @@ test "an edition is filled with the nearest captures in reach, and keeps what it
   board.fill(date, candidates)
   expect board.editions[date].pages.values() == [home("2009-01-01"), news]
 }
+
+test "a pin belongs to one edition, stays through moves, fills and a new date, and goes with it" {
+  var board = two_editions()
+  (early, late, later) = (day("2001-01-01"), day("2005-01-01"), day("2009-01-01"))
+  frame = home("2001-01-01")
+  board.set_pin(early, frame.address, home("2002-02-02"))
+  board.set_pin(early, frame.address, frame)
+  expect board.is_unsorted(frame) and board.editions[late].pins.is_empty()
+  board.place(frame, early)
+  board.place(frame, late)
+  board.fill(early, [home("2003-03-03")])
+  board.revise_edition(early, later, "Later")
+  expect board.editions[later].pins.values() == [frame] and board.editions[late].pins.is_empty()
+  board.remove_edition(later)
+  board.add_edition(later, "Again")
+  expect board.editions[later].pins.is_empty()
+}
+
+test "removing a pin leaves the board as it was" {
+  var board = two_editions()
+  board.set_pin(day("2001-01-01"), samples.site, home("2001-01-01"))
+  board.set_pin(day("2001-01-01"), samples.site, none)
+  expect board == two_editions()
+}

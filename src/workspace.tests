@@ -1,6 +1,7 @@
 import bytes
 import sim
 import system { FakeDisk }
+import time { Date }
 import ./archive { Capture }
 import ./samples { capture, day }
 
@@ -64,13 +65,18 @@ test "a move into a large edition keeps little memory for undo" {
   expect undo_size(workspace) < 2000
 }
 
-type Edit = add | remove | revise | place | unsort | fill
+fn has_pin(board: Board, date: Date, file: Capture) -> Bool {
+  board.editions.get(date) is some(edition) and edition.pins.get(file.address) == file
+}
 
-test "undo brings back each earlier board, and keeps memory only for the pages that moved" (
+type Edit = add | remove | revise | place | unsort | fill | pin | unpin
+
+test "undo brings back each earlier board, and keeps memory only for the pages and pins that changed" (
   edits: List<(Edit, u8, u8)>,
 ) {
   dates = [day("2001-01-01"), day("2002-01-01"), day("2003-01-01")]
   pages = List.filled_by(40, at => capture(:page, "{at % 30}", "2001-01-01", "{at}"))
+  files = List.filled_by(6, at => capture(:image, "{at % 3}", "2001-01-01", "{at}"))
   var workspace = reopen(), earlier = List<Board>()
   var board = board_of(["2001-01-01"])
   board.fill(dates[0], pages)
@@ -86,11 +92,15 @@ test "undo brings back each earlier board, and keeps memory only for the pages t
       :place => board.place(pages[pick % 40], date)
       :unsort => board.unsort(pages[pick % 40])
       :fill => board.fill(date, pages.filter(one => board.is_unsorted(one)))
+      :pin => board.set_pin(date, files[pick % 6].address, files[pick % 6])
+      :unpin => board.set_pin(date, files[pick % 6].address, none)
     }
 
     workspace.commit(copy board, "")
     moved = pages.count(one => dates.any(at => board.holds(at, one) != before.holds(at, one)))
-    expect undo_size(workspace) < 1000 * (1 + moved)
+    repinned =
+      files.count(one => dates.any(at => has_pin(board, at, one) != has_pin(before, at, one)))
+    expect undo_size(workspace) < 1000 * (1 + moved + repinned)
     earlier.push(before)
   }
 
