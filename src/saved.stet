@@ -1,4 +1,4 @@
-// The board as a JSON file. It names each page, and leaves the facts about it to the list.
+// The board as a JSON file. It names each page and pin, and leaves the facts about it to the list.
 import json { Json }
 import time { Date }
 import ./addresses
@@ -6,7 +6,9 @@ import ./archive { Archive, Capture }
 import ./board { Board, Edition }
 
 data SavedPage { address: Text, date: Text, label: Text, visit: Text? = none }
-data SavedEdition { date: Date, title: Text, pages: List<SavedPage> }
+
+// A pinned capture is named as a page is.
+data SavedEdition { date: Date, title: Text, pages: List<SavedPage>, pins: List<SavedPage> = [] }
 data SavedBoard { editions: List<SavedEdition> }
 
 SavedBoard is Json { is_saved = true }
@@ -21,23 +23,39 @@ spec fn names(named: SavedPage, page: Capture) -> Bool {
     and named.visit == page.visit
 }
 
-// Whether it has the edition's title, and names its pages and no others.
+// Whether it names these captures and no others.
+spec fn names_all(saved: [SavedPage], captures: Map<Text, Capture>) -> Bool {
+  (every _, capture in captures { saved.any(named => names(named, capture)) })
+    and every named in saved {
+      captures.get(named.address) is some(capture) and names(named, capture)
+    }
+}
+
 spec fn records(saved: SavedEdition, edition: Edition) -> Bool {
   saved.title == edition.title
-    and (every _, page in edition.pages { saved.pages.any(named => names(named, page)) })
-    and every named in saved.pages {
-      edition.pages.get(named.address) is some(page) and names(named, page)
-    }
+    and names_all(saved.pages, edition.pages)
+    and names_all(saved.pins, edition.pins)
+}
+
+fn name_all(captures: Map<Text, Capture>) -> List<SavedPage> {
+  proved require every address, capture in captures { capture.address == address }
+
+  claim names_all(result, captures)
+
+  captures.map((address, capture) => {
+    SavedPage { address, date: capture.date.written, label: capture.label, visit: capture.visit }
+  })
 }
 
 fn SavedEdition.of(date: Date, edition: Edition) -> SavedEdition {
   claim result.date == date and records(result, edition)
 
-  pages = edition.pages.map((address, page) => {
-    SavedPage { address, date: page.date.written, label: page.label, visit: page.visit }
-  })
-
-  SavedEdition { date, title: edition.title, pages }
+  SavedEdition {
+    date,
+    title: edition.title,
+    pages: name_all(edition.pages),
+    pins: name_all(edition.pins),
+  }
 }
 
 fn SavedBoard.of(board: Board) -> SavedBoard {
@@ -67,13 +85,8 @@ pub fn decode(bytes: [u8], archive: Archive) -> Board {
 
     for named in edition.pages {
       name = "the page {named.address} of {named.date}"
-      address = addresses.normalize(named.address) else named.address
-      page = archive.history(address).first_where(capture => {
-        capture.date.written == named.date
-          and capture.label == named.label
-          and capture.visit == named.visit
-          and capture.kind is :page
-      }) else fail BadBoard { reason: "edition {date} has {name}, which isn't in the list" }
+      page = captures_named(archive, named).first_where(capture => capture.kind is :page)
+        else fail BadBoard { reason: "edition {date} has {name}, which isn't in the list" }
 
       if board.editions[date].pages.has(page.address) {
         fail BadBoard { reason: "edition {date} has two captures of {page.address}" }
@@ -82,7 +95,28 @@ pub fn decode(bytes: [u8], archive: Archive) -> Board {
       if not board.is_unsorted(page) { fail BadBoard { reason: "{name} is in two editions" } }
       board.place(page, date)
     }
+
+    for named in edition.pins {
+      name = "{named.address} of {named.date}"
+      [file, ..] = captures_named(archive, named)
+        else fail BadBoard { reason: "edition {date} pins {name}, which isn't in the list" }
+
+      if board.editions[date].pins.has(file.address) {
+        fail BadBoard { reason: "edition {date} pins two captures of {file.address}" }
+      }
+
+      board.set_pin(date, file.address, file)
+    }
   }
 
   board
+}
+
+fn captures_named(archive: Archive, named: SavedPage) -> List<Capture> {
+  address = addresses.normalize(named.address) else named.address
+  archive.history(address).filter(capture => {
+    capture.date.written == named.date
+      and capture.label == named.label
+      and capture.visit == named.visit
+  })
 }
