@@ -26,10 +26,11 @@ pub spec fn is_good_choice(
 }
 
 // **The best there is.** An edition holds just the files that its pages need and that were ever
-// captured, and each is the best for all of the pages that end up with it.
+// captured, and each is its pin or else the best for all of the pages that end up with it.
 pub spec fn has_best_files(
   archive: Archive,
   pages: Map<Text, Capture>,
+  pins: Map<Text, Capture>,
   held: Map<Text, Capture>,
 ) -> Bool {
   every address: Text {
@@ -38,6 +39,8 @@ pub spec fn has_best_files(
       held.get(address) == pages.get(address)
     } else if users.is_empty() or archive.history(address).is_empty() {
       not held.has(address)
+    } else if pins.has(address) {
+      held.get(address) == pins.get(address)
     } else {
       held.get(address) is some(file) and is_good_choice(archive, address, users, file)
     }
@@ -45,8 +48,12 @@ pub spec fn has_best_files(
 }
 
 // Returns the pages and their files, by address.
-pub fn settle(archive: Archive, pages: Map<Text, Capture>) -> Map<Text, Capture> {
-  claim has_best_files(archive, pages, result)
+pub fn settle(
+  archive: Archive,
+  pages: Map<Text, Capture>,
+  pins: Map<Text, Capture>,
+) -> Map<Text, Capture> {
+  claim has_best_files(archive, pages, pins, result)
 
   // Which pages need a file depends on which captures of the other files are held. So it chooses
   // for the pages that need each file now, and does so again until what they embed stays the same.
@@ -56,7 +63,7 @@ pub fn settle(archive: Archive, pages: Map<Text, Capture>) -> Map<Text, Capture>
     invariant are_good_choices(archive, choices)
     invariant every address, page in pages { held.get(address) == page }
 
-    next = choose_all(archive, pages, users_by_file(listed, held), edit choices)
+    next = choose_all(archive, pages, pins, users_by_file(listed, held), edit choices)
     if files_embed_the_same(pages, held, next) {
       prove every address: Text { embeds.under(held, address) == embeds.under(next, address) }
       prove every address: Text {
@@ -89,6 +96,7 @@ fn files_embed_the_same(
 fn choose_all(
   archive: Archive,
   pages: Map<Text, Capture>,
+  pins: Map<Text, Capture>,
   wanted: Referrers,
   edit choices: Map<Text, Choice>,
 ) -> Map<Text, Capture> {
@@ -98,6 +106,8 @@ fn choose_all(
   claim every address: Text {
     if pages.has(address) or archive.history(address).is_empty() or not wanted.has(address) {
       result.get(address) == pages.get(address)
+    } else if pins.has(address) {
+      result.get(address) == pins.get(address)
     } else {
       result.get(address) is some(file) and is_good_choice(archive, address, wanted[address], file)
     }
@@ -111,13 +121,15 @@ fn choose_all(
           or not wanted.has(other)
           or _rest.has(other) {
         chosen.get(other) == pages.get(other)
+      } else if pins.has(other) {
+        chosen.get(other) == pins.get(other)
       } else {
         chosen.get(other) is some(file) and is_good_choice(archive, other, wanted[other], file)
       }
     }
 
     if pages.has(address) or archive.history(address).is_empty() { continue }
-    chosen[address] = choose(archive, address, users, edit choices)
+    chosen[address] = pins.get(address) else choose(archive, address, users, edit choices)
   }
 
   chosen

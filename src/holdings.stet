@@ -4,22 +4,43 @@ import ./choices
 import ./consistency { Fit }
 import ./embeds { Embed }
 
-pub type Holdings { pub readonly by_address: Map<Text, Capture> }
+pub type Holdings {
+  pub readonly by_address: Map<Text, Capture>,
+  // The addresses whose pins aren't idle.
+  pub readonly pinned: Set<Text>,
+}
   // **One capture of any address,** since each is held under its own.
   claim every address, capture in @by_address { capture.address == address }
 
-// Gives these pages, which are listed by address, the captures of their files that suit them best.
-pub fn Holdings.of(archive: Archive, pages: Map<Text, Capture>) -> Holdings {
+// Gives these pages, which are listed by address, the captures of their files that are pinned, or
+// else that suit them best.
+pub fn Holdings.of(
+  archive: Archive,
+  pages: Map<Text, Capture>,
+  pins: Map<Text, Capture> = Map(),
+) -> Holdings {
   proved require every address, page in pages { page.address == address }
+  proved require every address, file in pins { file.address == address }
 
   // A file never takes a page's place, even if the page is also a frame in another.
   claim every address, page in pages { result.by_address.get(address) == page }
-  claim choices.has_best_files(archive, pages, result.by_address)
+  claim choices.has_best_files(archive, pages, pins, result.by_address)
+  claim result.applies(pages, pins)
 
-  Holdings { by_address: choices.settle(archive, pages) }
+  by_address = choices.settle(archive, pages, pins)
+  pinned = pins.keys().filter(address => by_address.has(address) and not pages.has(address))
+  Holdings { by_address, pinned: Set.of(pinned) }
 }
 
-pub data Found { capture: Capture, fit: Fit }
+// Whether the files that are called pinned are just those that are held in place of the best.
+pub spec fn Holdings.applies(self, pages: Map<Text, Capture>, pins: Map<Text, Capture>) -> Bool {
+  every address: Text {
+    @pinned.has(address)
+      == (pins.has(address) and @by_address.has(address) and not pages.has(address))
+  }
+}
+
+pub data Found { capture: Capture, fit: Fit, is_pinned: Bool }
 
 // One of a page's files. It's a gap if nothing was found. A style sheet's images are one deeper.
 pub data Part { address: Text, depth: Size, found: Found? }
@@ -48,12 +69,14 @@ pub spec fn Holdings.has_gap(self, page: Capture) -> Bool {
   any address: Text { @is_gap(page, address) }
 }
 
-// Every page is given the edition's one capture of a file, and it's judged against that page.
+// Every page is given the edition's one capture of a file, and it's judged against that page in
+// the same way whether or not it's pinned.
 pub spec fn Holdings.is_part(self, archive: Archive, page: Capture, part: Part) -> Bool {
   match part.found {
     none => not @by_address.has(part.address)
     some(found) => @by_address.get(part.address) == found.capture
       and consistency.is_true_fit(archive.history(part.address), page, found.capture, found.fit)
+      and found.is_pinned == @pinned.has(part.address)
   }
 }
 
@@ -85,6 +108,7 @@ pub fn Holdings.nest(self, archive: Archive, page: Capture) -> Nest {
     found = @by_address.get(address).map(capture => Found {
       capture,
       fit: consistency.fit(archive.history(address), page, capture),
+      is_pinned: @pinned.has(address),
     })
 
     parts.push(Part { address, depth, found })
@@ -93,7 +117,7 @@ pub fn Holdings.nest(self, archive: Archive, page: Capture) -> Nest {
   Nest { page, parts }
 }
 
-// A page that's in no edition shares its files with no other.
+// A page that's in no edition shares its files with no other, and has no pins.
 pub fn Nest.alone(archive: Archive, page: Capture) -> Nest {
   claim result.page == page
 

@@ -1,8 +1,12 @@
 import ./archive { Kind }
 import ./samples { Drawn, capture, site }
 
-fn holdings_of(archive: Archive) -> Holdings {
-  Holdings.of(archive, Map.of(archive.pages, page => (page.address, page)))
+fn by_address(captures: [Capture]) -> Map<Text, Capture> {
+  Map.of(captures, one => (one.address, one))
+}
+
+fn holdings_of(archive: Archive, pins: [Capture] = []) -> Holdings {
+  Holdings.of(archive, by_address(archive.pages), by_address(pins))
 }
 
 // Describes each part as its depth, its path, and the label and fit of what was found.
@@ -218,4 +222,60 @@ test "so is each file in a ring, if its captures all embed the same files" (
 
   archive = Archive.new(captures)
   expect files_not_best(archive, holdings_of(archive)).is_empty()
+}
+
+test "a pin is held for every page and judged as usual, and what it embeds is chosen as usual" {
+  early = capture(:page, "early", "2001-01-01", "E", "v1", embeds: "a.css")
+  late = capture(:page, "late", "2002-01-01", "L", "v2", embeds: "a.css")
+  pin = capture(:style, "a.css", "2002-01-01", "A2", "v2", embeds: "logo.gif")
+  archive = Archive.new([
+    early,
+    late,
+    pin,
+    capture(:page, "also", "2001-01-01", "E", "v1", embeds: "a.css"),
+    capture(:style, "a.css", "2001-01-01", "A1", "v1"),
+    capture(:image, "logo.gif", "2001-01-01", "L1", "v1"),
+    capture(:image, "logo.gif", "2002-01-01", "L2", "v2"),
+  ])
+  held = holdings_of(archive, [pin])
+  expect outline(held.nest(archive, early)) == ["0 a.css A2!", "1 logo.gif L1"]
+  expect outline(held.nest(archive, late)) == ["0 a.css A2", "1 logo.gif L1!"]
+  expect held.pinned == Set.of([pin.address])
+}
+
+test "a pin is idle while no page needs its file, or the edition has its own page there" {
+  home = capture(:page, "", "2001-01-01", "H", embeds: "menu")
+  menu = capture(:page, "menu", "2001-01-01", "M1")
+  pins = [
+    capture(:page, "menu", "2003-01-01", "M2", embeds: "logo.gif"),
+    capture(:image, "logo.gif", "2003-01-01", "L"),
+  ]
+  archive = Archive.new([home, menu] + pins)
+  pages = by_address([home, menu])
+  expect Holdings.of(archive, pages, by_address(pins)) == Holdings.of(archive, pages)
+  expect Holdings.of(archive, by_address([home]), by_address(pins)).pinned.size == 2
+}
+
+test "a pin that's needed is held, even in a ring, and without one the other files are the best" (
+  pages: [DrawnEmbedder; 5],
+  files: [([DrawnEmbedder; 3], u8?); 4],
+) {
+  has_rings = each(false, true)
+  var captures = List.filled_by(pages.size, at => pages[at].to_capture(:page, "p{at}"))
+  var pins = List<Capture>()
+  for at, (drawn, pick) in files {
+    history = drawn.map(one => one.to_capture(:style, "f{at}", if has_rings { 0 } else { at }))
+    captures.extend(history)
+    if pick is some(index) { pins.push(history[index % 3]) }
+  }
+
+  archive = Archive.new(captures)
+  held = holdings_of(archive, pins)
+  for pin in pins {
+    is_needed = archive.pages.any(page => plainly_needs(held, page, pin.address))
+    expect held.pinned.has(pin.address) == is_needed
+    expect held.by_address.get(pin.address) == if is_needed { some(pin) } else { none }
+  }
+
+  expect has_rings or files_not_best(archive, held).all(address => held.pinned.has(address))
 }

@@ -37,7 +37,8 @@ pub spec fn is_dead_link(holdings: Holdings, page: Capture, link: Text) -> Bool 
 }
 
 pub fn Survey.of(archive: Archive, edition: Edition) -> Survey {
-  claim choices.has_best_files(archive, edition.pages, result.holdings.by_address)
+  claim choices.has_best_files(archive, edition.pages, edition.pins, result.holdings.by_address)
+  claim result.holdings.applies(edition.pages, edition.pins)
   claim is_permutation(result.pages, edition.pages.values())
 
   // **Nothing goes unreported,** and nothing is reported falsely.
@@ -72,7 +73,7 @@ pub fn Survey.of(archive: Archive, edition: Edition) -> Survey {
       and spread.oldest.date.earliest <= capture.date.earliest <= spread.newest.date.earliest
   }
 
-  holdings = Holdings.of(archive, edition.pages)
+  holdings = Holdings.of(archive, edition.pages, edition.pins)
   pages = edition.pages.values().sorted_by(page => page.address[..])
   var gaps = Referrers(), dead_links = Referrers(), doubtful = List<Capture>()
   for at, page in pages {
