@@ -13,13 +13,14 @@ None.
 7. An export replaces or removes only a file that begins as an export does.
 8. An edition is never said to have no dead links unless its list has a `links` column.
 9. A comparison's row has exactly the figures and the mark that the lane shows once it's chosen.
-10. A pin decides which capture is held, and never how it's judged. An idle pin affects no figure or export.
+10. A pin decides which capture is held, and never how it's judged. An idle pin affects no figure or export, unless it's what made its own file unneeded (see below).
 
 ## Other rules
 - Pages in one edition share one capture of a file, so a page can get a substitute although a consistent capture exists.
 - The best capture of a file is the one that's consistent with the most pages that share it. A tie goes to the one that's nearest to its farthest page, and then to the oldest. An unsorted page shares with no other.
 - A page shares a file whether it embeds it directly or through the captures of other files that its edition holds. Either way the file is judged against the page's date. A style sheet or a frame is chosen for its own fit, whatever it embeds.
 - If files embed each other in a ring, there may be no choice in which each is the best. Once what a file in a ring embeds has been changed 8 times, it takes no capture that would change that again, even if such a choice exists. Its marks are still true. A pin holds even in a ring, and doesn't change which other files count as being in one.
+- In a ring, pinning a file can lead to choices under which no page needs it. Those choices stand and the pin is idle, since otherwise the file would be held against its pin.
 - A page that's a frame in another is the edition's own capture of it, if the edition has one. Otherwise it's chosen as any file is, whichever lane it's in. A frame's links count as its page's.
 - Identical captures are no bracket if a different one lies between them, as in A, B, A.
 - A capture isn't from a visit just because it's identical to one that is.

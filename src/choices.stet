@@ -55,6 +55,28 @@ pub fn settle(
 ) -> Map<Text, Capture> {
   claim has_best_files(archive, pages, pins, result)
 
+  var tried = Set<Text>()
+  held = settle_in_rounds(archive, pages, pins, edit tried)
+  if tried.all(address => held.has(address)) { return held }
+
+  // A pin that ends up idle was needed in an early round, where it may have tipped a ring from one
+  // answer to another. So it chooses again without the idle pins, unless their files are then
+  // needed.
+  var in_use = copy pins
+  in_use.retain((address, _) => held.has(address))
+  again = settle(archive, pages, in_use)
+  if pins.all((address, _) => in_use.has(address) or not again.has(address)) { again } else { held }
+}
+
+// Adds to `tried` the address of each pin that any round needs.
+fn settle_in_rounds(
+  archive: Archive,
+  pages: Map<Text, Capture>,
+  pins: Map<Text, Capture>,
+  edit tried: Set<Text>,
+) -> Map<Text, Capture> {
+  claim has_best_files(archive, pages, pins, result)
+
   // Which pages need a file depends on which captures of the other files are held. So it chooses
   // for the pages that need each file now, and does so again until what they embed stays the same.
   var held = copy pages, choices = Map<Text, Choice>()
@@ -64,6 +86,7 @@ pub fn settle(
     invariant every address, page in pages { held.get(address) == page }
 
     next = choose_all(archive, pages, pins, users_by_file(listed, held), edit choices)
+    tried.extend(pins.keys().filter(address => next.has(address)))
     if files_embed_the_same(pages, held, next) {
       prove every address: Text { embeds.under(held, address) == embeds.under(next, address) }
       prove every address: Text {

@@ -279,3 +279,27 @@ test "a pin that's needed is held, even in a ring, and without one the other fil
 
   expect has_rings or files_not_best(archive, held).all(address => held.pinned.has(address))
 }
+
+// a.css and b.css have two answers: A1 and B1, or A2 and B2, which embed each other. s.css leads to
+// x.css until the late page's imports reach it, and the pinned x.css would tip the ring to A2 and
+// B2.
+test "an idle pin has no effect, although its file was needed while the others were being chosen" {
+  pin = capture(:style, "x.css", "1990-01-01", "X1", embeds: "a.css b.css")
+  archive = Archive.new([
+    pin,
+    capture(:page, "p", "2000-01-01", "P", embeds: "a.css s.css"),
+    capture(:page, "q", "2010-01-01", "Q", embeds: "b.css s.css"),
+    capture(:page, "late", "2030-01-01", "L", "v", embeds: "0.css"),
+    capture(:style, "a.css", "2000-01-01", "A1"),
+    capture(:style, "a.css", "2005-01-01", "A2", embeds: "b.css"),
+    capture(:style, "b.css", "2010-01-01", "B1"),
+    capture(:style, "b.css", "2005-01-01", "B2", "v", embeds: "a.css"),
+    capture(:style, "s.css", "2005-01-01", "S1", embeds: "x.css"),
+    capture(:style, "s.css", "2015-01-01", "S2"),
+    capture(:style, "x.css", "2005-01-01", "X2"),
+    capture(:style, "0.css", "2030-01-01", "I", embeds: "1.css"),
+    capture(:style, "1.css", "2030-01-01", "I", embeds: "s.css"),
+  ])
+  expect holdings_of(archive, [pin]).pinned.is_empty()
+  expect holdings_of(archive, [pin]) == holdings_of(archive)
+}
