@@ -77,3 +77,27 @@ test "the catalog has each page, file, gap and dead link, with its own mark and 
     })
   }
 }
+
+test "a pinned file's reason ends by saying so, whatever its mark" {
+  home = capture(:page, "", "2001-01-02", "H", "v1", "a b c d")
+  pins = [
+    capture(:image, "a", "2001-01-02", "A", "v1"),
+    capture(:image, "b", "2001-01-01", "B"),
+    capture(:image, "c", "2001-01-05", "C"),
+    capture(:image, "idle", "2001-01-05", "I"),
+  ]
+  others = [capture(:image, "b", "2001-01-03", "B"), capture(:image, "d", "2001-01-02", "D", "v1")]
+  archive = Archive.new([home] + pins + others)
+  var board = Board.new()
+  board.add_edition(day("2001-01-01"), "")
+  board.place(home, day("2001-01-01"))
+  for file in pins { board.set_pin(day("2001-01-01"), file.address, file) }
+  html = of(archive, "", Survey.of(archive, board.editions[day("2001-01-01")].value)).text()
+  expect not html.contains("idle")
+  expect table_rows(html.replace("\n", "")).map(row => copy (row.cut_text("<b>").1 else row)) == [
+    "consistent</b>: from the same visit as the page; pinned by the curator",
+    "consistent</b>: identical on 2001-01-01 and 2001-01-03; pinned by the curator",
+    "substitute</b>: +3d from the page; no capture is consistent with it; pinned by the curator",
+    "consistent</b>: from the same visit as the page",
+  ]
+}

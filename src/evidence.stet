@@ -6,11 +6,13 @@ import ./wording
 
 pub fn for_part(archive: Archive, page: Capture, part: Part) -> Text {
   found = part.found else return "never captured"
-  match found.fit {
+  reason = match found.fit {
     :same_visit => "from the same visit as the page"
     :bracketed(pair) => "identical on {pair.before.date.written} and {pair.after.date.written}"
     :substitute => for_substitute(archive.history(part.address), page, found.capture)
   }
+
+  if found.is_pinned { "{reason}; pinned by the curator" } else { reason }
 }
 
 fn for_substitute(history: [Capture], page: Capture, file: Capture) -> Text {

@@ -11,6 +11,7 @@ pub type Holdings {
 }
   // **One capture of any address,** since each is held under its own.
   claim every address, capture in @by_address { capture.address == address }
+  claim every address in @pinned { @by_address.has(address) }
 
 // Gives these pages, which are listed by address, the captures of their files that are pinned, or
 // else that suit them best.

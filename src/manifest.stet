@@ -1,5 +1,5 @@
 // An edition as CSV, for software: a row for each page, and then for each of its files and dead
-// links, or one to say that its links weren't checked.
+// links, or one to say that its links weren't checked. A pinned file has a second row.
 import csv
 import ./archive { Archive, Capture }
 import ./consistency
@@ -7,7 +7,7 @@ import ./embeds
 import ./holdings { Holdings, Part }
 import ./survey { Cause, Survey }
 
-type Record = page | file | dead_link | links
+type Record = page | file | pin | dead_link | links
 
 data Row {
   record: Record,
@@ -46,6 +46,10 @@ spec fn is_true_file_row(history: [Capture], page: Capture, file: Capture, row: 
   }
 }
 
+spec fn is_pinned_for(holdings: Holdings, page: Capture, address: Text) -> Bool {
+  embeds.needs(holdings.by_address, page, address) and holdings.pinned.has(address)
+}
+
 spec fn is_true_row(archive: Archive, holdings: Holdings, page: Capture, row: Row) -> Bool {
   history = archive.history(row.address)
   row.page == page.address and match row.record {
@@ -62,6 +66,7 @@ spec fn is_true_row(archive: Archive, holdings: Holdings, page: Capture, row: Ro
         none => row.status == "gap" and row.date is none
         some(file) => describes(row, file) and is_true_file_row(history, page, file, row)
       }
+    :pin => is_pinned_for(holdings, page, row.address) and row.status == "pinned"
     :dead_link => survey.is_dead_link(holdings, page, row.address)
       and (row.status == "left_out") == (not history.is_empty())
     :links => not archive.knows_links and row.address == "" and row.status == "not_checked"
@@ -79,6 +84,7 @@ spec fn is_due(
   match record {
     :page => address == page.address
     :file => embeds.needs(holdings.by_address, page, address)
+    :pin => is_pinned_for(holdings, page, address)
     :dead_link => survey.is_dead_link(holdings, page, address)
     :links => not archive.knows_links and address == ""
   }
@@ -145,7 +151,7 @@ fn rows(archive: Archive, holdings: Holdings, page: Capture) -> List<Row> {
     spread_seconds: nest.spread().length().seconds(),
   }
 
-  files = nest.parts.map(part => part_row(page, part))
+  files = nest.parts.flat_map(part => part_rows(page, part))
   dead = survey.dead_links_of(nest, holdings)
   links = dead.map(address => Row {
     record: :dead_link,
@@ -156,10 +162,6 @@ fn rows(archive: Archive, holdings: Holdings, page: Capture) -> List<Row> {
 
   prove is_true_row(archive, holdings, page, first)
   prove every link: Text { dead.has(link) == survey.is_dead_link(holdings, page, link) }
-  prove every at, part in nest.parts {
-    files[at].record is :file and files[at].address == part.address
-  }
-
   prove every row in files { is_true_row(archive, holdings, page, row) }
 
   // No file is left out, and no dead link.
@@ -182,6 +184,12 @@ fn rows(archive: Archive, holdings: Holdings, page: Capture) -> List<Row> {
   }
 
   [first] + files + links + unchecked
+}
+
+fn part_rows(page: Capture, part: Part) -> List<Row> {
+  file = part_row(page, part)
+  if part.found?.is_pinned != true { return [file] }
+  [file, Row { record: :pin, page: page.address, address: part.address, status: "pinned" }]
 }
 
 fn part_row(page: Capture, part: Part) -> Row {

@@ -2,10 +2,11 @@ import ./board { Board }
 import ./samples { Drawn, DrawnSite, capture, day }
 
 // The survey of an edition that has the latest capture of every page.
-fn survey_of(archive: Archive) -> Survey {
+fn survey_of(archive: Archive, pins: [Capture] = []) -> Survey {
   var board = Board.new()
   board.add_edition(day("2001-01-01"), "")
   for page in archive.pages { board.place(page, day("2001-01-01")) }
+  for file in pins { board.set_pin(day("2001-01-01"), file.address, file) }
   Survey.of(archive, board.editions[day("2001-01-01")].value)
 }
 
@@ -70,4 +71,27 @@ test "the text reads back as the rows that are proved, whatever a label holds" (
   report = survey_of(archive)
   expect csv.decode<Row>(of(archive, report), ',')
     == report.pages.flat_map(page => rows(archive, report.holdings, page))
+}
+
+test "each row of a pinned file is followed by a pin's row, and no other row is" (
+  drawn: DrawnSite,
+  pick: u8,
+) {
+  captures = drawn.captures()
+  archive = Archive.new(captures)
+  pin = captures[pick % captures.size]
+  written = csv.decode<Row>(of(archive, survey_of(archive, [pin])), ',')
+  var expected = List<Row>()
+  for row in written.filter(row => row.record is not :pin) {
+    expected.push(row)
+
+    // Every page is in the edition, so a page's pin is idle.
+    if row.record is :file and row.address == pin.address and pin.kind is not :page {
+      expect (row.date, row.label, row.visit)
+        == (some(pin.date.written), some(pin.label), pin.visit)
+      expected.push(Row { record: :pin, page: row.page, address: row.address, status: "pinned" })
+    }
+  }
+
+  expect written == expected
 }
