@@ -23,6 +23,18 @@ pub data Survey {
   spread: Spread?,
 }
 
+// What a lane says of its edition.
+pub data Figures { spread: Spread?, doubtful: Size, gaps: Size, dead_links: Size? }
+
+pub fn Survey.figures(self) -> Figures {
+  Figures {
+    spread: @spread,
+    doubtful: @doubtful.size,
+    gaps: @gaps.size,
+    dead_links: @dead_links?.size,
+  }
+}
+
 // Whether the list names this address, with this page.
 pub spec fn reports(all: [Missing], address: Text, page: Capture) -> Bool {
   all.any(missing => missing.address == address and missing.pages.has(page))

@@ -1,0 +1,98 @@
+// The captures of one address side by side, each with what choosing it would do to an edition.
+import time { Date }
+import ./archive { Archive, Capture }
+import ./board { Board, days_apart }
+import ./holdings { Holdings, Standing }
+import ./survey { Figures, Survey }
+
+// A page to move in, a capture of a file to pin, or the address of a pin to remove.
+pub type Choice = page(Capture) | pin(Capture) | automatic(Text)
+
+pub fn Choice.capture(self) -> Capture? {
+  match self {
+    :page(capture) | :pin(capture) => capture
+    :automatic(_) => none
+  }
+}
+
+// Returns the board once this is chosen for the edition of that date.
+pub fn Choice.apply(self, board: Board, date: Date) -> Board {
+  require board.editions.has(date)
+
+  claim result.editions.has(date)
+
+  var chosen = copy board
+  match self {
+    :page(page) => chosen.place(page, date)
+    :pin(file) => chosen.set_pin(date, file.address, file)
+    :automatic(address) => chosen.set_pin(date, address, none)
+  }
+
+  chosen
+}
+
+pub data Row {
+  choice: Choice,
+  figures: Figures,
+  // The mark that a page would get. A file has none, since each page judges it differently.
+  mark: Standing?,
+  is_held: Bool,
+  // The other edition that a page would be taken from.
+  taken_from: Date?,
+}
+
+// `start` is the row that's selected at first.
+pub data Comparison { date: Date, address: Text, rows: List<Row>, start: Size }
+
+// Why there's nothing to offer.
+pub type Refusal = never_captured | not_a_page
+
+pub fn Comparison.of_pages(
+  archive: Archive,
+  board: Board,
+  date: Date,
+  held: Holdings,
+  address: Str,
+) -> Comparison {
+  require board.editions.has(date)
+
+  history = archive.history(address)
+  if history.is_empty() { fail Refusal.never_captured }
+  pages = history.filter(capture => capture.kind is :page)
+  nearest = pages.find_min_by(page => days_apart(date, page)) else fail Refusal.not_a_page
+  rows = pages.map(page => Row.of(archive, board, date, held, :page(page)))
+  Comparison { date, address, rows, start: rows.find_where(row => row.is_held) else nearest }
+}
+
+pub fn Comparison.of_file(
+  archive: Archive,
+  board: Board,
+  date: Date,
+  held: Holdings,
+  address: Str,
+) -> Comparison {
+  require board.editions.has(date)
+
+  history = archive.history(address)
+  if history.is_empty() { fail Refusal.never_captured }
+  choices = [Choice.automatic(address)] + history.map(file => Choice.pin(file))
+  rows = choices.map(choice => Row.of(archive, board, date, held, choice))
+  pin = board.editions[date].pins.get(address)
+  start = choices.find_where(choice => choice.capture() == pin) else panic("a pin is in the list")
+  Comparison { date, address, rows, start }
+}
+
+// It makes the choice on a copy of the board, and surveys the edition as its lane would.
+fn Row.of(archive: Archive, board: Board, date: Date, held: Holdings, choice: Choice) -> Row {
+  require board.editions.has(date)
+
+  report = Survey.of(archive, choice.apply(board, date).editions[date].value)
+  is_held = choice.capture() is some(capture) and held.by_address.get(capture.address) == capture
+  row = Row { choice, figures: report.figures(), mark: none, is_held, taken_from: none }
+  :page(page) = choice else return row
+  Row {
+    ..row,
+    mark: report.holdings.nest(archive, page).standing(),
+    taken_from: board.dates().first_where(other => other != date and board.holds(other, page)),
+  }
+}
