@@ -5,7 +5,7 @@ import ./archive { Archive, Capture }
 import ./board { Board, days_apart }
 import ./export
 import ./lanes { Lane, Surveyed }
-import ./survey { Survey }
+import ./outlines { Outline }
 import ./wording
 import ./workspace { Workspace }
 
@@ -25,8 +25,7 @@ pub type Mode =
   | moving(Move)
   | filling(Fill)
   | finding(Text)
-  | reading_page(Capture)
-  | reading_report(Frozen<Survey>)
+  | reading(Outline)
 
 pub data Notice { text: Text, is_problem: Bool = false }
 
@@ -109,11 +108,14 @@ fn App.selected_edition(edit self) -> Surveyed? {
   @current().surveyed
 }
 
-pub fn App.open_page(edit self) { @mode = :reading_page(@current().selected() else return) }
+pub fn App.open_page(edit self) {
+  page = @current().selected() else return
+  @mode = :reading(Outline.of_page(@archive.value, @current(), page))
+}
 
 pub fn App.open_report(edit self) {
   surveyed = @selected_edition() else return
-  @mode = :reading_report(surveyed.survey)
+  @mode = :reading(Outline.of_edition(surveyed))
 }
 
 pub fn App.begin_removal(edit self) {

@@ -6,23 +6,67 @@ import ./archive { Capture }
 import ./cards
 import ./evidence
 import ./holdings { Nest, Part, Spread, Standing }
+import ./outlines { Outline }
 import ./survey { Cause, Missing, Survey }
 import ./wording
 
 const timeline_width = 24
-const links_not_checked = "Dead links: not checked"
 
 // Deeper files are indented no further, so that their names stay on the screen.
 const max_indents = 8
 
-fn sheet(edit app: App, title: Str, children: fn(App)) {
+pub fn sheet(edit app: App, take outline: Outline) {
+  // The list has room for every line, however many there are.
+  claim before ui.list(count: rows) { rows == (old outline).lines.size }
+
+  lane = app.current().name()
+  title = if outline.nest is none { "Edition {lane}" } else { "Page in {lane}" }
   ui.dialog("sheet", title, width: :fill, height: :fill, () => {
-    children(app)
-    ui.label("↑↓ scroll  Esc back", style: cards.muted)
+    if app.current().surveyed is none {
+      ui.scroll_list("rows", outline.lines.size, at => draw_line(app, outline, at, false))
+      ui.label("↑↓ scroll  Esc back", style: cards.muted)
+    } else {
+      selected = outline.selected()
+      cursor = ui.list("rows", outline.lines.size, outline.cursor, at => {
+        draw_line(app, outline, at, selected == at)
+      })
+
+      outline.step_to(cursor)
+      ui.label("↑↓ select  Esc back", style: cards.muted)
+    }
+
+    app.mode = :reading(outline)
     if ui.is_pressed(:escape) or ui.is_pressed(:enter) or ui.is_pressed(:char('q')) {
       app.mode = :browsing
     }
   })
+}
+
+fn draw_line(app: App, outline: Outline, at: Size, is_selected: Bool) {
+  match outline.lines[at] {
+    :facts => if outline.nest is some(nest) {
+      page_facts(nest.value)
+    } else {
+      edition_facts(report_of(app).value)
+    }
+    :heading(text) => heading(text)
+    :file(part) => {
+      nest = outline.nest else panic("only a page's sheet has files")
+      part_entry(app, nest.page, part, nest.spread(), is_selected)
+    }
+    :link(address) => {
+      cause = Cause.of(app.archive.value, address)
+      entry(:gap, wording.short_address(app.site, address), cause.text, is_selected)
+    }
+    :doubtful(page) => doubtful_entry(app, app.current().nest(app.archive.value, page), is_selected)
+    :gap(missing) => missing_entry(app, missing, "embedded in", is_selected)
+    :dead_link(missing) => missing_entry(app, missing, "linked from", is_selected)
+    :pin(file) => pin_entry(app, file, is_selected)
+  }
+}
+
+fn report_of(app: App) -> Frozen<Survey> {
+  app.current().surveyed?.survey else panic("only an edition has a report")
 }
 
 fn heading(text: Str) {
@@ -31,41 +75,17 @@ fn heading(text: Str) {
 }
 
 // A line for the name and its timeline, and the explanation below.
-fn entry(standing: Standing, name: Str, note: Str, line: Str = "") {
+fn entry(standing: Standing, name: Str, note: Str, is_selected: Bool, line: Str = "") {
   claim ui.label(content: cards.sign(standing)) called and ui.text(content: name) called
 
   ui.column(width: :fill, () => {
     ui.row(gap: 1, () => {
       ui.label(cards.sign(standing), style: cards.color(standing))
-      ui.text(name, width: :fill)
+      ui.text(name, style: Style { reverse: is_selected }, width: :fill)
       ui.label(line, style: cards.color(standing))
     })
 
     ui.column(padding: (2, 0), () => ui.text(note, style: cards.muted))
-  })
-}
-
-pub fn page_sheet(edit app: App, page: Capture) {
-  sheet(edit app, "Page in {app.current().name()}", shown => {
-    archive = shown.archive
-    nest = shown.current().nest(archive.value, page)
-    spread = nest.spread()
-    dead_links = match shown.current().surveyed {
-      none => List<Text>()
-      some(surveyed) => survey.dead_links_of(nest, surveyed.survey.holdings)
-    }
-
-    is_unchecked = shown.current().surveyed is some(surveyed) and surveyed.survey.dead_links is none
-    link_rows = if is_unchecked { 1 } else { dead_links.size }
-    ui.scroll_list("rows", 1 + nest.parts.size + link_rows, row => {
-      link = row - 1 - nest.parts.size
-      if row == 0 { return page_facts(nest) }
-      if link < 0 { return part_entry(shown, page, nest.parts[row - 1], spread) }
-      if is_unchecked { return heading(links_not_checked) }
-      if link == 0 { heading("Dead links") }
-      address = dead_links[link]
-      entry(:gap, wording.short_address(shown.site, address), Cause.of(archive.value, address).text)
-    })
   })
 }
 
@@ -91,7 +111,7 @@ fn page_facts(nest: Nest) {
   )
 }
 
-fn part_entry(app: App, page: Capture, part: Part, spread: Spread) {
+fn part_entry(app: App, page: Capture, part: Part, spread: Spread, is_selected: Bool) {
   // The file has its own mark, and its date as the list wrote it.
   claim any entry(standing: mark, name: title) returned _ {
     mark == part.standing()
@@ -105,7 +125,7 @@ fn part_entry(app: App, page: Capture, part: Part, spread: Spread) {
   line = part.found.map(found => timeline(spread, page, found.capture)) else ""
   ui.row(() => {
     ui.label("", width: :fixed(2 * min(part.depth, max_indents)))
-    entry(standing, name, note, line)
+    entry(standing, name, note, is_selected, line)
   })
 }
 
@@ -128,51 +148,29 @@ fn column_of(spread: Spread, capture: Capture) -> Int {
   (since_oldest.ms() * (timeline_width - 1) + length / 2) / length
 }
 
-pub fn edition_sheet(edit app: App, report: Survey) {
-  // The list has room for its three headings and every entry, however many there are.
-  claim before ui.scroll_list(count: rows) {
-    rows == 3 + report.doubtful.size + report.gaps.size + (report.dead_links?.size else 0)
-  }
-
-  sheet(edit app, "Edition {app.current().name()}", shown => {
-    // Each section has a row for its heading.
-    gaps_at = 1 + report.doubtful.size
-    links_at = gaps_at + 1 + report.gaps.size
-    ui.scroll_list("rows", links_at + 1 + (report.dead_links?.size else 0), row => {
-      if row == 0 {
-        edition_facts(report)
-        heading("Pages whose parts may never have existed together: {report.doubtful.size}")
-      } else if row < gaps_at {
-        doubtful_entry(shown, report.holdings.nest(shown.archive.value, report.doubtful[row - 1]))
-      } else if row == gaps_at {
-        heading("Gaps: {report.gaps.size}")
-      } else if row < links_at {
-        missing_entry(shown, report.gaps[row - gaps_at - 1], "embedded in")
-      } else {
-        dead_links = report.dead_links else return heading(links_not_checked)
-        if row == links_at { return heading("Dead links: {dead_links.size}") }
-        missing_entry(shown, dead_links[row - links_at - 1], "linked from")
-      }
-    })
-  })
-}
-
 fn edition_facts(report: Survey) {
   files = report.holdings.by_address.size - report.pages.size
   ui.text("{report.pages.size.with_noun("page", "pages")} and {files.with_noun("file", "files")}")
   if report.spread is some(spread) { ui.text("Spread {evidence.for_spread(spread)}") }
 }
 
-fn doubtful_entry(app: App, nest: Nest) {
+fn doubtful_entry(app: App, nest: Nest, is_selected: Bool) {
   substitutes = nest.count(:substitute).with_noun("substitute", "substitutes")
   note = "{substitutes}, spread {wording.length_of(nest.spread())}"
-  entry(:substitute, wording.short_address(app.site, nest.page.address), note)
+  entry(:substitute, wording.short_address(app.site, nest.page.address), note, is_selected)
 }
 
-fn missing_entry(app: App, missing: Missing, relation: Str) {
+fn missing_entry(app: App, missing: Missing, relation: Str, is_selected: Bool) {
   first = wording.short_address(app.site, missing.pages[0].address)
   others = if missing.pages.size > 1 { " and {missing.pages.size - 1} more" } else { "" }
   cause = Cause.of(app.archive.value, missing.address)
   note = "{cause.text}; {relation} {first}{others}"
-  entry(:gap, wording.short_address(app.site, missing.address), note)
+  entry(:gap, wording.short_address(app.site, missing.address), note, is_selected)
+}
+
+// A pin has no mark, since each page judges its file for itself.
+fn pin_entry(app: App, file: Capture, is_selected: Bool) {
+  idle = if report_of(app).holdings.pinned.has(file.address) { "" } else { "  idle" }
+  name = "{wording.short_address(app.site, file.address)}  {file.date.written}{idle}"
+  ui.column(padding: (2, 0), () => ui.text(name, style: Style { reverse: is_selected }))
 }

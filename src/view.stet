@@ -31,8 +31,7 @@ pub fn show(edit app: App) {
     :moving(move) => dialogs.choose_lane(edit app, move)
     :filling(fill) => dialogs.fill_form(edit app, fill)
     :finding(search) => dialogs.find(edit app, search)
-    :reading_page(page) => sheets.page_sheet(edit app, page)
-    :reading_report(report) => sheets.edition_sheet(edit app, report.value)
+    :reading(outline) => sheets.sheet(edit app, outline)
   }
 }
 

@@ -10,6 +10,7 @@ import ./workspace { Workspace }
 with Fs, Disk, FileInfo, FileControl = FakeDisk.new()
 
 const ferry: Str = embed "../example/ferry.csv"
+const up = "\x1b[A"
 const down = "\x1b[B"
 const page_down = "\x1b[6~"
 const right = "\x1b[C"
@@ -544,4 +545,35 @@ test "the report and both exports have every gap and dead link, on the site or o
   _ = desk.press("{right}r")
   expect desk.scroll_through(page_down, (embeds.size + dead.size) / 20 + 1)
     == (embeds + dead).map(address => copy path_of(address))
+}
+
+// Types the keys, and returns the text that's selected.
+fn Desk.select(edit self, keys: Str) -> Text {
+  _ = @press(keys)
+  frame = @session.render((edit provider) => with ui.View = edit provider { show(edit @app) })
+  ui.highlighted_text(frame).words().list().join(" ")
+}
+
+test "the arrows select each entry of a report or a sheet in turn, and no heading" {
+  var desk = Desk.with_editions((80, each(12, 24)))
+  (keys, entries) = each(
+    ("r", ["/timetable.html", "/counter.cgi", "/guestbook.html"]),
+    (
+      "\x1b[H\r",
+      ["/logo.gif 1999-05-12T09:14:05Z", "/boat.jpg 1999-05-12T09:14:09Z", "/guestbook.html"],
+    ),
+  )
+  expect desk.select("111{right}{keys}") == entries[0]
+  for entry in entries[1..] { expect desk.select(down) == entry }
+  expect desk.select(down) == entries[2]
+  for entry in reverse entries[..2] { expect desk.select(up) == entry }
+
+  // The facts above the first entry come back into view.
+  expect desk.press(up).contains("Spread") and desk.select("") == entries[0]
+  expect desk.select(down) == entries[1]
+}
+
+test "an empty report, and an unsorted page's sheet, have nothing selected" {
+  var desk = Desk.with_editions()
+  expect desk.select(each("\r{down}", "{right}r{down}{down}{up}")) == ""
 }

@@ -1,0 +1,95 @@
+// What a page's sheet or an edition's report lists, and which of its entries is selected.
+import ./archive { Archive, Capture }
+import ./holdings { Nest, Part }
+import ./lanes { Lane, Surveyed }
+import ./survey { Missing }
+
+// A line may take several rows of the screen.
+pub type Line =
+  | facts
+  | heading(Text)
+  | file(Part)
+  | link(Text)  // a dead link on a page's sheet
+  | doubtful(Capture)
+  | gap(Missing)
+  | dead_link(Missing)
+  | pin(Capture)
+
+pub fn Line.is_entry(self) -> Bool { self is not (:facts | :heading(_)) }
+
+pub data Outline {
+  // The page and its files, or none for a report.
+  nest: Frozen<Nest>?,
+  lines: Frozen<List<Line>>,
+  // The line that's kept in view. It's the selected entry, or else the first or the last line, so
+  // that what's above and below the entries can be read too.
+  cursor: Size = 0,
+}
+
+const links_not_checked = "Dead links: not checked"
+
+pub fn Outline.of_page(archive: Archive, lane: Lane, page: Capture) -> Outline {
+  nest = lane.nest(archive, page)
+  var lines = [Line.facts] + nest.parts.map(part => Line.file(part))
+  if lane.surveyed?.survey is some(report) {
+    dead = survey.dead_links_of(nest, report.holdings)
+    if report.dead_links is none {
+      lines.push(:heading(links_not_checked))
+    } else if not dead.is_empty() {
+      lines += [Line.heading("Dead links")] + dead.map(address => Line.link(address))
+    }
+  }
+
+  Outline { nest: Frozen.of(nest), lines: Frozen.of(lines) }
+}
+
+pub fn Outline.of_edition(surveyed: Surveyed) -> Outline {
+  // It has its facts, its headings and every entry, however many there are.
+  spec listed = surveyed.survey
+  spec pin_count = surveyed.edition.pins.size
+  claim result.lines.size
+    == 4
+      + listed.doubtful.size
+      + listed.gaps.size
+      + (listed.dead_links?.size else 0)
+      + if pin_count > 0 { 1 + pin_count } else { 0 }
+
+  report = surveyed.survey
+  var lines: List<Line> = [:facts]
+  lines.push(:heading("Pages whose parts may never have existed together: {report.doubtful.size}"))
+  lines += report.doubtful.map(page => Line.doubtful(page))
+  lines.push(:heading("Gaps: {report.gaps.size}"))
+  lines += report.gaps.map(gap => Line.gap(gap))
+  if report.dead_links is some(dead) {
+    lines.push(:heading("Dead links: {dead.size}"))
+    lines += dead.map(link => Line.dead_link(link))
+  } else {
+    lines.push(:heading(links_not_checked))
+  }
+
+  pins = surveyed.edition.pins.values().sorted_by(file => file.address[..])
+  if not pins.is_empty() { lines.push(:heading("Pins: {pins.size}")) }
+  lines += pins.map(file => Line.pin(file))
+  Outline { nest: none, lines: Frozen.of(lines) }
+}
+
+fn Outline.entry_from(self, start: Size) -> Size? {
+  start + try @lines[start..].find_where(line => line.is_entry())
+}
+
+fn Outline.entry_before(self, end: Size) -> Size? {
+  @lines[..end].find_last_where(line => line.is_entry())
+}
+
+// Returns the selected entry's position, or none if there are no entries.
+pub fn Outline.selected(self) -> Size? { @entry_from(@cursor) else @entry_before(@cursor) }
+
+// Moves the selection at least one entry toward this line, and on past any headings.
+pub fn Outline.step_to(edit self, line: Size) {
+  selected = @selected() else @cursor
+  if line > @cursor {
+    @cursor = @entry_from(max(line, selected + 1)) else (@lines.size - 1)
+  } else if line < @cursor {
+    @cursor = @entry_before(min(line + 1, selected)) else 0
+  }
+}
