@@ -3,6 +3,7 @@ import io
 import time { Date }
 import ./archive { Archive, Capture }
 import ./board { Board, days_apart }
+import ./comparisons { Choice, Comparison }
 import ./export
 import ./lanes { Lane, Surveyed }
 import ./outlines { Outline }
@@ -18,6 +19,15 @@ pub data Move { page: Capture, lane: Size }
 // An edition to fill, and the most days that its new pages may be from it, as that's being typed.
 pub data Fill { date: Date, days: Text = "30" }
 
+// A comparison, its selected row, and the sheet that it was opened from, if any.
+pub data Comparing {
+  comparison: Frozen<Comparison>,
+  row: Size,
+  opened_from: Outline?,
+  // Whether the curator is being asked about taking that row's page from another edition.
+  is_asking: Bool = false,
+}
+
 pub type Mode =
   | browsing
   | naming(Form)
@@ -26,6 +36,7 @@ pub type Mode =
   | filling(Fill)
   | finding(Text)
   | reading(Outline)
+  | comparing(Comparing)
 
 pub data Notice { text: Text, is_problem: Bool = false }
 
@@ -176,14 +187,90 @@ pub fn App.finish_move(edit self, move: Move) {
   if move.lane == @lane { return }
   target = @lanes[move.lane]
   page = move.page
-  var description = "Moved {wording.short_address(@site, page.address)} to {target.name()}."
-  if target.rival_of(page) is some(rival) {
-    description.add(" Its capture of {rival.date.written} is unsorted again.")
-  }
-
+  description = @describe_move(page, target)
   var board = copy @workspace.board.value
   if target.date() is some(date) { board.place(page, date) } else { board.unsort(page) }
   if @commit(board, description) { @lanes[move.lane].select(page) }
+}
+
+fn App.describe_move(self, page: Capture, target: Lane) -> Text {
+  moved = "Moved {wording.short_address(@site, page.address)} to {target.name()}."
+  rival = target.rival_of(page) else return moved
+  "{moved} Its capture of {rival.date.written} is unsorted again."
+}
+
+pub fn App.compare_page(edit self) {
+  surveyed = @selected_edition() else return
+  page = @current().selected() else return @warn("There's no page to compare.")
+  @compare(surveyed, page.address, as_pages: true, opened_from: none)
+}
+
+pub fn App.compare_entry(edit self, outline: Outline) {
+  surveyed = @selected_edition() else return
+  selected = outline.selected() else return @warn("There's nothing to compare.")
+  entry = outline.lines[selected].entry() else panic("only entries are selected")
+  as_pages = match entry.section {
+    :doubtful | :dead_links => true
+    :files => surveyed.edition.pages.has(entry.address)
+    :gaps | :pins => false
+  }
+
+  @compare(surveyed, entry.address, as_pages, outline)
+}
+
+fn App.compare(
+  edit self,
+  surveyed: Surveyed,
+  address: Str,
+  as_pages: Bool,
+  take opened_from: Outline?,
+) {
+  (board, held) = (@workspace.board, surveyed.survey.holdings)
+  comparison = {
+    if as_pages {
+      Comparison.of_pages(@archive.value, board.value, surveyed.date, held, address)
+    } else {
+      Comparison.of_file(@archive.value, board.value, surveyed.date, held, address)
+    }
+  } catch refusal {
+    name = wording.short_address(@site, address)
+    return @warn(match refusal {
+      :never_captured => "{name} was never captured, so there's nothing to compare."
+      :not_a_page => "{name} wasn't captured as a page, and only pages can be moved."
+    })
+  }
+
+  @mode =
+    :comparing(Comparing { row: comparison.start, comparison: Frozen.of(comparison), opened_from })
+}
+
+// Chooses the selected row at once, unless that takes a page from another edition, which is asked
+// about first.
+pub fn App.choose(edit self, comparing: Comparing) {
+  row = comparing.comparison.rows[comparing.row]
+  if row.taken_from is not none and not comparing.is_asking {
+    @mode = :comparing(Comparing { ..comparing, is_asking: true })
+    return
+  }
+
+  board = row.choice.apply(@workspace.board.value, comparing.comparison.date)
+  if board != @workspace.board.value { _ = @commit(board, @describe_choice(row.choice)) }
+  @end_comparison(comparing)
+}
+
+fn App.describe_choice(self, choice: Choice) -> Text {
+  match choice {
+    :page(page) => @describe_move(page, @current())
+    :pin(file) => "Pinned {wording.short_address(@site, file.address)} of {file.date.written}."
+    :automatic(address) => "Removed the pin of {wording.short_address(@site, address)}."
+  }
+}
+
+pub fn App.end_comparison(edit self, comparing: Comparing) {
+  @mode = match comparing.opened_from {
+    none => :browsing
+    some(outline) => :reading(outline.renewed(@archive.value, @current()))
+  }
 }
 
 pub fn App.begin_fill(edit self) {

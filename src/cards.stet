@@ -2,6 +2,7 @@
 import extra/term_ui as ui
 import extra/tui { Run, Style }
 import ./holdings { Nest, Part, Standing }
+import ./survey { Figures }
 import ./wording
 
 // A card has to fit in a lane, so a longer one ends with a count of the rest.
@@ -33,6 +34,19 @@ pub fn legend() {
   })
 
   ui.styled_text(runs, wraps: false)
+}
+
+// The counts of an edition's pages with substitutes, gaps and dead links.
+pub fn tallies(figures: Figures) -> List<Run> {
+  [
+    tally(figures.doubtful, :substitute, "!{figures.doubtful}"),
+    tally(figures.gaps, :gap, " ✗{figures.gaps}"),
+    tally(figures.dead_links else 0, :gap, " {wording.dead_link_count(figures)}"),
+  ]
+}
+
+fn tally(count: Size, standing: Standing, text: Str) -> Run {
+  Run { text, style: if count > 0 { color(standing) } else { muted } }
 }
 
 pub fn card(nest: Nest, site: Str, is_selected: Bool, is_folded: Bool) {

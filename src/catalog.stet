@@ -34,7 +34,7 @@ pub fn of(archive: Archive, name: Str, report: Survey) -> Html {
     <h1>Edition {name}</h1>
     <p>{report.pages.size.with_noun("page", "pages")}, {report.doubtful.size} with substitutes.{spread}</p>
     <p><a href="#gaps">{report.gaps.size.with_noun("gap", "gaps")}</a>,
-    <a href="#dead-links">{wording.dead_link_count(report)}</a></p>
+    <a href="#dead-links">{wording.dead_link_count(report.figures())}</a></p>
     <h2>Contents</h2>
     {pages}
     <h2 id="gaps">Gaps</h2>

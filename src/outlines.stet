@@ -15,7 +15,22 @@ pub type Line =
   | dead_link(Missing)
   | pin(Capture)
 
-pub fn Line.is_entry(self) -> Bool { self is not (:facts | :heading(_)) }
+// What tells an entry from the others, even after the edition has changed.
+pub data Entry { section: Section, address: Text }
+
+pub type Section = files | doubtful | gaps | dead_links | pins
+
+pub fn Line.entry(self) -> Entry? {
+  match self {
+    :facts | :heading(_) => none
+    :file(part) => Entry { section: :files, address: part.address }
+    :link(address) => Entry { section: :dead_links, address }
+    :doubtful(page) => Entry { section: :doubtful, address: page.address }
+    :gap(missing) => Entry { section: :gaps, address: missing.address }
+    :dead_link(missing) => Entry { section: :dead_links, address: missing.address }
+    :pin(file) => Entry { section: :pins, address: file.address }
+  }
+}
 
 pub data Outline {
   // The page and its files, or none for a report.
@@ -74,11 +89,11 @@ pub fn Outline.of_edition(surveyed: Surveyed) -> Outline {
 }
 
 fn Outline.entry_from(self, start: Size) -> Size? {
-  start + try @lines[start..].find_where(line => line.is_entry())
+  start + try @lines[start..].find_where(line => line.entry() is not none)
 }
 
 fn Outline.entry_before(self, end: Size) -> Size? {
-  @lines[..end].find_last_where(line => line.is_entry())
+  @lines[..end].find_last_where(line => line.entry() is not none)
 }
 
 // Returns the selected entry's position, or none if there are no entries.
@@ -92,4 +107,30 @@ pub fn Outline.step_to(edit self, line: Size) {
   } else if line < @cursor {
     @cursor = @entry_before(min(line + 1, selected)) else 0
   }
+}
+
+// Returns this outline for the lane as it is now, at the selected entry or the nearest that's left.
+pub fn Outline.renewed(self, archive: Archive, lane: Lane) -> Outline {
+  var next = match @nest {
+    some(nest) => Outline.of_page(archive, lane, nest.page)
+    none => Outline.of_edition(lane.surveyed else panic("only an edition has a report"))
+  }
+
+  selected = @selected() else return next
+  var places = Map<Entry, Size>()
+  for at, line in next.lines.value {
+    if line.entry() is some(entry) { places[entry] = at }
+  }
+
+  // The entry below wins a tie, as the curator is likely to be working down the list.
+  next.cursor = min(selected, next.lines.size - 1)
+  for distance in 0..@lines.size {
+    for at in [selected + distance, selected - distance] {
+      entry = @lines.get(at)?.entry() else continue
+      next.cursor = places.get(entry) else continue
+      return next
+    }
+  }
+
+  next
 }

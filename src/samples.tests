@@ -82,3 +82,17 @@ pub fn list_of(captures: [Capture]) -> Text {
 
   list
 }
+
+// A site that was captured on two visits, whose pages and files each have captures to compare.
+pub const two_visits = """
+  address,date,kind,label,visit,embeds,links
+  http://a.org/,2001-03-01,page,h1,v1,s.css logo.gif,news
+  http://a.org/,2001-06-01,page,h2,v2,s.css logo.gif,news bg.gif
+  http://a.org/news,2001-03-02,page,n1,v1,logo.gif,
+  http://a.org/news,2001-06-02,page,n2,v2,logo.gif,
+  http://a.org/logo.gif,2001-03-01,image,g1,v1,,
+  http://a.org/logo.gif,2001-06-01,image,g2,v2,,
+  http://a.org/s.css,2001-03-01,style,s1,v1,bg.gif,
+  http://a.org/s.css,2001-06-01,style,s2,v2,lost.gif,
+  http://a.org/bg.gif,2001-03-01,image,b1,v1,,
+  """

@@ -1,7 +1,7 @@
 // The full-screen sheets: all about one page, and all that's wrong with one edition.
 import extra/term_ui as ui
 import extra/tui { Style }
-import ./app { App }
+import ./app { App, Notice }
 import ./archive { Capture }
 import ./cards
 import ./evidence
@@ -22,9 +22,9 @@ pub fn sheet(edit app: App, take outline: Outline) {
   lane = app.current().name()
   title = if outline.nest is none { "Edition {lane}" } else { "Page in {lane}" }
   ui.dialog("sheet", title, width: :fill, height: :fill, () => {
-    if app.current().surveyed is none {
+    is_unsorted = app.current().surveyed is none
+    if is_unsorted {
       ui.scroll_list("rows", outline.lines.size, at => draw_line(app, outline, at, false))
-      ui.label("↑↓ scroll  Esc back", style: cards.muted)
     } else {
       selected = outline.selected()
       cursor = ui.list("rows", outline.lines.size, outline.cursor, at => {
@@ -32,14 +32,21 @@ pub fn sheet(edit app: App, take outline: Outline) {
       })
 
       outline.step_to(cursor)
-      ui.label("↑↓ select  Esc back", style: cards.muted)
     }
 
+    if app.notice is some(notice) { notice_line(notice) }
+    help = if is_unsorted { "↑↓ scroll" } else { "↑↓ select  c compare" }
+    ui.label("{help}  Esc back", style: cards.muted)
     app.mode = :reading(outline)
+    if ui.is_pressed(:char('c')) { app.compare_entry(outline) }
     if ui.is_pressed(:escape) or ui.is_pressed(:enter) or ui.is_pressed(:char('q')) {
       app.mode = :browsing
     }
   })
+}
+
+pub fn notice_line(notice: Notice) {
+  ui.text(notice.text, style: Style { color: if notice.is_problem { :red } else { :cyan } })
 }
 
 fn draw_line(app: App, outline: Outline, at: Size, is_selected: Bool) {

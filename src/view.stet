@@ -3,8 +3,8 @@ import extra/term_ui as ui
 import extra/tui { Run, Style }
 import ./app { App }
 import ./cards
+import ./chooser
 import ./dialogs
-import ./holdings { Standing }
 import ./lanes { Lane }
 import ./sheets
 import ./wording
@@ -32,6 +32,7 @@ pub fn show(edit app: App) {
     :filling(fill) => dialogs.fill_form(edit app, fill)
     :finding(search) => dialogs.find(edit app, search)
     :reading(outline) => sheets.sheet(edit app, outline)
+    :comparing(comparing) => chooser.show(edit app, comparing)
   }
 }
 
@@ -53,6 +54,7 @@ fn lane_keys(edit app: App) {
   if ui.is_pressed(:char('n')) { app.begin_edition() }
   if ui.is_pressed(:char('f')) { app.begin_fill() }
   if ui.is_pressed(:char('r')) { app.open_report() }
+  if ui.is_pressed(:char('c')) { app.compare_page() }
   if ui.is_pressed(:char('e')) { app.begin_revision() }
   if ui.is_pressed(:char('d')) { app.begin_removal() }
   if ui.is_pressed(:char('x')) { app.export_all() }
@@ -73,6 +75,7 @@ fn key_help() {
     ("n", "new"),
     ("f", "fill"),
     ("r", "report"),
+    ("c", "compare"),
     ("e", "edit"),
     ("d", "delete"),
     ("x", "export all"),
@@ -132,29 +135,15 @@ fn lane_panel(edit app: App, index: Size) {
 fn lane_summary(lane: Lane) {
   shown = if lane.pages.size < lane.total { "{lane.pages.size.with_commas()} of " } else { "" }
   pages = "{shown}{lane.total.with_noun("page", "pages")}"
-  survey = lane.surveyed?.survey else return ui.label(pages)
-  spread = survey.spread.map(dates => " ↔ {wording.length_of(dates)}") else ""
+  figures = lane.surveyed?.survey.figures() else return ui.label(pages)
+  spread = figures.spread.map(dates => " ↔ {wording.length_of(dates)}") else ""
   ui.label("{pages}{spread}")
-  tallies: List<Run> = [
-    tally(survey.doubtful.size, :substitute, "!{survey.doubtful.size}"),
-    tally(survey.gaps.size, :gap, " ✗{survey.gaps.size}"),
-    tally(survey.dead_links?.size else 0, :gap, " {wording.dead_link_count(survey.value)}"),
-  ]
 
   // A count that's cut short still shows its number, but "links not checked" needs all its words.
-  ui.styled_text(tallies, wraps: survey.dead_links is none)
-}
-
-fn tally(count: Size, standing: Standing, text: Str) -> Run {
-  Run { text, style: if count > 0 { cards.color(standing) } else { cards.muted } }
+  ui.styled_text(cards.tallies(figures), wraps: figures.dead_links is none)
 }
 
 fn status_line(app: App) {
-  if app.mode is :browsing and app.notice is some(notice) {
-    return ui.text(notice.text, style: Style {
-      color: if notice.is_problem { :red } else { :cyan },
-    })
-  }
-
+  if app.mode is :browsing and app.notice is some(notice) { return sheets.notice_line(notice) }
   ui.label(app.current().selected().map(page => "{page.date.written}  {page.address}") else "")
 }

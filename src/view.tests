@@ -12,6 +12,8 @@ with Fs, Disk, FileInfo, FileControl = FakeDisk.new()
 const ferry: Str = embed "../example/ferry.csv"
 const up = "\x1b[A"
 const down = "\x1b[B"
+const home = "\x1b[H"
+const end = "\x1b[F"
 const page_down = "\x1b[6~"
 const right = "\x1b[C"
 const left = "\x1b[D"
@@ -225,7 +227,7 @@ test "cards, sheets and the report have each file, gap and dead link, with its m
     archive.pages.flat_map(page => card_lines(Nest.alone(archive, page))),
   )
 
-  screen = desk.press("n\r111{right}\x1b[H")
+  screen = desk.press("n\r111{right}{home}")
   report = desk.app.lanes[1].surveyed?.survey else panic("it's an edition")
   nests = report.pages.map(page => report.holdings.nest(archive, page))
   expect nests.size == 3 and has_lines(screen, nests.flat_map(nest => card_lines(nest)))
@@ -377,10 +379,10 @@ test "captures that are a year apart have a spread of a year" {
   expect screen.contains("! / ↔ 1y ") and screen.contains("! logo.gif +1y ")
 }
 
-// Exports, and returns the text of the file for the edition of 2001-03-04.
-fn Desk.export(edit self, extension: Str) -> Text {
+// Exports, and returns the text of the file for the edition of that date.
+fn Desk.export(edit self, extension: Str, date: Str = "2001-03-04") -> Text {
   expect @press("x").contains("Exported 1 edition")
-  io.read_text("export/2001-03-04.{extension}")
+  io.read_text("export/{date}.{extension}")
 }
 
 const unlinked_list = """
@@ -559,7 +561,7 @@ test "the arrows select each entry of a report or a sheet in turn, and no headin
   (keys, entries) = each(
     ("r", ["/timetable.html", "/counter.cgi", "/guestbook.html"]),
     (
-      "\x1b[H\r",
+      "{home}\r",
       ["/logo.gif 1999-05-12T09:14:05Z", "/boat.jpg 1999-05-12T09:14:09Z", "/guestbook.html"],
     ),
   )
@@ -576,4 +578,158 @@ test "the arrows select each entry of a report or a sheet in turn, and no headin
 test "an empty report, and an unsorted page's sheet, have nothing selected" {
   var desk = Desk.with_editions()
   expect desk.select(each("\r{down}", "{right}r{down}{down}{up}")) == ""
+}
+
+// A desk in the lane of an edition that has the list's first page.
+fn Desk.in_edition(list: Str = samples.two_visits) -> Desk {
+  var desk = Desk.new(list, (80, 24))
+  _ = desk.press("n\r1{right}")
+  desk
+}
+
+// Types the keys, and returns the rows of the comparison that's then on the screen.
+fn Desk.rows(edit self, keys: Str) -> List<Text> {
+  screen = @press(keys)
+  expect screen.contains("Enter choose")
+  screen.lines().filter(line => line.contains("↔")).map(line => copy line.replace("│", "").trim())
+}
+
+// Types the keys, and returns the figures that the first edition's lane then shows.
+fn Desk.figures(edit self, keys: Str = "") -> Text {
+  lines = @press(keys).lines()
+  cells = lines[2..4].filter_map(line => line.split_text("│").get(3)?.trim())
+  "↔ {cells[0].cut_text("↔ ").1 else ""} {cells[1]}"
+}
+
+test "a dead link is mended from the report" {
+  var desk = Desk.in_edition()
+  expect desk.figures() == "↔ 0s !0 ✗0 1 dead link" and desk.press("").contains("c compare")
+  expect desk.select("r") == "/news" and desk.press("").contains("c compare")
+  expect desk.rows("c")
+    == ["✓ 2001-03-02 n1 v1 ↔ 1d !0 ✗0 0 dead links", "✓ 2001-06-02 n2 v2 ↔ 3mo !1 ✗0 0 dead links"]
+  expect desk.select("").starts_with("2001-03-02")
+  expect desk.press(escape).contains("Dead links: 1") and desk.select("") == "/news"
+  expect has_lines(desk.press("c{down}\r"), [
+    "together: 1", "! / ", "1 substitute", "Dead links: 0",
+  ])
+  expect desk.select("") == "/"
+}
+
+test "a file is pinned from its page's sheet, and both exports say so" {
+  var desk = Desk.in_edition()
+  expect desk.select("rc{down}\r{escape}\r{down}{down}") == "/logo.gif 2001-06-01"
+  figures = "↔ 3mo !1 ✗0 0 dead links"
+  expect desk.rows("c")
+    == ["automatic {figures}", "2001-03-01 g1 v1 {figures}", "2001-06-01 g2 v2 held {figures}"]
+  expect desk.select("").starts_with("automatic")
+  expect desk.select("{down}\r") == "/logo.gif 2001-03-01"
+  expect has_lines(desk.press(escape), ["││✓ / ↔", "││! /news ↔"])
+  expect desk.export("csv", "2001-03-01").lines()[1..] == [
+    "page,http://a.org/,http://a.org/,consistent,2001-03-01,h1,v1,,,0",
+    "file,http://a.org/,http://a.org/s.css,same_visit,2001-03-01,s1,v1,,,",
+    "file,http://a.org/,http://a.org/bg.gif,same_visit,2001-03-01,b1,v1,,,",
+    "file,http://a.org/,http://a.org/logo.gif,same_visit,2001-03-01,g1,v1,,,",
+    "pin,http://a.org/,http://a.org/logo.gif,pinned,,,,,,",
+    "page,http://a.org/news,http://a.org/news,has_substitutes,2001-06-02,n2,v2,,,8035200",
+    "file,http://a.org/news,http://a.org/logo.gif,substitute,2001-03-01,g1,v1,,,",
+    "pin,http://a.org/news,http://a.org/logo.gif,pinned,,,,,,",
+  ]
+  expect desk.export("html", "2001-03-01").count("pinned by the curator") == 2
+
+  // Choosing it again leaves nothing more to undo.
+  expect desk.select("\r{end}c").starts_with("2001-03-01 g1 v1 held")
+  expect has_lines(desk.press("\r{escape}u"), ["││! / ↔", "││✓ /news ↔", "Undone: Pinned"])
+}
+
+test "a pinned style sheet brings its own files" {
+  var desk = Desk.in_edition()
+  expect desk.rows("\rc") == [
+    "automatic ↔ 0s !0 ✗0 1 dead link",
+    "2001-03-01 s1 v1 held ↔ 0s !0 ✗0 1 dead link",
+    "2001-06-01 s2 v2 ↔ 3mo !1 ✗1 1 dead link",
+  ]
+  sheet = desk.press("{end}\r")
+  expect has_lines(sheet, ["! /s.css 2001-06-01", "substitute:", "✗ /lost.gif", "✓ /logo.gif"])
+  expect sheet.replace(" │\n│", "").contains("pinned by the curator")
+    and not sheet.contains("/bg.gif")
+  expect desk.figures(escape) == "↔ 3mo !1 ✗1 1 dead link"
+  expect has_lines(desk.press("r"), ["Dead links: 1", "Pins: 1", "│ /s.css 2001-06-01 │"])
+}
+
+test "a pin is idle while no page needs it, and applies again after a new date and a restart" {
+  var desk = Desk.in_edition()
+  expect desk.press("\rc{end}\r{escape}0{left}{home}").contains("│✓ / ↔ 0s")
+  expect desk.figures("{down}1{right}") == "↔ 1d !0 ✗0 0 dead links"
+  expect desk.press("r").contains("/s.css 2001-06-01 idle")
+  expect not desk.rows("c").any(row => row.contains("held"))
+  _ = desk.press("{escape}{escape}")
+  for extension in ["csv", "html"] {
+    expect not desk.export(extension, "2001-03-01").contains("s.css")
+  }
+
+  _ = desk.press("e{clear}2001-04-01\r")
+
+  desk = Desk.new(samples.two_visits, (80, 24))
+  expect desk.figures("1{right}") == "↔ 3mo !1 ✗1 0 dead links"
+  expect desk.select("r{end}c").starts_with("2001-06-01 s2 v2 held")
+  expect not desk.press("{home}\r").contains("Pins:")
+  expect desk.figures(escape) == "↔ 1d !0 ✗0 0 dead links"
+}
+
+// A desk with a second edition too, which has the later home page.
+fn Desk.in_first_of_two() -> Desk {
+  var desk = Desk.in_edition()
+  _ = desk.press("{left}{down}n\r2{right}")
+  desk
+}
+
+test "taking a page from another edition is asked about, whatever the search shows" {
+  var desk = Desk.in_first_of_two()
+  before = desk.app.workspace.board
+  expect desk.rows("/2001-03\rc") == [
+    "✓ 2001-03-01 h1 v1 held ↔ 0s !0 ✗0 1 dead link",
+    "✗ 2001-06-01 h2 v2 in 2001-06-01 ↔ 0s !0 ✗1 2 dead links",
+  ]
+  expect desk.press("{down}\r").contains("Take this page from edition 2001-06-01?")
+  expect not desk.press(escape).contains("Take") and desk.app.workspace.board == before
+  expect desk.figures("\r\r") == "↔ 0s !0 ✗1 2 dead links"
+  _ = desk.press(escape)
+  expect desk.labels(0) == ["h1", "n1", "n2"]
+    and desk.labels(1) == ["h2"]
+    and desk.labels(2).is_empty()
+  expect desk.press("u").contains("Undone") and desk.app.workspace.board == before
+}
+
+test "pinning a frame moves no page, and the edition's own page there makes the pin idle" {
+  var desk = Desk.in_edition("""
+    address,date,kind,label,visit,embeds,links
+    http://a.org/,2001-03-01,page,h1,v1,menu,
+    http://a.org/menu,2001-03-02,page,m1,v1,,
+    http://a.org/menu,2001-06-01,page,m2,v2,,old
+    """)
+  expect desk.figures("\rc{end}\r{escape}") == "↔ 3mo !1 ✗0 1 dead link"
+  expect desk.labels(0) == ["m1", "m2"]
+  expect desk.figures("{left}1{right}") == "↔ 1d !0 ✗0 0 dead links"
+  expect not desk.export("csv", "2001-03-01").contains("pin")
+  expect desk.select("r") == "/menu 2001-06-01 idle" and desk.rows("c")[0].starts_with("automatic")
+  expect desk.rows("{escape}{escape}{home}\rc") == [
+    "✓ 2001-03-02 m1 v1 held ↔ 1d !0 ✗0 0 dead links",
+    "✓ 2001-06-01 m2 v2 ↔ 3mo !1 ✗0 1 dead link",
+  ]
+}
+
+test "with nothing to offer, c says why and changes nothing" {
+  (keys, reason) = each(
+    ("{right}rc", "/lost.gif was never captured"),
+    ("{right}r{down}c", "/bg.gif wasn't captured as a page, and only pages can be moved."),
+    ("{right}\r{down}c", "/lost.gif was never captured"),
+    ("{right}\r{end}c", "only pages can be moved"),
+    ("{left}c", "Go to an edition first"),
+    ("{left}\rc", "Go to an edition first"),
+    ("/nothing\rc", "There's no page to compare."),
+  )
+  var desk = Desk.in_first_of_two()
+  before = desk.app.workspace.board
+  expect desk.press(keys).contains(reason)
+  expect desk.app.mode is not :comparing(_) and desk.app.workspace.board == before
 }

@@ -2,7 +2,7 @@
 import time
 import ./archive { Capture }
 import ./holdings { Spread }
-import ./survey { Survey }
+import ./survey { Figures }
 
 const short_units: List<(Duration, Text)> = [(24h, "d"), (1h, "h"), (1m, "min")]
 
@@ -34,9 +34,9 @@ pub fn offset_from_page(page: Capture, file: Capture) -> Text {
   offset(page.date.earliest, file.date.earliest)
 }
 
-pub fn dead_link_count(report: Survey) -> Text {
-  dead_links = report.dead_links else return "links not checked"
-  dead_links.size.with_noun("dead link", "dead links")
+pub fn dead_link_count(figures: Figures) -> Text {
+  dead_links = figures.dead_links else return "links not checked"
+  dead_links.with_noun("dead link", "dead links")
 }
 
 // Leaves the site's own origin off an address.

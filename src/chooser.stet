@@ -1,0 +1,124 @@
+// The sheet on which an address's captures are compared, and one is chosen.
+import extra/term_ui as ui
+import extra/tui { Run, Style }
+import ./app { App, Comparing }
+import ./cards
+import ./comparisons { Row }
+import ./wording
+
+pub fn show(edit app: App, take comparing: Comparing) {
+  comparison = copy comparing.comparison
+  rows = comparison.rows
+  ui.dialog(
+    "comparison",
+    "Captures for {app.current().name()}",
+    width: :fill,
+    height: :fill,
+    () => {
+      ui.label(wording.short_address(app.site, comparison.address), style: Style { bold: true })
+      ui.label(
+        "Each row has the figures that the lane would show if it were chosen.",
+        style: cards.muted,
+      )
+      ui.separator()
+      ui.with_size((columns, _) => {
+        widths = Widths.of(rows)
+        comparing.row = ui.list("captures", rows.size, comparing.row, at => {
+          draw_row(rows[at], widths, columns, at == comparing.row)
+        })
+      })
+
+      ui.label("↑↓ select  Enter choose  Esc back", style: cards.muted)
+      app.mode = :comparing(comparing)
+      if ui.is_pressed(:enter) { app.choose(comparing) }
+      if ui.is_pressed(:escape) { app.end_comparison(comparing) }
+    },
+  )
+
+  if comparing.is_asking { confirm_taking(edit app, comparing) }
+}
+
+fn confirm_taking(edit app: App, comparing: Comparing) {
+  row = comparing.comparison.rows[comparing.row]
+  (:page(page), some(other)) =
+    (row.choice, row.taken_from) else panic("nothing else is asked about")
+  ui.dialog("question", "Take this page from edition {other}?", width: :fixed(76), () => {
+    ui.text("The capture of {page.date.written} leaves it, and moves to {app.current().name()}.")
+    if app.current().rival_of(page) is some(rival) {
+      ui.text("This sends the capture of {rival.date.written} back to Unsorted.", style: Style {
+        color: :yellow,
+      })
+    }
+
+    ui.label("")
+    ui.label("Enter move  Esc cancel", style: cards.muted)
+    if ui.is_pressed(:enter) { app.choose(comparing) }
+    if ui.is_pressed(:escape) {
+      app.mode = :comparing(Comparing { ..comparing, is_asking: false })
+    }
+  })
+}
+
+fn name_of(row: Row) -> Text {
+  capture = row.choice.capture() else return "automatic"
+  "{capture.date.written}  {capture.label}  {capture.visit else "-"}"
+}
+
+fn place_of(row: Row) -> Text {
+  if row.is_held { "held" } else { row.taken_from.map(date => "in {date}") else "" }
+}
+
+fn spread_of(row: Row) -> Text {
+  row.figures.spread.map(dates => "↔ {wording.length_of(dates)}") else ""
+}
+
+// The widest that each part of a row is, so that they line up.
+data Widths { name: Size = 0, place: Size = 0, spread: Size = 0, tallies: Size = 0 }
+
+fn Widths.of(rows: [Row]) -> Widths {
+  var widths = Widths {}
+  for row in rows {
+    widths.name = max(widths.name, tui.display_width(name_of(row)))
+    widths.place = max(widths.place, tui.display_width(place_of(row)))
+    widths.spread = max(widths.spread, tui.display_width(spread_of(row)))
+    widths.tallies = max(widths.tallies, tui.row_width(cards.tallies(row.figures)))
+  }
+
+  widths
+}
+
+// The mark, the spaces between the parts, and the list's scrollbar.
+const margins = 8
+
+// A row that's too wide has its figures on a second line, so that nothing is cut short.
+fn draw_row(row: Row, widths: Widths, columns: Size, is_selected: Bool) {
+  fits = widths.name + widths.place + widths.spread + widths.tallies + margins <= columns
+  ui.row(gap: 1, () => {
+    match row.mark {
+      none => ui.label(" ")
+      some(mark) => ui.label(cards.sign(mark), style: cards.color(mark))
+    }
+
+    style = Style { reverse: is_selected }
+    if fits {
+      ui.row(gap: 2, style: style, () => {
+        ui.label(name_of(row), width: :fixed(widths.name))
+        outcome(row, widths)
+      })
+    } else {
+      ui.column(width: :fill, style: style, () => {
+        ui.text(name_of(row))
+        ui.row(padding: (2, 0), () => outcome(row, widths))
+      })
+    }
+  })
+}
+
+fn outcome(row: Row, widths: Widths) {
+  start: List<Run> = [
+    Run { text: place_of(row).pad_end(widths.place), style: Style { bold: true } },
+    Run { text: "  {spread_of(row).pad_end(widths.spread)} " },
+  ]
+
+  ui.styled_text(start + cards.tallies(row.figures))
+}
