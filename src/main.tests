@@ -3,6 +3,7 @@ import extra/tui
 import server/scenarios {
   CommandResult, HostProcess, becomes_true, read_file, run_command, start_command, write_file,
 }
+import ./samples
 
 const list = """
   address,date,kind,label,visit,embeds
@@ -141,5 +142,30 @@ test "an address whose host isn't in ASCII is refused for that, and not as a par
 
     write_file("list.csv", list.replace("http://a.org/home", "http://xn--mnchen-3ya.de/é.html"))
     expect screen(start()).contains("2 pages")
+  })
+}
+
+test "a list that has lost a pinned capture is refused, and the pin is kept for when it's back"
+    with scenarios {
+  with_machine(() => {
+    write_file("list.csv", samples.two_visits)
+    first = start()
+    press(first, "n\r1\x1b[C\rc\x1b[F\r", "Pinned /s.css of 2001-06-01.")
+    first.type_text("qq")
+    expect first.wait_for_exit(1s) == 0
+    work = read_file("work/editions.json")
+
+    rows = samples.two_visits.lines().filter(row => not row.contains("s.css,2001-06-01"))
+    write_file("list.csv", rows.join("\n"))
+    expect run_command("list.csv work") == CommandResult {
+      exit_code: 1,
+      stderr: "editions: can't use editions.json: edition 2001-03-01 pins http://a.org/s.css "
+        + "of 2001-06-01, which isn't in the list\n",
+    }
+
+    expect read_file("work/editions.json") == work
+
+    write_file("list.csv", samples.two_visits)
+    press(start(), "\x1b[Cr", "/s.css  2001-06-01")
   })
 }

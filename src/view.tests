@@ -162,7 +162,7 @@ test "a second capture of an address is asked about, and replaces the first" {
 
 // Types keys that the screen is listening for, with the common ones given extra weight.
 fn Desk.wander(edit self, choice: u8) -> Text {
-  common = ["1", "2", "\r", "m", down, right, left]
+  common = ["1", "2", "\r", "m", "c", down, right, left]
   if choice % 2 == 0 { return @press(common[choice / 2 % common.size]) }
   events = @session.active_events().filter(event => event is not :key(:char('q'), _))
   @session.send_event(events[choice / 2 % events.size])
@@ -732,4 +732,93 @@ test "with nothing to offer, c says why and changes nothing" {
   before = desk.app.workspace.board
   expect desk.press(keys).contains(reason)
   expect desk.app.mode is not :comparing(_) and desk.app.workspace.board == before
+}
+
+// Each step picks a lane's page, its sheet or the report, then an entry, and then a row.
+test "a row says what the lane shows once it's chosen, and undo takes back just that" (
+  drawn: DrawnSite,
+  recaptured: DrawnSite,
+  steps: [(u8, u8, u8); 5],
+) {
+  var captures = drawn.captures()
+  for one in recaptured.captures() {
+    if not captures.any(other => other.identity() == one.identity()) { captures.push(one) }
+  }
+
+  var desk = Desk.new(list_of(captures), (140, 50))
+  _ = desk.press("n\rn{clear}2002-01-01\r21{right}")
+  for (place, entry, row) in steps {
+    _ = desk.press("{["", "\r", "r"][place % 3]}{home}{down.repeat(entry % 6)}c")
+    :comparing(comparing) = copy desk.app.mode else {
+      _ = desk.press(escape)
+      continue
+    }
+
+    at = row % comparing.comparison.rows.size
+    rows = desk.rows("{home}{down.repeat(at)}")
+    highlighted = desk.select("")
+    said = rows.first_where(one => one.ends_with(highlighted)) else panic("the row is in view")
+    before = desk.app.workspace.board
+    if desk.press("\r").contains("Take this page") { _ = desk.press("\r") }
+    expect said.ends_with(" {desk.figures(escape)}")
+    choice = comparing.comparison.rows[at].choice
+    if choice is :page(page) {
+      card = card_lines(desk.app.lanes[1].nest(desk.app.archive.value, page))[0]
+      expect desk.app.lanes[1].pages.has(page) and said.cut(' ').0 == card.cut(' ').0
+    } else {
+      expect desk.app.workspace.board.editions.all(
+        (date, one) => one.pages == before.editions[date].pages
+      )
+    }
+
+    after = desk.app.workspace.board
+    expect Workspace.open(".", desk.app.archive.value).board == after
+    if after == before { continue }
+    _ = desk.press("u")
+    expect desk.app.workspace.board == before
+    desk.app.workspace.commit(copy after.value, "")
+    desk.app.find("")
+  }
+}
+
+test "a comparison returns to its entry, wherever that now is, or else to the next" {
+  var desk = Desk.in_edition("""
+    address,date,kind,label,visit,embeds,links
+    http://a.org/,2001-03-01,page,h1,v1,,a b c d
+    http://a.org/b,2001-03-02,page,b1,v1,lost1 lost2,
+    http://a.org/d,2001-03-02,page,d1,v1,,
+    """)
+  expect desk.select("r{down}c{escape}") == "/b"
+  expect desk.select("c\r") == "/c"
+  expect desk.select("{down}c\r") == "/c"
+  expect desk.select("{escape}uu{home}\r{down}c\r") == "/c"
+}
+
+test "a choice that can't be saved isn't made, and the sheet says so" {
+  var desk = Desk.in_edition()
+  before = desk.app.workspace.board
+  Fs.free_bytes = 0
+  screen = desk.press("{each("r", "\r")}c{end}\r")
+  expect screen.contains("Not done") and screen.contains("c compare Esc back")
+  expect desk.app.workspace.board == before
+}
+
+test "nothing in a row is cut short at 80 columns" {
+  (date, label) = ("2001-03-04T10:20:30+02:00", "sha256:{"0123456789abcdef".repeat(4)}")
+  files = List.filled_by(1000, at => "{at}.gif").join(" ")
+  var desk = Desk.in_edition("""
+    address,date,kind,label,visit,embeds
+    http://a.org/,1990-04-01,page,h1,,
+    http://a.org/,{date},page,{label},national-crawl-2001,old.gif {files}
+    http://a.org/old.gif,1990-04-01,image,g1,,
+    """)
+  screen = desk.press("{left}n\r2{right}c")
+  expect not screen.contains("…") and has_lines(screen, [
+    "✓ 1990-04-01 h1 -",
+    "held ↔ 0s !0 ✗0 links not checked",
+    "! {date}",
+    label,
+    "national-crawl-2001",
+    "in 2001-03-04 ↔ 10y 11mo !1 ✗1000 links not checked",
+  ])
 }
