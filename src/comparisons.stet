@@ -1,4 +1,5 @@
 // The captures of one address side by side, each with what choosing it would do to an edition.
+import cores
 import time { Date }
 import ./archive { Archive, Capture }
 import ./board { Board, days_apart }
@@ -60,7 +61,7 @@ pub fn Comparison.of_pages(
   if history.is_empty() { fail Refusal.never_captured }
   pages = history.filter(capture => capture.kind is :page)
   nearest = pages.find_min_by(page => days_apart(date, page)) else fail Refusal.not_a_page
-  rows = pages.map(page => Row.of(archive, board, date, held, :page(page)))
+  rows = cores.map(pages, page => Row.of(archive, board, date, held, :page(page)))
   Comparison { date, address, rows, start: rows.find_where(row => row.is_held) else nearest }
 }
 
@@ -76,13 +77,14 @@ pub fn Comparison.of_file(
   history = archive.history(address)
   if history.is_empty() { fail Refusal.never_captured }
   choices = [Choice.automatic(address)] + history.map(file => Choice.pin(file))
-  rows = choices.map(choice => Row.of(archive, board, date, held, choice))
+  rows = cores.map(choices, choice => Row.of(archive, board, date, held, choice))
   pin = board.editions[date].pins.get(address)
   start = choices.find_where(choice => choice.capture() == pin) else panic("a pin is in the list")
   Comparison { date, address, rows, start }
 }
 
-// It makes the choice on a copy of the board, and surveys the edition as its lane would.
+// It makes the choice on a copy of the board, and surveys the edition as its lane would. That's
+// slow for a large edition, so the rows are made on several cores.
 fn Row.of(archive: Archive, board: Board, date: Date, held: Holdings, choice: Choice) -> Row {
   require board.editions.has(date)
 

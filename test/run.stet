@@ -1,5 +1,5 @@
 // Types into the built program, PROGRAM, on a terminal of its own, and checks what it draws.
-// The list has 100,000 captures.
+// The largest list has 100,000 captures.
 import exec
 import io
 import net
@@ -39,8 +39,28 @@ fn large_list(are_losses_shared: Bool) -> Text {
   list
 }
 
+// A thousand pages share a style sheet and ten images, which were captured on each of 60 visits, as
+// the first page was.
+fn often_captured_list() -> Text {
+  var list = "address,date,kind,label,visit,embeds,links\n"
+  files = ["s.css"] + List.filled_by(10, at => "i{at}.gif")
+  for visit in 0..60 {
+    date = "{2001 + visit}-01-01"
+    for page in 0..(if visit == 0 { 1000 } else { 1 }) {
+      links = List.filled_by(10, at => "p{page + at}").join(" ")
+      list.add("http://a.org/p{page},{date},page,P{visit},v{visit},{files.join(" ")},{links}\n")
+    }
+
+    for file in files {
+      list.add("http://a.org/{file},{date},other,F{visit},v{visit},,\n")
+    }
+  }
+
+  list
+}
+
 // Runs the program, typing each step's keys and waiting for its text, and then quits.
-fn run(steps: [(Str, Str)]) {
+fn run(steps: [(Str, Str)], max_step: Duration = 60s) {
   program = settings.program("PROGRAM") else panic("PROGRAM isn't set")
   options = exec.Start {
     input: :terminal,
@@ -55,8 +75,11 @@ fn run(steps: [(Str, Str)]) {
   var screen = tui.Pane.new(80, 24, 0)
   wait_for(terminal, edit screen, "Unsorted")
   for (keys, text) in steps {
+    started = Clock.monotonic()
     terminal.add(keys.bytes)
     wait_for(terminal, edit screen, text)
+    taken = Clock.monotonic() - started
+    if taken > max_step { panic("it took {taken} to show {text}") }
   }
 
   terminal.add("q".bytes)
@@ -98,4 +121,29 @@ fn main() {
   table = io.read_text("work/export/2001-01-01.csv")
   in_csv = table.count(",gap,") + table.count(",never_captured,")
   if in_csv != 2 * pages { panic("the CSV export has {in_csv} gaps and dead links") }
+
+  // The first page is compared, and then its image is pinned for the 19 pages that share it.
+  run([
+    ("{right}c", "2005-01-01  P5  v5  held"),
+    ("\x1b[H\r", "Moved /p0"),
+    ("\rc", "automatic"),
+    ("\x1b[F\r", "Pinned /i0.gif of 2005-01-01."),
+    ("\r", "!19 ✗19000"),
+  ])
+
+  io.remove_tree("work")
+  io.save("list.csv", often_captured_list())
+  down = "\x1b[B"
+  run(
+    [
+      ("n\r{right}f\r", "Added 1,000 pages"),
+      ("c", "2001-01-01  P0  v0"),
+      (down.repeat(59), "2060-01-01  P59  v59"),
+      ("\r", "Moved /p0"),
+      ("\rc", "automatic"),
+      (down.repeat(60), "2060-01-01  F59  v59"),
+      ("\r\r", "!1000 ✗0 9 dead links"),
+    ],
+    max_step: 3s,
+  )
 }
