@@ -42,7 +42,13 @@ pub spec fn Board.pin_of(self, date: Date, address: Text) -> Capture? {
   edition.pins.get(address)
 }
 
-spec fn have_same_pins(one: Board, other: Board) -> Bool {
+pub spec fn have_same_pages(one: Board, other: Board) -> Bool {
+  every date: Date {
+    every page: Capture { one.holds(date, page) == other.holds(date, page) }
+  }
+}
+
+pub spec fn have_same_pins(one: Board, other: Board) -> Bool {
   every date: Date {
     every address: Text { one.pin_of(date, address) == other.pin_of(date, address) }
   }
@@ -178,9 +184,7 @@ pub fn Board.set_pin(edit self, date: Date, address: Str, file: Capture?) {
 
   // **No page moves,** even if the file is a frame.
   claim every any_date: Date { @editions.has(any_date) == (old @editions).has(any_date) }
-  claim every any_date: Date {
-    every page: Capture { @holds(any_date, page) == (old self).holds(any_date, page) }
-  }
+  claim have_same_pages(self, old self)
 
   @editions[date].edit_value(edition => match file {
     none => _ = edition.pins.swap_remove(address)

@@ -92,17 +92,30 @@ fn settle_in_rounds(
       prove every address: Text {
         users_of(held, listed, address) == users_of(next, listed, address)
       } by {
-        prove every page in listed {
-          embeds.needs(held, page, address) == embeds.needs(next, page, address)
-        } by {
-          embeds.same_needs(held, next, page, address)
-        }
+        same_users(held, next, listed, address)
       }
 
       return next
     }
 
     held = next
+  }
+}
+
+// Which pages end up with a file depends only on what the held captures embed.
+proof fn same_users(
+  one: Map<Text, Capture>,
+  other: Map<Text, Capture>,
+  pages: [Capture],
+  address: Text,
+) {
+  require every outer: Text { embeds.under(one, outer) == embeds.under(other, outer) }
+  claim users_of(one, pages, address) == users_of(other, pages, address)
+
+  prove every page in pages {
+    embeds.needs(one, page, address) == embeds.needs(other, page, address)
+  } by {
+    embeds.same_needs(one, other, page, address)
   }
 }
 

@@ -2,7 +2,7 @@
 import cores
 import time { Date }
 import ./archive { Archive, Capture }
-import ./board { Board, days_apart }
+import ./board { Board, days_apart, have_same_pages, have_same_pins }
 import ./holdings { Holdings, Standing }
 import ./survey { Figures, Survey }
 
@@ -21,6 +21,13 @@ pub fn Choice.apply(self, board: Board, date: Date) -> Board {
   require board.editions.has(date)
 
   claim result.editions.has(date)
+
+  // Only a page's row moves a page, and only a file's changes a pin.
+  claim match self {
+    :page(page) => result.holds(date, page) and have_same_pins(result, board)
+    :pin(file) => result.pin_of(date, file.address) == file and have_same_pages(result, board)
+    :automatic(address) => result.pin_of(date, address) is none and have_same_pages(result, board)
+  }
 
   var chosen = copy board
   match self {

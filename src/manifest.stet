@@ -164,7 +164,13 @@ fn rows(archive: Archive, holdings: Holdings, page: Capture) -> List<Row> {
   prove every link: Text { dead.has(link) == survey.is_dead_link(holdings, page, link) }
   prove every row in files { is_true_row(archive, holdings, page, row) }
 
-  // No file is left out, and no dead link.
+  // No file is left out, no pin and no dead link.
+  prove every address: Text {
+    if is_pinned_for(holdings, page, address) {
+      files.any(row => row.record is :pin and row.address == address)
+    }
+  }
+
   prove every address: Text {
     if embeds.needs(holdings.by_address, page, address) {
       files.any(row => row.record is :file and row.address == address)
