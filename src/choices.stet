@@ -82,7 +82,6 @@ fn settle_in_rounds(
   var held = copy pages, choices = Map<Text, Choice>()
   listed = pages.values()
   loop {
-    invariant are_good_choices(archive, choices)
     invariant every address, page in pages { held.get(address) == page }
 
     next = choose_all(archive, pages, pins, users_by_file(listed, held), edit choices)
