@@ -123,7 +123,6 @@ pub fn Outline.renewed(self, archive: Archive, lane: Lane) -> Outline {
   }
 
   // The entry below wins a tie, as the curator is likely to be working down the list.
-  next.cursor = min(selected, next.lines.size - 1)
   for distance in 0..@lines.size {
     for at in [selected + distance, selected - distance] {
       entry = @lines.get(at)?.entry() else continue
@@ -132,5 +131,7 @@ pub fn Outline.renewed(self, archive: Archive, lane: Lane) -> Outline {
     }
   }
 
+  next.cursor = min(selected, next.lines.size - 1)
+  next.cursor = next.selected() else 0
   next
 }

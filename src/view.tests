@@ -822,3 +822,15 @@ test "nothing in a row is cut short at 80 columns" {
     "in 2001-03-04 ↔ 10y 11mo !1 ✗1000 links not checked",
   ])
 }
+
+test "if none of a report's entries is left, it returns with a new one in view" {
+  var desk = Desk.new(
+    """
+      address,date,kind,label,visit,embeds,links
+      http://a.org/,2001-03-01,page,h1,v1,,b
+      http://a.org/b,2001-03-02,page,b1,v1,lost,
+      """,
+    (80, each(8, 9, 10, 24)),
+  )
+  expect desk.select("n\r1{right}rc\r") == "/lost"
+}
