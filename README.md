@@ -30,10 +30,24 @@ The first argument is the list of captures. The second is a folder for your work
 | `m`, `0` to `9` | Move the page to a lane that you pick, or straight to that lane. 0 is Unsorted |
 | `n`, `e`, `d` | Make an edition, change its date or title, or delete it |
 | `f` | Fill the edition with the nearest unsorted capture of each address that it lacks |
-| `r` | Report the edition's pages with substitutes, its gaps and its dead links |
+| `r` | Report the edition's pages with substitutes, its gaps, its dead links and its pins |
+| `c` | Compare the captures of an edition's page, or of the entry that ↑↓ select on its sheet or in the report |
 | `x` | Export every edition |
 | `/`, Esc | Show only the pages with some address, date or visit, or all of them again |
 | `z`, `u`, `q` | Fold the files away, undo, quit |
+
+## Comparing and pinning
+`c` lists an address's captures, oldest first, each with the figures that the lane would show if it were chosen. Enter chooses one, which `u` in the lanes can undo, and Esc goes back.
+
+```
+  automatic                 ↔ 0s  !0 ✗0 1 dead link
+  2001-03-01  s1  v1  held  ↔ 0s  !0 ✗0 1 dead link
+  2001-06-01  s2  v2        ↔ 3mo !1 ✗1 1 dead link
+```
+
+- For a dead link or one of the edition's own pages, the rows are pages, each with the mark that it would get. Choosing one moves it in, and sends any that it replaces to Unsorted. You're asked first if it's `in` another edition.
+- For any other file, choosing a capture pins it, and `automatic` removes the pin. The edition holds a pinned capture in place of the best, for all of its pages, and judges it as it would any other. Its reason ends with "pinned by the curator".
+- A pin is `idle` while no page needs its file, or the edition has its own page at that address. It applies again when it can. The report lists every pin, and `c` there changes or removes it.
 
 ## The list
 It's CSV in UTF-8, with a row for each capture. Other columns are ignored, but no two may have the same name.
@@ -58,6 +72,7 @@ A gap or a dead link whose address has no capture is "outside the site" only if 
 |-|-|
 | `page` | `consistent`, `has_substitutes` or else `has_gaps` |
 | `file` | `same_visit`, `bracketed`, `substitute` or `gap` |
+| `pin` | `pinned`. It follows each `file` row of a pinned file |
 | `dead_link` | `left_out`, `never_captured` or `off_site` |
 | `links` | `not_checked`. It ends each page's rows if the list has no `links` column |
 
@@ -71,21 +86,26 @@ Each of these is proved for every input, and says where its proof stops.
 - An edition holds at most one capture of any address, page or file, and every page in it is given that one.
 - No page is sorted into two editions, though another may hold it as a frame. Moving a page disturbs no other but the capture that it replaces, and filling an edition displaces none. A fill gives the edition each address that it's offered, and no page that it isn't. Picking the nearest captures to offer is only tested.
 - The unsorted pages are exactly those that no edition has. Laying them out in lanes, and narrowing those by a search, are only tested.
-- The board in use changes only after a save has succeeded. The record that's saved names each edition's pages and no others, with their dates as written. Writing that as JSON and reading it back are only tested.
+- Moving a page and filling an edition change no pin, and an edition keeps its pins under a new date. Setting or removing a pin changes no other, and moves no page.
+- The board in use changes only after a save has succeeded. The record that's saved names each edition's pages and pins and no others, with their dates as written. Writing that as JSON and reading it back are only tested.
 
 **Files**
 - A page's nest lists every file that it embeds, at any depth, once, and no other.
-- A file is judged consistent exactly when it's from the same visit, or identical captures bracket the page's date with no different one between. Otherwise its standing is substitute, and so is its page's.
-- An edition holds just the files that its pages need and that were ever captured. Each is the best, ties included, for all of the pages that end up with it, given the captures of the other files. An unsorted page's are the best for it alone.
+- A file is judged consistent exactly when it's from the same visit, or identical captures bracket the page's date with no different one between, whether or not it's pinned. Otherwise its standing is substitute, and so is its page's.
+- An edition holds just the files that its pages need and that were ever captured. Each is its pin if it has one, even in a ring. Any other is the best, ties included, for all of the pages that end up with it, given the captures of the other files. An unsorted page's are the best for it alone.
 - The one exception is a file in a ring, whose captures lead to another file and back, where there may be no best answer (NOTES.md). Even that is the best, unless the best capture has a different list of embedded files from the one that's held. That the choosing always comes to an end is only tested.
+- A file counts as pinned exactly when the edition has a pin for it, holds it, and has no page of its own there. That an idle pin doesn't change which answer a ring gets is only tested.
 - A spread runs from the oldest to the newest of the captures that it's given. An edition's covers all of its pages and files.
 
 **Reports and exports**
 - An edition's survey has every gap, every dead link and every page with a substitute, and gives no page one that it doesn't have. A gap is an address that was never captured. In place of dead links it says that links weren't checked exactly when the list was found to have no `links` column. Finding that column is only tested, and so is making a lane's survey again when its edition changes.
-- The CSV export has a row for each page of the survey, and for each of its files and dead links, a `not_checked` row if links weren't checked, and no others. A page's or a file's status is true, and its dates are as written. A dead link is `left_out` exactly when it was captured. Telling `never_captured` from `off_site`, `spread_seconds`, the order of the rows, and turning the rows into text and saving it are only tested.
+- The CSV export has a row for each page of the survey, and for each of its files, pinned files and dead links, a `not_checked` row if links weren't checked, and no others. A page's or a file's status is true, and its dates are as written. A dead link is `left_out` exactly when it was captured. Telling `never_captured` from `off_site`, `spread_seconds`, the order of the rows, and turning the rows into text and saving it are only tested.
 - The HTML export is only tested, by comparing it with the survey on generated sites.
 
 **The screen**
-- A card draws its page's mark and its date as written. Unless it's folded, it draws each file that it has room for with that file's own mark. It shows `!` if any file is a substitute. A sheet's entry for a file has its own mark and date. The report's scrolling list has as many rows as it has headings, pages with substitutes, gaps and dead links. The proofs stop at the text that's handed to the terminal library. That each card and sheet is given the right page and files, the layout, what the report's rows say and the wording of the reasons are only tested.
+- A card draws its page's mark and its date as written. Unless it's folded, it draws each file that it has room for with that file's own mark. It shows `!` if any file is a substitute. A sheet's entry for a file has its own mark and date. The report's list has a line for its summary, and as many more as it has headings, pages with substitutes, gaps, dead links and pins. The proofs stop at the text that's handed to the terminal library. That each card and sheet is given the right page and files, the layout, what the report's rows say and the wording of the reasons are only tested.
 
-Everything else is only tested: undo, the keys, the wording of a spread, which files an export replaces or removes, and surviving a kill, a power cut or a second copy of the program. That a fill is given only unsorted pages is checked on every call. A list of 100,000 captures opens in about 2 seconds and takes about 250 MB.
+**Comparisons**
+- Choosing a page puts it in the edition and changes no pin. Choosing a file's row sets or removes its pin and moves no page. A row's figures and mark come from making its choice on a copy of the board, and surveying that as a lane does. That they're what the lane then shows is only tested, on generated sites, and so are which rows are offered and which is selected.
+
+Everything else is only tested: undo, the keys, the wording of a spread, which files an export replaces or removes, and surviving a kill, a power cut or a second copy of the program. That a fill is given only unsorted pages is checked on every call. A list of 100,000 captures opens in about 2 seconds and takes about 250 MB. Comparing 60 captures takes under a second on four cores, in an edition of 1,000 pages that each have 38 files.
