@@ -99,13 +99,17 @@ fn Outline.entry_before(self, end: Size) -> Size? {
 // Returns the selected entry's position, or none if there are no entries.
 pub fn Outline.selected(self) -> Size? { @entry_from(@cursor) else @entry_before(@cursor) }
 
-// Moves the selection at least one entry toward this line, and on past any headings.
+// Moves the selection at least one entry toward this line. It stops short of a heading if it can,
+// since going past one after Page Down or Page Up would scroll an entry by unseen.
 pub fn Outline.step_to(edit self, line: Size) {
   selected = @selected() else @cursor
+  last = @lines.size - 1
   if line > @cursor {
-    @cursor = @entry_from(max(line, selected + 1)) else (@lines.size - 1)
+    reached = if line < last { @entry_before(line + 1) else 0 } else { last }
+    @cursor = max(reached, @entry_from(selected + 1) else last)
   } else if line < @cursor {
-    @cursor = @entry_before(min(line + 1, selected)) else 0
+    reached = if line > 0 { @entry_from(line) else last } else { 0 }
+    @cursor = min(reached, @entry_before(selected) else 0)
   }
 }
 

@@ -26,6 +26,7 @@ pub fn sheet(edit app: App, take outline: Outline) {
     if is_unsorted {
       ui.scroll_list("rows", outline.lines.size, at => draw_line(app, outline, at, false))
     } else {
+      turn_pages(edit outline)
       selected = outline.selected()
       cursor = ui.list("rows", outline.lines.size, outline.cursor, at => {
         draw_line(app, outline, at, selected == at)
@@ -42,6 +43,29 @@ pub fn sheet(edit app: App, take outline: Outline) {
     if ui.is_pressed(:escape) or ui.is_pressed(:enter) or ui.is_pressed(:char('q')) {
       app.mode = :browsing
     }
+  })
+}
+
+// The list's own paging goes by a count of lines, so it skips some where they get taller. This
+// brings the line at one edge of the screen to the other.
+fn turn_pages(edit outline: Outline) {
+  ui.intercept_keys(event => {
+    (first, end) = ui.visible_items("rows")
+    match event {
+      :key(:page_down, _) => {
+        line = min(max(end - 1, first + 1), outline.lines.size - 1)
+        ui.scroll_to("rows", line)
+        if line > outline.cursor { outline.step_to(line) }
+      }
+      :key(:page_up, _) => {
+        line = max(min(first, end - 2), 0)
+        ui.scroll_to("rows", 0)
+        if line < outline.cursor { outline.step_to(line) }
+      }
+      else => return false
+    }
+
+    true
   })
 }
 

@@ -14,6 +14,7 @@ const up = "\x1b[A"
 const down = "\x1b[B"
 const home = "\x1b[H"
 const end = "\x1b[F"
+const page_up = "\x1b[5~"
 const page_down = "\x1b[6~"
 const right = "\x1b[C"
 const left = "\x1b[D"
@@ -591,7 +592,8 @@ fn Desk.in_edition(list: Str = samples.two_visits) -> Desk {
 fn Desk.rows(edit self, keys: Str) -> List<Text> {
   screen = @press(keys)
   expect screen.contains("Enter choose")
-  screen.lines().filter(line => line.contains("↔")).map(line => copy line.replace("│", "").trim())
+  rows = screen.lines().filter(line => line.contains("↔"))
+  rows.map(line => copy line.replace("│", "").replace("┃", "").trim())
 }
 
 // Types the keys, and returns the figures that the first edition's lane then shows.
@@ -833,4 +835,20 @@ test "if none of a report's entries is left, it returns with a new one in view" 
     (80, each(8, 9, 10, 24)),
   )
   expect desk.select("n\r1{right}rc\r") == "/lost"
+}
+
+test "Page Down and Page Up show every entry, wherever a heading falls and however tall they are" {
+  gaps = List.filled_by(each(1..30), at => "/g{at.zero_pad(2)}")
+  links = List.filled_by(20, at => "/l{at.zero_pad(2)}")
+  (gap_tail, link_tail) = each(("", ""), ("x".repeat(150), ""), ("", "x".repeat(150)))
+  embeds = gaps.map(gap => gap + gap_tail).join(" ")
+  list = with_column(
+    unlinked_list.replace("l.gif", embeds),
+    "links",
+    links.map(link => link + link_tail).join(" "),
+  )
+  var desk = Desk.new(list, (80, each(24, 25)))
+  _ = desk.press("n\r1{right}r")
+  expect desk.scroll_through(page_down, 15).map(name => copy name[..4]) == gaps + links
+  expect desk.scroll_through(page_up, 15).map(name => copy name[..4]).sorted() == gaps + links
 }
