@@ -1,7 +1,7 @@
 # Notes
 
 ## Open questions about the spec
-None.
+- In a ring, pinning a file can lead to choices under which no page needs it, although one does without the pin. Then a pin can't both be obeyed and have no effect while it's idle. For now it's obeyed. Is that right?
 
 ## Rules that must always hold
 1. An edition never holds two captures of one address, whether that's a page or a file.
