@@ -1,7 +1,7 @@
 # Notes
 
 ## Open questions about the spec
-- In a ring, pinning a file can lead to choices under which no page needs it, although one does without the pin. Then a pin can't both be obeyed and have no effect while it's idle. For now it's obeyed. Is that right?
+- Two editions that are joined may each have a page at one address, or pin different captures of one file, and only one can stay (rule 1). For now the edition that's being changed wins, as a page that's moved in does. The other's page goes back to Unsorted, its pin is replaced, and the question says how many of each. Should the edition that stays win instead, as its title does?
 
 ## Rules that must always hold
 1. An edition never holds two captures of one address, whether that's a page or a file.
@@ -12,8 +12,9 @@
 6. The curator's sorting is never lost: every page is in exactly one lane, and a change that's on the screen has been saved.
 7. An export replaces or removes only a file that begins as an export does.
 8. An edition is never said to have no dead links unless its list has a `links` column.
-9. A comparison's row has exactly the figures and the mark that the lane shows once it's chosen.
+9. A comparison's row has exactly the figures and the mark that the lane shows once it's chosen. A join's question has exactly the count and the figures that the joined lane then shows.
 10. A pin decides which capture is held, and never how it's judged. An idle pin affects no figure or export, unless it's what made its own file unneeded (see below).
+11. A join is one change, which one `u` takes back exactly, with both editions' titles and pins. It changes no third edition.
 
 ## Other rules
 - Pages in one edition share one capture of a file, so a page can get a substitute although a consistent capture exists.
@@ -34,12 +35,13 @@
 - A link is dead if its edition doesn't hold the address, even if that's on another site. A link to a captured image that no page embeds stays dead, since only pages can be moved.
 - A gap is called "outside the site" only in the report and in the HTML export's table of gaps. Among its page's files, any gap is "never captured", and in the CSV its status is `gap`.
 - A row that's repeated counts once. Any mistake in the list stops the program at the start, with its line.
-- No two editions have the same date. An edition's date only orders the lanes and guides `m` and `f`, and never limits what may go in.
+- No two editions have the same date: `n` refuses one that's taken, and `e` offers to join the two. An edition's date only orders the lanes and guides `m` and `f`, and never limits what may go in.
 - Moving a page into an edition that has its address sends the other capture back to Unsorted. `m` and the digits ask first. A comparison asks only if the page is in another edition, and Esc at that question goes back to its rows.
+- In a join, a page or a pin of the edition that's being changed replaces the other's at the same address, even if that pin is idle. A page never removes a pin, but makes it idle. The question counts all of the joined edition's pages, whatever the search shows.
 - A comparison of pages starts on the held one, or else on the nearest to the edition's date in whole days, whichever lane it's in. A tie goes to the oldest.
 - Choosing what already stands leaves nothing to undo. Choosing a file's held capture pins it, unless it's pinned already.
 - A comparison returns to the entry that it was opened on. If that has gone, it returns to the nearest one that's left.
-- A pin belongs to one edition. It stays through moves, fills, a change of date and restarts, and goes when the edition is deleted.
+- A pin belongs to one edition. It stays through moves, fills, a change of date and restarts, follows its edition into a join, and goes when the edition is deleted.
 - A frame can be pinned whichever lane its capture is in, and nothing is asked, since no page moves.
 - `f` takes only the unsorted pages that the search shows. A search never narrows a report or an export.
 - The CSV export writes a label or a visit such as `=1+1` exactly. No address can start a formula.
