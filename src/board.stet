@@ -79,6 +79,26 @@ pub fn Board.revise_edition(edit self, date: Date, new_date: Date, title: Str) {
   @editions[new_date] = Frozen.of(Edition { title, pages: edition.pages, pins: edition.pins })
 }
 
+// Removes the edition of `date`, and puts its pages and pins in the one of `into`, in place of any
+// at the same addresses. That one takes `title` only if it has none.
+pub fn Board.join(edit self, date: Date, into: Date, title: Str) {
+  require date != into and @editions.has(date) and @editions.has(into)
+
+  going = @editions.swap_remove(date) else panic("that's required")
+  staying = @editions[into]
+  @editions[into] = Frozen.of(Edition {
+    title: if staying.title.is_empty() { title } else { staying.title },
+    pages: overlay(staying.pages, going.pages),
+    pins: overlay(staying.pins, going.pins),
+  })
+}
+
+fn overlay(under: Map<Text, Capture>, over: Map<Text, Capture>) -> Map<Text, Capture> {
+  var both = copy under
+  for address, capture in over { both[address] = capture }
+  both
+}
+
 // Its pages become unsorted.
 pub fn Board.remove_edition(edit self, date: Date) { _ = @editions.swap_remove(date) }
 

@@ -81,3 +81,30 @@ test "removing a pin leaves the board as it was" {
   board.set_pin(day("2001-01-01"), samples.site, none)
   expect board == two_editions()
 }
+
+test "a join brings every page and pin, and the other's at the same address give way" {
+  var board = two_editions()
+  (early, late) = (day("2001-01-01"), day("2005-01-01"))
+  (date, into) = each((early, late), (late, early))
+  (news, shop) =
+    (capture(:page, "news", "2001-01-11", "N"), capture(:page, "shop", "2003-01-01", "S"))
+  old_logo = capture(:image, "logo.gif", "2001-01-01", "L1")
+  new_logo = capture(:image, "logo.gif", "2005-01-01", "L2")
+  board.fill(into, [home("2001-01-01"), news])
+  board.fill(date, [home("2005-01-01"), shop])
+  for file in [old_logo, shop] { board.set_pin(into, file.address, file) }
+  for file in [new_logo, news] { board.set_pin(date, file.address, file) }
+  board.join(date, into, "")
+  expect board.dates() == [into] and board.is_unsorted(home("2001-01-01"))
+  expect board.editions[into].pages.values() == [home("2005-01-01"), news, shop]
+  expect board.editions[into].pins.values() == [new_logo, shop, news]
+}
+
+test "a joined edition takes the title that's given only if it has none" {
+  (own, expected) = each(("Own", "Own"), ("", "Given"))
+  var board = two_editions()
+  board.add_edition(day("2009-01-01"), own)
+  board.join(day("2001-01-01"), day("2009-01-01"), "Given")
+  expect board.editions[day("2009-01-01")].title == expected
+  expect board.editions[day("2005-01-01")] == two_editions().editions[day("2005-01-01")]
+}

@@ -69,7 +69,7 @@ fn has_pin(board: Board, date: Date, file: Capture) -> Bool {
   board.editions.get(date) is some(edition) and edition.pins.get(file.address) == file
 }
 
-type Edit = add | remove | revise | place | unsort | fill | pin | unpin
+type Edit = add | remove | revise | join | place | unsort | fill | pin | unpin
 
 test "undo brings back each earlier board, and keeps memory only for the pages and pins that changed" (
   edits: List<(Edit, u8, u8)>,
@@ -89,6 +89,9 @@ test "undo brings back each earlier board, and keeps memory only for the pages a
       :add => board.add_edition(date, "{pick}") catch _ {}
       :remove => board.remove_edition(date)
       :revise => board.revise_edition(date, dates[pick % 3], "{pick}") catch _ {}
+      :join => if dates[pick % 3] != date and board.editions.has(dates[pick % 3]) {
+        board.join(date, dates[pick % 3], "{pick}")
+      }
       :place => board.place(pages[pick % 40], date)
       :unsort => board.unsort(pages[pick % 40])
       :fill => board.fill(date, pages.filter(one => board.is_unsorted(one)))
