@@ -7,11 +7,21 @@ import ./comparisons { Choice, Comparison }
 import ./export
 import ./lanes { Lane, Surveyed }
 import ./outlines { Outline }
+import ./survey { Figures, Survey }
 import ./wording
 import ./workspace { Workspace }
 
 // An edition's date and title as they're being typed. `editing` is none for a new edition.
-pub data Form { editing: Date?, date: Text, title: Text = "" }
+pub data Form {
+  editing: Date?,
+  date: Text,
+  title: Text = "",
+  // The join that the curator is being asked about, if the date is another edition's.
+  join: Join? = none,
+}
+
+// The board once the edition of `date` is joined into another, and what that one's lane would show.
+pub data Join { date: Date, into: Date, board: Frozen<Board>, pages: Size, figures: Figures }
 
 // A page, and the lane that's proposed for it.
 pub data Move { page: Capture, lane: Size }
@@ -150,7 +160,9 @@ pub fn App.submit(edit self, form: Form) {
       some(before) => board.revise_edition(before, date, title)
     }
   } catch _ {
-    return @warn("There's already an edition dated {date}.")
+    before = form.editing else return @warn("There's already an edition dated {date}.")
+    @mode = :naming(Form { ..form, join: @plan_join(before, date, title) })
+    return
   }
 
   if form.editing is none {
@@ -158,6 +170,17 @@ pub fn App.submit(edit self, form: Form) {
   } else if @commit(board, "Changed edition {date}.") {
     @go_to(date)
   }
+}
+
+fn App.plan_join(self, date: Date, into: Date, title: Str) -> Join {
+  var board = copy @workspace.board.value
+  board.join(date, into, title)
+  report = Survey.of(@archive.value, board.editions[into].value)
+  Join { date, into, board: Frozen.of(board), pages: report.pages.size, figures: report.figures() }
+}
+
+pub fn App.finish_join(edit self, join: Join) {
+  if @commit(join.board.value, "Joined {join.date} into {join.into}.") { @go_to(join.into) }
 }
 
 pub fn App.remove_edition(edit self, date: Date) {

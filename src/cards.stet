@@ -36,6 +36,15 @@ pub fn legend() {
   ui.styled_text(runs, wraps: false)
 }
 
+// The two lines that head an edition's lane. `pages` says how many it has.
+pub fn summary(pages: Str, figures: Figures) {
+  spread = figures.spread.map(dates => " ↔ {wording.length_of(dates)}") else ""
+  ui.label("{pages}{spread}")
+
+  // A count that's cut short still shows its number, but "links not checked" needs all its words.
+  ui.styled_text(tallies(figures), wraps: figures.dead_links is none)
+}
+
 // The counts of an edition's pages with substitutes, gaps and dead links.
 pub fn tallies(figures: Figures) -> List<Run> {
   [

@@ -2,8 +2,9 @@
 import time { Date }
 import extra/term_ui as ui
 import extra/tui { Style }
-import ./app { App, Fill, Form, Move }
+import ./app { App, Fill, Form, Join, Move }
 import ./archive { Capture }
+import ./cards
 import ./wording
 
 // A dialog that Esc closes. It shows a problem with its answer inside itself.
@@ -34,6 +35,20 @@ pub fn edition_form(edit app: App, take form: Form) {
     at_title = field("Title", edit form.title, "optional")
     inner.mode = :naming(form)
     if at_date or at_title { inner.submit(form) }
+  })
+
+  // The form stays open below the question, so that it keeps its focus and its cursor.
+  if form.join is some(join) { confirm_join(edit app, form, join) }
+}
+
+fn confirm_join(edit app: App, form: Form, join: Join) {
+  ui.dialog("join", "Join {join.date} into {join.into}?", width: :fixed(76), () => {
+    ui.text("Its pages and pins go into {join.into}, which will then have:")
+    cards.summary(join.pages.with_noun("page", "pages"), join.figures)
+    ui.label("")
+    ui.label("Enter join  Esc back", style: cards.muted)
+    if ui.is_pressed(:enter) { app.finish_join(join) }
+    if ui.is_pressed(:escape) { app.mode = :naming(Form { ..form, join: none }) }
   })
 }
 

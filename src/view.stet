@@ -7,7 +7,6 @@ import ./chooser
 import ./dialogs
 import ./lanes { Lane }
 import ./sheets
-import ./wording
 
 // The lists highlight one line of the selected item themselves, so that a card keeps its colors.
 pub const theme = ui.Theme { selection: Style {}, inactive_selection: Style {} }
@@ -136,11 +135,7 @@ fn lane_summary(lane: Lane) {
   shown = if lane.pages.size < lane.total { "{lane.pages.size.with_commas()} of " } else { "" }
   pages = "{shown}{lane.total.with_noun("page", "pages")}"
   figures = lane.surveyed?.survey.figures() else return ui.label(pages)
-  spread = figures.spread.map(dates => " ↔ {wording.length_of(dates)}") else ""
-  ui.label("{pages}{spread}")
-
-  // A count that's cut short still shows its number, but "links not checked" needs all its words.
-  ui.styled_text(cards.tallies(figures), wraps: figures.dead_links is none)
+  cards.summary(pages, figures)
 }
 
 fn status_line(app: App) {

@@ -6,6 +6,7 @@ import ./holdings { Nest, Part }
 import ./samples { DrawnSite, list_of }
 import ./survey
 import ./workspace { Workspace }
+import ./wording
 
 with Fs, Disk, FileInfo, FileControl = FakeDisk.new()
 
@@ -851,4 +852,156 @@ test "Page Down and Page Up show every entry, wherever a heading falls and howev
   _ = desk.press("n\r1{right}r")
   expect desk.scroll_through(page_down, 15).map(name => copy name[..4]) == gaps + links
   expect desk.scroll_through(page_up, 15).map(name => copy name[..4]).sorted() == gaps + links
+}
+
+const split_crawl = """
+  address,date,kind,label,visit,embeds,links
+  http://a.org/,2001-03-01,page,h1,v1,logo.gif,news shop
+  http://a.org/news,2001-03-04,page,n1,v1,logo.gif photo.jpg,/
+  http://a.org/shop,2001-09-01,page,s1,v2,lost.gif,
+  http://a.org/logo.gif,2001-03-01,image,g1,v1,,
+  http://a.org/photo.jpg,2001-03-04,image,p1,v1,,
+  http://a.org/photo.jpg,2001-09-01,image,p2,v2,,
+  """
+
+// A desk with an edition for each of the list's first three pages, in the lane of the second.
+fn Desk.in_second_of_three(list: Str = split_crawl) -> Desk {
+  var desk = Desk.new(list, (80, 24))
+  _ = desk.press("n\r1n\r2n\r3{right}{right}")
+  desk
+}
+
+// The keys that give the selected edition this date.
+fn redate(date: Str) -> Text { "e{clear}{date}\r" }
+
+// Types the keys, and returns the title and the figures of the question that's then on the screen.
+fn Desk.question(edit self, keys: Str) -> Text {
+  lines = @press(keys).lines()
+  top = lines.find_where(line => line.contains("╭ Join ")) else panic("it asks about a join")
+  title = lines[top].cut_text("╭ Join ").1?.cut('?').0 else ""
+  cells = lines[top + 2..top + 4].filter_map(line => line.split_text("│").get(2)?.trim())
+  "Join {title}? {cells.join(" ")}"
+}
+
+// Types the keys, and returns the count and the figures that the selected lane then shows.
+fn Desk.summary(edit self, keys: Str = "") -> Text {
+  lines = @press(keys).lines()
+  name = "{@app.lane} {@app.current().name()} "
+  panel = lines[1].split_text("╭ ").list().find_where(title => title.starts_with(name))
+    else panic("the selected lane is in view")
+  lines[2..4].filter_map(line => line.split_text("│").get(2 * panel - 1)?.trim()).join(" ")
+}
+
+test "another edition's date asks to join them, Esc goes back to the form, and Enter joins" {
+  var desk = Desk.in_second_of_three()
+  work = io.read_text("editions.json")
+  figures = "2 pages ↔ 3d !0 ✗0 1 dead link"
+  expect desk.question(redate("2001-03-01")) == "Join 2001-03-04 into 2001-03-01? {figures}"
+  form = desk.press(escape)
+  expect form.contains("Date 2001-03-01") and not form.contains("Join")
+  expect io.read_text("editions.json") == work
+
+  expect desk.press("\r\r").contains("\nJoined 2001-03-04 into 2001-03-01.\n")
+  expect desk.lane_names() == ["Unsorted", "2001-03-01", "2001-09-01"]
+  expect desk.app.lane == 1 and desk.summary() == figures
+
+  desk = Desk.new(split_crawl, (80, 24))
+  expect desk.lane_names() == ["Unsorted", "2001-03-01", "2001-09-01"]
+  expect desk.summary(right) == figures
+}
+
+test "after a join, the export has the joined edition, and the third as it was" {
+  var desk = Desk.in_second_of_three()
+  _ = desk.press("x")
+  third = ["csv", "html"].map(extension => io.read_text("export/2001-09-01.{extension}"))
+  _ = desk.press("{redate("2001-03-01")}\rx")
+  expect io.list_names("export")
+    == ["2001-03-01.csv", "2001-03-01.html", "2001-09-01.csv", "2001-09-01.html"]
+  expect ["csv", "html"].map(extension => io.read_text("export/2001-09-01.{extension}")) == third
+  expect io.read_text("export/2001-03-01.csv").lines()[1..] == [
+    "page,http://a.org/,http://a.org/,consistent,2001-03-01,h1,v1,,,0",
+    "file,http://a.org/,http://a.org/logo.gif,same_visit,2001-03-01,g1,v1,,,",
+    "dead_link,http://a.org/,http://a.org/shop,left_out,,,,,,",
+    "page,http://a.org/news,http://a.org/news,consistent,2001-03-04,n1,v1,,,259200",
+    "file,http://a.org/news,http://a.org/logo.gif,same_visit,2001-03-01,g1,v1,,,",
+    "file,http://a.org/news,http://a.org/photo.jpg,same_visit,2001-03-04,p1,v1,,,",
+  ]
+}
+
+test "a pin follows its edition into a join, and one undo brings it back" {
+  var desk = Desk.in_second_of_three()
+  expect desk.press("\r{down}c{end}\r").contains("Pinned /photo.jpg of 2001-09-01.")
+  before = desk.app.workspace.board
+  figures = "2 pages ↔ 6mo !1 ✗0 1 dead link"
+  expect desk.question(escape + redate("2001-03-01"))
+    == "Join 2001-03-04 into 2001-03-01? {figures}"
+  expect desk.summary("\r") == figures
+  expect has_lines(desk.press("r"), ["Dead links: 1", "Pins: 1", "/photo.jpg 2001-09-01"])
+  expect desk.press("{escape}u").contains("Undone: Joined 2001-03-04 into 2001-03-01.")
+  expect desk.app.workspace.board == before
+    and desk.labels(1) == ["h1"]
+    and desk.labels(2) == ["n1"]
+  expect not desk.press("r").contains("Pins:")
+    and desk.press("{escape}{right}r").contains("Pins: 1")
+}
+
+test "a joined edition keeps its title, or else takes the one in the form" {
+  var desk = Desk.in_second_of_three()
+  _ = desk.press("e\tSpring\r{redate("2001-03-01")}\r")
+  expect desk.lane_names() == ["Unsorted", "2001-03-01 Spring", "2001-09-01"]
+  _ = desk.press("u")
+  expect desk.lane_names() == ["Unsorted", "2001-03-01", "2001-03-04 Spring", "2001-09-01"]
+  _ = desk.press("e\tLaunch\r{right}{redate("2001-03-01")}\r")
+  expect desk.lane_names() == ["Unsorted", "2001-03-01 Launch", "2001-09-01"]
+}
+
+test "keys at the question don't reach the form, and typing goes on where it stopped" {
+  var desk = Desk.in_second_of_three()
+  _ = desk.press("e{clear} 2001-03-01 \t Sprng {left}{left}{left}\rux1\t{escape}i\r\r")
+  expect desk.lane_names() == ["Unsorted", "2001-03-01 Spring", "2001-09-01"]
+}
+
+test "a join takes every page, whatever the search shows, and may go into a later edition" {
+  var desk = Desk.in_second_of_three()
+  third = desk.app.lanes[2].surveyed
+  expect desk.question("/shop\r{left}{redate("2001-09-01")}")
+    == "Join 2001-03-01 into 2001-09-01? 2 pages ↔ 6mo !0 ✗1 1 dead link"
+  expect desk.summary("\r") == "1 of 2 pages ↔ 6mo !0 ✗1 1 dead link"
+  expect desk.lane_names() == ["Unsorted", "2001-03-04", "2001-09-01"]
+  expect desk.app.lane == 2 and desk.app.lanes[1].surveyed == third
+}
+
+test "either edition of a join may be empty, or both" {
+  var desk = Desk.in_second_of_three()
+  start = desk.app.workspace.board
+  figures = "1 page ↔ 0s !0 ✗1 0 dead links"
+  expect desk.question("n{clear}2001-12-01\r{right}{right}{redate("2001-09-01")}")
+    == "Join 2001-12-01 into 2001-09-01? {figures}"
+  expect desk.summary("\r") == figures and desk.app.workspace.board == start
+
+  expect desk.question("u{redate("2001-12-01")}") == "Join 2001-09-01 into 2001-12-01? {figures}"
+  expect desk.summary("\r") == figures
+  expect desk.lane_names() == ["Unsorted", "2001-03-01", "2001-03-04", "2001-12-01"]
+  expect has_lines(desk.press(""), ["✗ /shop", "2001-09-01"])
+
+  expect desk.question("0n{clear}2002-01-01\r{redate("2002-01-01")}")
+    == "Join 2001-12-01 into 2002-01-01? 0 pages !0 ✗0 0 dead links"
+  expect desk.summary("\r") == "0 pages !0 ✗0 0 dead links"
+}
+
+test "n offers no join, and nor does e with a free date or the edition's own" {
+  var desk = Desk.in_second_of_three()
+  screen = desk.press("n{clear}2001-03-01\r")
+  expect screen.contains("There's already an edition dated 2001-03-01.")
+    and not screen.contains("Join")
+  expect desk.press(escape + redate("2001-03-05")).contains("Changed edition 2001-03-05.")
+  expect desk.press("e\r").contains("Changed edition 2001-03-05.")
+}
+
+test "a join that can't be saved isn't made" {
+  var desk = Desk.in_second_of_three()
+  before = desk.app.workspace.board
+  Fs.free_bytes = 0
+  expect desk.press("{redate("2001-03-01")}\r").contains("Not done")
+  expect desk.app.workspace.board == before and desk.app.lane == 2
 }
