@@ -2,7 +2,7 @@
 import io
 import time { Date }
 import ./archive { Archive, Capture }
-import ./board { Board, days_apart }
+import ./board { Board, count_replaced, days_apart }
 import ./comparisons { Choice, Comparison }
 import ./export
 import ./lanes { Lane, Surveyed }
@@ -21,7 +21,16 @@ pub data Form {
 }
 
 // The board once the edition of `date` is joined into another, and what that one's lane would show.
-pub data Join { date: Date, into: Date, board: Frozen<Board>, pages: Size, figures: Figures }
+pub data Join {
+  date: Date,
+  into: Date,
+  board: Frozen<Board>,
+  pages: Size,
+  figures: Figures,
+  // How many of its own pages and pins the edition that stays would lose.
+  replaced_pages: Size,
+  replaced_pins: Size,
+}
 
 // A page, and the lane that's proposed for it.
 pub data Move { page: Capture, lane: Size }
@@ -173,14 +182,32 @@ pub fn App.submit(edit self, form: Form) {
 }
 
 fn App.plan_join(self, date: Date, into: Date, title: Str) -> Join {
+  (going, staying) = (@workspace.board.editions[date], @workspace.board.editions[into])
   var board = copy @workspace.board.value
   board.join(date, into, title)
   report = Survey.of(@archive.value, board.editions[into].value)
-  Join { date, into, board: Frozen.of(board), pages: report.pages.size, figures: report.figures() }
+  Join {
+    date,
+    into,
+    board: Frozen.of(board),
+    pages: report.pages.size,
+    figures: report.figures(),
+    replaced_pages: count_replaced(staying.pages, going.pages),
+    replaced_pins: count_replaced(staying.pins, going.pins),
+  }
 }
 
 pub fn App.finish_join(edit self, join: Join) {
-  if @commit(join.board.value, "Joined {join.date} into {join.into}.") { @go_to(join.into) }
+  var description = "Joined {join.date} into {join.into}."
+  if join.replaced_pages > 0 {
+    description.add(" {join.replaced_pages.with_noun("page is", "pages are")} unsorted again.")
+  }
+
+  if join.replaced_pins > 0 {
+    description.add(" {join.replaced_pins.with_noun("pin was", "pins were")} replaced.")
+  }
+
+  if @commit(join.board.value, description) { @go_to(join.into) }
 }
 
 pub fn App.remove_edition(edit self, date: Date) {

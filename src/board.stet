@@ -99,6 +99,11 @@ fn overlay(under: Map<Text, Capture>, over: Map<Text, Capture>) -> Map<Text, Cap
   both
 }
 
+// How many of these pages or pins a join would replace with another capture from `over`.
+pub fn count_replaced(under: Map<Text, Capture>, over: Map<Text, Capture>) -> Size {
+  under.count((address, capture) => over.get(address) is some(other) and other != capture)
+}
+
 // Its pages become unsorted.
 pub fn Board.remove_edition(edit self, date: Date) { _ = @editions.swap_remove(date) }
 

@@ -45,6 +45,22 @@ fn confirm_join(edit app: App, form: Form, join: Join) {
   ui.dialog("join", "Join {join.date} into {join.into}?", width: :fixed(76), () => {
     ui.text("Its pages and pins go into {join.into}, which will then have:")
     cards.summary(join.pages.with_noun("page", "pages"), join.figures)
+    if join.replaced_pages > 0 {
+      pages = join.replaced_pages.with_noun("page", "pages")
+      ui.text(
+        "This sends {pages} of {join.into} back to Unsorted, where both have the same address.",
+        style: Style { color: :yellow },
+      )
+    }
+
+    if join.replaced_pins > 0 {
+      pins = join.replaced_pins.with_noun("pin", "pins")
+      ui.text(
+        "This replaces {pins} of {join.into}, where both pin the same address.",
+        style: Style { color: :yellow },
+      )
+    }
+
     ui.label("")
     ui.label("Enter join  Esc back", style: cards.muted)
     if ui.is_pressed(:enter) { app.finish_join(join) }

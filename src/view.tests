@@ -1005,3 +1005,23 @@ test "a join that can't be saved isn't made" {
   expect desk.press("{redate("2001-03-01")}\r").contains("Not done")
   expect desk.app.workspace.board == before and desk.app.lane == 2
 }
+
+test "a join says how many of the other edition's choices give way, and undo brings them back" {
+  var desk = Desk.in_first_of_two()
+
+  // Both have the home page. They pin the same style sheet, and different logos.
+  _ = desk.press("\rc{end}\r{end}{up}c{home}{down}\r{escape}")
+  _ = desk.press("{right}\rc{end}\r{down}{down}c{end}\r{escape}")
+  before = desk.app.workspace.board
+  pins = before.editions.map((_, edition) => edition.pins.map((_, file) => file.label))
+  expect pins == [["s2", "g1"], ["s2", "g2"]]
+  expect has_lines(desk.press(redate("2001-03-01")), [
+    "1 page ↔ 0s",
+    "This sends 1 page of 2001-03-01 back to Unsorted,",
+    "This replaces 1 pin of 2001-03-01,",
+  ])
+  expect desk.press("\r").contains("2001-03-01. 1 page is unsorted again. 1 pin was replaced.")
+  expect desk.labels(0) == ["h1", "n1", "n2"] and desk.labels(1) == ["h2"]
+  expect has_lines(desk.press("r"), ["Pins: 2", "/logo.gif 2001-06-01", "/s.css 2001-06-01"])
+  expect desk.press("{escape}u").contains("Undone") and desk.app.workspace.board == before
+}
