@@ -1,9 +1,11 @@
 // A Session runs the view with no terminal.
 import io
 import system { FakeDisk }
+import ./archive { Capture }
+import ./board { Board }
 import ./capture_list
 import ./holdings { Nest, Part }
-import ./samples { DrawnSite, list_of }
+import ./samples { DrawnSite, day, list_of }
 import ./survey
 import ./workspace { Workspace }
 import ./wording
@@ -737,18 +739,23 @@ test "with nothing to offer, c says why and changes nothing" {
   expect desk.app.mode is not :comparing(_) and desk.app.workspace.board == before
 }
 
+// The captures of a site that was crawled twice, so that its pages have rivals.
+fn captures_of_both(drawn: DrawnSite, recaptured: DrawnSite) -> List<Capture> {
+  var captures = drawn.captures()
+  for one in recaptured.captures() {
+    if not captures.any(other => other.identity() == one.identity()) { captures.push(one) }
+  }
+
+  captures
+}
+
 // Each step picks a lane's page, its sheet or the report, then an entry, and then a row.
 test "a row says what the lane shows once it's chosen, and undo takes back just that" (
   drawn: DrawnSite,
   recaptured: DrawnSite,
   steps: [(u8, u8, u8); 5],
 ) {
-  var captures = drawn.captures()
-  for one in recaptured.captures() {
-    if not captures.any(other => other.identity() == one.identity()) { captures.push(one) }
-  }
-
-  var desk = Desk.new(list_of(captures), (140, 50))
+  var desk = Desk.new(list_of(captures_of_both(drawn, recaptured)), (140, 50))
   _ = desk.press("n\rn{clear}2002-01-01\r21{right}")
   for (place, entry, row) in steps {
     _ = desk.press("{["", "\r", "r"][place % 3]}{home}{down.repeat(entry % 6)}c")
@@ -1024,4 +1031,57 @@ test "a join says how many of the other edition's choices give way, and undo bri
   expect desk.labels(0) == ["h1", "n1", "n2"] and desk.labels(1) == ["h2"]
   expect has_lines(desk.press("r"), ["Pins: 2", "/logo.gif 2001-06-01", "/s.css 2001-06-01"])
   expect desk.press("{escape}u").contains("Undone") and desk.app.workspace.board == before
+}
+
+// The number that follows these words on the screen, or 0 if they aren't there.
+fn number_after(screen: Str, words: Str) -> Int {
+  rest = screen.cut_text(words).1 else return 0
+  rest.cut(' ').0.to_int() else panic("a number follows {words}")
+}
+
+// `places` puts each page in one of three editions or in none, and `pins` pins captures in them.
+test "a join does what its question says, leaves the third edition alone, and is undone exactly" (
+  drawn: DrawnSite,
+  recaptured: DrawnSite,
+  places: [u8; 6],
+  pins: [(u8, u8); 6],
+  direction: u8,
+) {
+  list = list_of(captures_of_both(drawn, recaptured))
+  var desk = Desk.new(list, (80, 24)), before = Board.new()
+  addresses = ["p0", "p1", "p2", "f0", "f1", "f2"].map(path => samples.site + path)
+  captures = addresses.flat_map(address => copy desk.app.archive.history(address))
+  dates = [day("2001-01-01"), day("2002-01-01"), day("2003-01-01")]
+  for at, date in dates { before.add_edition(date, ["", "B", "C"][at]) }
+  for at, page in desk.app.archive.pages {
+    if dates.get(places[at] % 4) is some(date) { before.place(page, date) }
+  }
+
+  for (lane, pick) in pins {
+    file = captures[pick % captures.size]
+    before.set_pin(dates[lane % 3], file.address, file)
+  }
+
+  desk.app.workspace.commit(copy before, "")
+  desk.app.find("")
+  lane = Int(direction % 3)
+  (date, into) = (dates[lane], dates[(lane + 1 + direction / 3 % 2) % 3])
+  said = desk.question(right.repeat(lane + 1) + redate("{into}"))
+  warnings = desk.press("")
+  expect said == "Join {date} into {into}? {desk.summary("\r")}"
+
+  after = desk.app.workspace.board
+  expect after.dates() == dates.filter(one => one != date)
+  expect after.editions.all((one, edition) => one == into or edition == before.editions[one])
+  expect number_after(warnings, "This sends ")
+    == captures.count(page => after.is_unsorted(page) and not before.is_unsorted(page))
+  had_pins = before.editions[date].pins.values() + before.editions[into].pins.values()
+  expect number_after(warnings, "This replaces ")
+    == had_pins.count(file => after.editions[into].pins.get(file.address) != file)
+  expect Desk.new(list).app.lanes.map(one => one.surveyed)
+    == desk.app.lanes.map(one => one.surveyed)
+
+  _ = desk.press("u")
+  expect desk.app.workspace.board.value == before
+    and Desk.new(list).app.workspace.board.value == before
 }

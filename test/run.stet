@@ -131,6 +131,14 @@ fn main() {
     ("\r", "!19 ✗19000"),
   ])
 
+  // Another visit's edition is joined into that one, where it replaces every page.
+  run([
+    ("n\x152003-01-01\r{right}{right}f\r", "Added 19,000 pages"),
+    ("e\x152001-01-01\r", "This sends 19,000 pages of 2001-01-01 back"),
+    ("\r", "Joined 2003-01-01 into 2001-01-01. 19,000 pages are unsorted again."),
+    ("u", "!19 ✗19000"),
+  ])
+
   io.remove_tree("work")
   io.save("list.csv", often_captured_list())
   down = "\x1b[B"
