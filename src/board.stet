@@ -84,6 +84,31 @@ pub fn Board.revise_edition(edit self, date: Date, new_date: Date, title: Str) {
 pub fn Board.join(edit self, date: Date, into: Date, title: Str) {
   require date != into and @editions.has(date) and @editions.has(into)
 
+  spec before = old @editions
+  claim not @editions.has(date) and @editions.has(into)
+  claim every address: Text {
+    @editions[into].pages.get(address)
+        == (before[date].pages.get(address) else before[into].pages.get(address))
+      and @editions[into].pins.get(address)
+        == (before[date].pins.get(address) else before[into].pins.get(address))
+  }
+
+  claim @editions[into].title == if before[into].title == "" { title } else { before[into].title }
+
+  // **No third edition changes.**
+  claim every other: Date {
+    other == date or other == into or identical(@editions.get(other), before.get(other))
+  }
+
+  // No sorting is lost, unless two pages were competing for one address.
+  claim every any_date: Date {
+    every page: Capture {
+      if (old self).holds(any_date, page) and @is_unsorted(page) {
+        before[date].pages.has(page.address) and before[into].pages.has(page.address)
+      }
+    }
+  }
+
   going = @editions.swap_remove(date) else panic("that's required")
   staying = @editions[into]
   @editions[into] = Frozen.of(Edition {
@@ -94,6 +119,10 @@ pub fn Board.join(edit self, date: Date, into: Date, title: Str) {
 }
 
 fn overlay(under: Map<Text, Capture>, over: Map<Text, Capture>) -> Map<Text, Capture> {
+  claim every address: Text {
+    result.get(address) == (over.get(address) else under.get(address))
+  }
+
   var both = copy under
   for address, capture in over { both[address] = capture }
   both
