@@ -28,13 +28,19 @@ The first argument is the list of captures. The second is a folder for your work
 | arrows | Select a lane and a page |
 | Enter | Open the page: each file's date, the reason for its mark, and dead links |
 | `m`, `0` to `9` | Move the page to a lane that you pick, or straight to that lane. 0 is Unsorted |
-| `n`, `e`, `d` | Make an edition, change its date or title, or delete it |
+| `n`, `e`, `d` | Make an edition, change its date or title, or delete it. To join it into another, give it that one's date |
 | `f` | Fill the edition with the nearest unsorted capture of each address that it lacks |
 | `r` | Report the edition's pages with substitutes, its gaps, its dead links and its pins |
 | `c` | Compare the captures of an edition's page, or of the entry that ↑↓ select on its sheet or in the report |
 | `x` | Export every edition |
 | `/`, Esc | Show only the pages with some address, date or visit, or all of them again |
 | `z`, `u`, `q` | Fold the files away, undo, quit |
+
+## Joining two editions
+Press `e` in the edition that should go, give it the other's date, and press Enter. You're asked first, with the number of pages and the figures that the joined lane would show. Enter joins them, and Esc goes back to the form. One `u` brings both back.
+
+- Its pages and pins go into the other edition, whatever the search shows. That one keeps its title, or takes the form's if it has none.
+- If both have a page at one address, the one that comes in stays and the other goes back to Unsorted. If both pin one address, the pin that comes in stays. The question says how many would be replaced. To keep the others instead, join the other way round, and then change the date.
 
 ## Comparing and pinning
 `c` lists an address's captures, oldest first, each with the figures that the lane would show if it were chosen. Enter chooses one, which `u` in the lanes can undo, and Esc goes back.
@@ -87,6 +93,7 @@ Each of these is proved for every input, and says where its proof stops.
 - No page is sorted into two editions, though another may hold it as a frame. Moving a page disturbs no other but the capture that it replaces, and filling an edition displaces none. A fill gives the edition each address that it's offered, and no page that it isn't. Picking the nearest captures to offer is only tested.
 - The unsorted pages are exactly those that no edition has. Laying them out in lanes, and narrowing those by a search, are only tested.
 - Moving a page and filling an edition change no pin, and an edition keeps its pins under a new date. Setting or removing a pin changes no other, and moves no page.
+- A joined edition has just the pages and pins of both, and where both have an address, those of the one that goes. A page goes back to Unsorted only if both had its address, and no third edition changes. It keeps its title, or takes the one that it's given if it has none. Reading the date and the title from the form is only tested. So are undoing a join and the truth of the question's counts and figures, on generated sites.
 - The board in use changes only after a save has succeeded. The record that's saved names each edition's pages and pins and no others, with their dates as written. Writing that as JSON and reading it back are only tested.
 
 **Files**
