@@ -27,6 +27,7 @@
 - A capture isn't from a visit just because it's identical to one that is.
 - A bracket's captures have to be strictly before and after the page. A date with no time is a whole day in UTC, so a capture on that day is on neither side. Spreads count it from midnight.
 - A spread is rounded down, and its months and years are the calendar's. Those, and the day of a page that `n`, `m` and `f` go by, are in UTC.
+- If captures tie for an end of an edition's spread, the date that's shown is that of the first by address.
 - A blank or `-` visit is unknown, and matches no other. A blank or `-` label is refused.
 - Addresses are compared without their fragments, default ports, `.` and `..`, the case of the scheme and host, or needless percent escapes. A character that a URL can't hold, such as `|` or `[`, is the same as its escape, and is shown as that. A delimiter, such as `/` or `'`, isn't.
 - `http:` and `https:`, or `www.` and no `www.`, make different addresses.

@@ -123,8 +123,10 @@ pub fn Survey.of(archive: Archive, edition: Edition) -> Survey {
     referrers.add(edit dead_links, dead_links_of(nest, holdings), page)
   }
 
+  // They're sorted so that a tie for either end doesn't go by the order in which the pages came in.
+  captures = holdings.by_address.values().sorted_by(capture => capture.address[..])
   Survey {
-    spread: Spread.of(holdings.by_address.values()),
+    spread: Spread.of(captures),
     holdings,
     pages,
     gaps: by_address(gaps),

@@ -1085,3 +1085,22 @@ test "a join does what its question says, leaves the third edition alone, and is
   expect desk.app.workspace.board.value == before
     and Desk.new(list).app.workspace.board.value == before
 }
+
+test "where a spread's ends tie, the report names the same dates after a restart or an undo" {
+  list = """
+    address,date,kind,label,embeds
+    http://a.org/a,2001-03-01,page,a1,
+    http://a.org/b,20010301000000,page,b1,
+    http://a.org/a,2001-09-01,page,a2,
+    """
+  spread = "Spread 0s, from 2001-03-01 to 2001-03-01"
+  var desk = Desk.new(list)
+  expect desk.press("n\r11n\r2{right}r").contains(spread)
+  expect desk.press("{escape}{right}{redate("2001-03-01")}\rur").contains(spread)
+
+  // The first page is joined into an edition that has the second, so they come in the other order.
+  _ = desk.press("{escape}{end}0{left}{home}n{clear}2001-01-01\r1{right}{right}")
+  expect desk.press("{redate("2001-01-01")}\rr").contains(spread)
+  desk = Desk.new(list)
+  expect desk.labels(1) == ["a1", "b1"] and desk.press("{right}r").contains(spread)
+}
