@@ -83,36 +83,45 @@ A gap or a dead link whose address has no capture is "outside the site" only if 
 | `links` | `not_checked`. It ends each page's rows if the list has no `links` column |
 
 ## What's proved
-Each of these is proved for every input, and says where its proof stops.
+Each rule below is proved for every input, except for the parts that it calls only tested. All of them share one gap: that a key acts on the right page and edition, and that the screen then shows the result, is only tested.
 
 **The list**
-- Every row that's read is in its address's history, which is oldest first. An archive's histories have only the captures that it was made from. A date keeps its text as written, apart from spaces around it. Splitting the text into rows, reading the other cells, working out the moment that a date means, resolving a page's references, and bringing different spellings of an address to one are only tested.
+- Every row that's read is kept among its address's captures, oldest first. A date keeps its text as written, apart from spaces around it.
+- Splitting the text into rows, reading the other cells, working out the moment that a date means, resolving a page's references, and bringing different spellings of an address to one are only tested.
 
 **Sorting**
 - An edition holds at most one capture of any address, page or file, and every page in it is given that one.
-- No page is sorted into two editions, though another may hold it as a frame. Moving a page disturbs no other but the capture that it replaces, and filling an edition displaces none. A fill gives the edition each address that it's offered, and no page that it isn't. Picking the nearest captures to offer is only tested.
-- The unsorted pages are exactly those that no edition has. Laying them out in lanes, and narrowing those by a search, are only tested.
-- Moving a page and filling an edition change no pin, and an edition keeps its pins under a new date. Setting or removing a pin changes no other, and moves no page.
-- A joined edition has just the pages and pins of both, and where both have an address, those of the one that goes. A page goes back to Unsorted only if both had its address, and no third edition changes. It keeps its title, or takes the one that it's given if it has none. Reading the date and the title from the form is only tested. So are undoing a join and the truth of the question's counts and figures, on generated sites.
-- The board in use changes only after a save has succeeded. The record that's saved names each edition's pages and pins and no others, with their dates as written. Writing that as JSON and reading it back are only tested.
+- No page is sorted into two editions, though another may hold it as a frame. The unsorted pages are exactly those that no edition has. Narrowing a lane by a search is only tested.
+- Moving a page disturbs no other but the capture that it replaces.
+- A fill displaces no page. It adds a page for each missing address among the captures that were picked for it, and nothing else. Picking the nearest captures is only tested.
+- Moving a page and filling an edition change no pin, and an edition keeps its pages and pins under a new date. Setting or removing a pin changes no other, and moves no page.
+- A joined edition has just the pages and pins of both. Where both have an address, the one that comes in stays, and only then does a page go back to Unsorted. It keeps its title, or takes the form's if it has none. No third edition changes. That the question's counts and figures are true is only tested.
+- A change takes effect only after it has been saved. What's handed over to be saved names each edition's pages and pins and no others, with their dates as written. Writing that as JSON and reading it back are only tested.
 
 **Files**
-- A page's nest lists every file that it embeds, at any depth, once, and no other.
-- A file is judged consistent exactly when it's from the same visit, or identical captures bracket the page's date with no different one between, whether or not it's pinned. Otherwise its standing is substitute, and so is its page's.
-- An edition holds just the files that its pages need and that were ever captured. Each is its pin if it has one, even in a ring. Any other is the best, ties included, for all of the pages that end up with it, given the captures of the other files. An unsorted page's are the best for it alone.
-- The one exception is a file in a ring, whose captures lead to another file and back, where there may be no best answer (NOTES.md). Even that is the best, unless the best capture has a different list of embedded files from the one that's held. That the choosing always comes to an end is only tested.
-- A file counts as pinned exactly when the edition has a pin for it, holds it, and has no page of its own there. That an idle pin doesn't change which answer a ring gets is only tested.
-- A spread runs from the oldest to the newest of the captures that it's given. An edition's covers all of its pages and files.
+- A page's files are all that it embeds, at any depth, once each, and no others.
+- A file is judged consistent exactly when it's from the same visit, or identical captures bracket the page's date with no different one between. Any other is a substitute, and its page is marked as having one. A pin makes no difference to that.
+- An edition holds just the files that its pages need and that were ever captured. A pinned file gets its pin. Any other gets the best capture (NOTES.md says which that is) for all of the pages that end up with it, given the captures of the other files. An unsorted page gets the best for it alone.
+- The one exception is a file in a ring, whose captures lead to another file and back. It may miss its best capture, but only if that embeds a different list of files. A pin still holds there. That the choosing always comes to an end is only tested, and so is what NOTES.md says of an idle pin in a ring.
+- A file counts as pinned exactly when the edition has a pin for it, holds it, and has no page of its own there.
+- An edition's spread covers all of its pages and files. That it's no wider is only tested, and so is a page's own spread.
 
 **Reports and exports**
-- An edition's survey has every gap, every dead link and every page with a substitute, and gives no page one that it doesn't have. A gap is an address that was never captured. In place of dead links it says that links weren't checked exactly when the list was found to have no `links` column. Finding that column is only tested, and so is making a lane's survey again when its edition changes.
-- The CSV export has a row for each page of the survey, and for each of its files, pinned files and dead links, a `not_checked` row if links weren't checked, and no others. A page's or a file's status is true, and its dates are as written. A dead link is `left_out` exactly when it was captured. Telling `never_captured` from `off_site`, `spread_seconds`, the order of the rows, and turning the rows into text and saving it are only tested.
-- The HTML export is only tested, by comparing it with the survey on generated sites.
+- Every gap, dead link and page with a substitute is found, and no page is given one that it doesn't have. A gap is an address that was never captured. Counting them for a lane or a report is only tested.
+- Links are called not checked exactly when the list was found to have no `links` column. Finding that column is only tested.
+- The CSV export has a row for each page, and for each of its files, pinned files and dead links, a `not_checked` row if links weren't checked, and no others. A page's or a file's status is true, and its dates are as written. A dead link is `left_out` exactly when it was captured. Telling `never_captured` from `off_site`, `spread_seconds`, the order of the rows, and turning the rows into text and saving it are only tested.
+- The HTML export is only tested.
 
 **The screen**
-- A card draws its page's mark and its date as written. Unless it's folded, it draws each file that it has room for with that file's own mark. It shows `!` if any file is a substitute. A sheet's entry for a file has its own mark and date. The report's list has a line for its summary, and as many more as it has headings, pages with substitutes, gaps, dead links and pins. The proofs stop at the text that's handed to the terminal library. That each card and sheet is given the right page and files, the layout, what the report's rows say and the wording of the reasons are only tested.
+- A card draws its page's mark and its date as written, and shows `!` if any file is a substitute. Unless it's folded, it draws each of its first six files with that file's own mark. A file's entry on a page's sheet has its own mark and date.
+- The report has as many entries as there are pages with substitutes, gaps, dead links and pins. What they say is only tested.
+- These proofs stop at the text that's handed to the terminal library. The layout, scrolling and the wording of the reasons are only tested.
 
 **Comparisons**
-- Choosing a page puts it in the edition and changes no pin. Choosing a file's row sets or removes its pin and moves no page. A row's figures and mark come from making its choice on a copy of the board, and surveying that as a lane does. That they're what the lane then shows is only tested, on generated sites, and so are which rows are offered and which is selected.
+- Choosing a page puts it in the edition and changes no pin. Choosing a file's row sets or removes its pin and moves no page.
+- The rows themselves are only tested: which are offered, which is selected, and that their figures and marks are what the lane then shows.
 
-Everything else is only tested: undo, the keys, the wording of a spread, which files an export replaces or removes, and surviving a kill, a power cut or a second copy of the program. That a fill is given only unsorted pages is checked on every call. A list of 100,000 captures opens in about 2 seconds and takes about 250 MB. Comparing 60 captures takes under a second on four cores, in an edition of 1,000 pages that each have 38 files.
+Everything else is only tested, including undo, the wording of a spread, which files an export replaces or removes, and surviving a kill, a power cut or a second copy of the program. That a fill is given only unsorted pages is checked on every call.
+
+## Speed
+A list of 100,000 captures opens in about 2 seconds and takes about 250 MB. Comparing 60 captures takes under a second on four cores, in an edition of 1,000 pages that each have 38 files. Comparing thousands can take minutes (REVIEWS.md).
