@@ -1104,3 +1104,38 @@ test "where a spread's ends tie, the report names the same dates after a restart
   desk = Desk.new(list)
   expect desk.labels(1) == ["a1", "b1"] and desk.press("{right}r").contains(spread)
 }
+
+const changed_elsewhere = "The saved work was changed elsewhere."
+
+// Every file in the folder, with its contents.
+fn files_on_disk() -> Map<Text, List<u8>> { copy Fs.files }
+
+test "an edition that another window made outlasts this one's move, undo and export" {
+  var first = Desk.new(size: (80, 24))
+  _ = first.press("n\r1")
+  var second = Desk.new(size: (80, 24))
+  expect second.press("n{clear}2004-07-01\rx").contains("Exported 2 editions")
+  (files, lanes) = (files_on_disk(), copy first.app.lanes)
+  for key in ["1", "u", "x"] {
+    expect has_lines(first.press(key), [changed_elsewhere])
+      and first.app.notice?.text.contains("estart") == true
+    expect first.app.lanes == lanes and files_on_disk() == files
+  }
+
+  restarted = Desk.new()
+  expect restarted.lane_names() == ["Unsorted", "1999-05-12", "2004-07-01"]
+  expect restarted.labels(1) == ["home-1"] and restarted.labels(2).is_empty()
+}
+
+test "saved work that's copied or missing is written as usual, but a restored backup isn't" {
+  var desk = Desk.new(size: (80, 24))
+  _ = desk.press("n\r1")
+  backup = io.read("editions.json")
+  io.save("editions.json", backup)
+  expect desk.press("1").contains("Moved") and desk.labels(1).size == 2
+  io.remove("editions.json")
+  expect desk.press("1").contains("Moved") and Desk.new().labels(1).size == 3
+  io.save("editions.json", backup)
+  expect desk.press("1").contains(changed_elsewhere) and desk.labels(1).size == 3
+  expect Desk.new().labels(1) == ["home-1"]
+}
