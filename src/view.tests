@@ -1139,3 +1139,51 @@ test "saved work that's copied or missing is written as usual, but a restored ba
   expect desk.press("1").contains(changed_elsewhere) and desk.labels(1).size == 3
   expect Desk.new().labels(1) == ["home-1"]
 }
+
+type Event = first_window | second_window | back_up | restore | remove
+
+// Each of these is a whole change, an undo or an export, from the top of the lanes.
+const actions: List<Text> = [
+  "n\r",
+  "n{clear}2002-01-01\r",
+  "1",
+  "m\r",
+  "u",
+  "x",
+  "{right}0",
+  "{right}f\r",
+  "{right}d\r",
+  "{right}e\tT\r",
+  "{right}e{clear}2002-01-01\r\r",
+  "{right}c{end}\r",
+  "{right}\rc{end}\r",
+]
+
+test "a window touches nothing while the saved work isn't what it last saw, and otherwise works" (
+  events: [(Event, u8); 16],
+) {
+  _ = Desk.in_edition()
+  var desks = List.filled_by(2, _ => Desk.new(samples.two_visits, (80, 24)))
+  var backup = io.read("editions.json"), seen = [copy backup, copy backup]
+  for (event, pick) in events {
+    before = files_on_disk()
+    work = before.get("editions.json")
+    match event {
+      :back_up => backup = work else continue
+      :restore => io.save("editions.json", backup)
+      :remove => io.remove("editions.json")
+      :first_window | :second_window => {
+        at = Int(event is :second_window)
+        board = desks[at].app.workspace.board
+        screen = desks[at].press("{escape}{escape}{left.repeat(9)}{actions[pick % actions.size]}")
+        if work is some(bytes) and bytes != seen[at] {
+          expect files_on_disk() == before and desks[at].app.workspace.board == board
+          expect desks[at].app.notice is none or desks[at].app.notice?.is_problem == true
+        } else {
+          expect not screen.contains(changed_elsewhere) and not screen.contains("couldn't be saved")
+          seen[at] = Fs.files.get("editions.json") else continue
+        }
+      }
+    }
+  }
+}
