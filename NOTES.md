@@ -15,6 +15,7 @@
 9. A comparison's row has exactly the figures and the mark that the lane shows once it's chosen. A join's question has exactly the count and the figures that the joined lane then shows.
 10. A pin decides which capture is held, and never how it's judged. An idle pin affects no figure or export, unless it's what made its own file unneeded (see below).
 11. A join is one change, which one `u` takes back exactly, with both editions' titles and pins. It changes no third edition.
+12. A window never overwrites saved work that it hasn't seen, and doesn't export over it. README.md gives the limits.
 
 ## Other rules
 - Pages in one edition share one capture of a file, so a page can get a substitute although a consistent capture exists.
@@ -48,6 +49,7 @@
 - The CSV export writes a label or a visit such as `=1+1` exactly. No address can start a formula.
 - Undo goes back as far as the start of the session.
 - A change that can't be saved isn't made, and the curator is told. If the disk failed at the very end of the save, that change may still be there at the next start.
+- If the saved work was changed elsewhere, a digit is refused before it asks anything, and `u` even if there's nothing to undo. A form, a question or a comparison is refused at its last Enter. If editions.json can't be read, changes, `u` and `x` are refused too.
 - The list may grow between sessions. If it has lost a page that's in an edition or a pinned capture, even an idle one, or editions.json breaks a rule, the program names the fault and doesn't start.
 - Only one copy of the program may have a folder open, and the list may not be inside its export folder.
 - A list that has no place on a disk, such as `<(cat list.csv)`, is refused. A named pipe or `/dev/stdin` isn't.

@@ -82,6 +82,13 @@ A gap or a dead link whose address has no capture is "outside the site" only if 
 | `dead_link` | `left_out`, `never_captured` or `off_site` |
 | `links` | `not_checked`. It ends each page's rows if the list has no `links` column |
 
+## Restoring a backup
+If editions.json isn't what this window last read or saved, every change, `u` and `x` is refused with `The saved work was changed elsewhere.`, and touches nothing. Restart to see it. There are limits:
+
+- The file is compared byte for byte, so an identical copy is no difference, and one that's only laid out differently is.
+- A missing editions.json is no difference. The next change writes this window's work afresh, and `x` exports that work.
+- It's checked just before each save, and once at the start of an export. A restore that lands in the instant of a save can still be overwritten, and an export that's under way doesn't notice one. So it's safest to quit first.
+
 ## What's proved
 Each rule below is proved for every input, except for the parts that it calls only tested. All of them share one gap: that a key acts on the right page and edition, and that the screen then shows the result, is only tested.
 
@@ -97,6 +104,7 @@ Each rule below is proved for every input, except for the parts that it calls on
 - Moving a page and filling an edition change no pin, and an edition keeps its pages and pins under a new date. Setting or removing a pin changes no other, and moves no page.
 - A joined edition has just the pages and pins of both. Where both have an address, the one that comes in stays, and only then does a page go back to Unsorted. It keeps its title, or takes the form's if it has none. No third edition changes. That the question's counts and figures are true is only tested.
 - A change takes effect only after it has been saved. What's handed over to be saved names each edition's pages and pins and no others, with their dates as written. Writing that as JSON and reading it back are only tested.
+- A save is only asked to replace a missing file, or the bytes that the window remembers, and an export starts only after the same check. That it remembers just what it last read or saved, and isn't refused otherwise, is only tested.
 
 **Files**
 - A page's files are all that it embeds, at any depth, once each, and no others.

@@ -9,7 +9,7 @@ import ./lanes { Lane, Surveyed }
 import ./outlines { Outline }
 import ./survey { Figures, Survey }
 import ./wording
-import ./workspace { Workspace }
+import ./workspace { ChangedElsewhere, Workspace }
 
 // An edition's date and title as they're being typed. `editing` is none for a new edition.
 pub data Form {
@@ -103,11 +103,17 @@ pub fn App.find(edit self, search: Str) {
   @refresh()
 }
 
+const changed_elsewhere = "The saved work was changed elsewhere. Quit and restart to see it."
+
 // Saves a new board and shows it. Returns false if it couldn't be saved.
 fn App.commit(edit self, take board: Board, description: Str) -> Bool {
   @mode = :browsing
   @workspace.commit(board, description) catch e {
-    @warn("Not done, because it couldn't be saved: {e}")
+    @warn(match e {
+      ChangedElsewhere(_) => changed_elsewhere
+      io.Error(problem) => "Not done, because it couldn't be saved: {problem}"
+    })
+
     return false
   }
 
@@ -118,7 +124,10 @@ fn App.commit(edit self, take board: Board, description: Str) -> Bool {
 
 pub fn App.undo(edit self) {
   undone = @workspace.undo() catch e {
-    return @warn("Not undone, because it couldn't be saved: {e}")
+    return @warn(match e {
+      ChangedElsewhere(_) => changed_elsewhere
+      io.Error(problem) => "Not undone, because it couldn't be saved: {problem}"
+    })
   }
 
   description = undone else return @warn("There's nothing to undo.")
@@ -229,7 +238,14 @@ pub fn App.send_to(edit self, lane: Size) {
   page = @current().selected() else return
   target = @lanes.get(lane) else return @warn("There's no lane {lane}.")
   move = Move { page, lane }
-  if target.rival_of(page) is none { @finish_move(move) } else { @mode = :moving(move) }
+  if target.rival_of(page) is none { return @finish_move(move) }
+
+  // There's no point in asking about a move that would be refused. Saving reports any other fault.
+  _ = @workspace.check_unchanged() catch e {
+    if e is ChangedElsewhere(_) { return @warn(changed_elsewhere) }
+  }
+
+  @mode = :moving(move)
 }
 
 pub fn App.finish_move(edit self, move: Move) {
@@ -344,9 +360,15 @@ pub fn App.finish_fill(edit self, fill: Fill) {
 }
 
 pub fn App.export_all(edit self) {
+  claim before export.write_all(_, _, _) { Workspace.check_unchanged returned _ }
+
   folder = @workspace.folder
-  export.write_all(folder, @archive.value, @lanes) catch e {
+  {
+    _ = @workspace.check_unchanged()
+    export.write_all(folder, @archive.value, @lanes)
+  } catch e {
     return @warn(match e {
+      ChangedElsewhere(_) => changed_elsewhere
       export.InTheWay(file) =>
         "Not exported: export/{file.name} isn't from an export. Move it away."
       io.Error(problem) => "The export didn't finish: {problem}"

@@ -1,6 +1,7 @@
 import bytes
 import sim
 import system { FakeDisk }
+import tasks
 import time { Date }
 import ./archive { Capture }
 import ./samples { capture, day }
@@ -46,6 +47,46 @@ test "on a failing disk, a commit that succeeds is kept, and one that fails dama
 
   Disk.restart(Sim.below(9))
   expect reopen().board == workspace.board or reopen().board.value == second
+}
+
+test "a save that fails, however late, isn't taken for someone else's work" {
+  var workspace = reopen()
+  workspace.commit(board_of(["2001-01-01"]), "first")
+  Fs.failing_changes = [each(0..12)]
+  workspace.commit(board_of(["2002-01-01"]), "second") catch io.Error(_) {}
+  Fs.failing_changes = []
+  workspace.commit(board_of(["2003-01-01"]), "third")
+  expect reopen().board.value == board_of(["2003-01-01"])
+}
+
+test "work that appears in an empty folder, or that can't be read, isn't overwritten" {
+  var workspace = reopen(), other = reopen()
+  other.commit(board_of(["2001-01-01"]), "first")
+  expect workspace.commit(board_of(["2002-01-01"]), "second") fails ChangedElsewhere {}
+  expect workspace.undo() fails ChangedElsewhere {}
+  Fs.denied = ["editions.json"]
+  expect workspace.commit(board_of(["2002-01-01"]), "second") fails io.Error { .. }
+  Fs.denied = []
+  expect reopen().board == other.board
+}
+
+// Returns the date if an edition of that date was saved.
+fn try_to_make(take workspace: Workspace, date: Str) -> Date? {
+  workspace.commit(board_of([date]), "") catch _ { return none }
+  day(date)
+}
+
+test "of two windows that save at once, at most one succeeds, and its work is kept" {
+  var start = reopen()
+  if each(false, true) { start.commit(Board.new(), "") }
+  simulate(() => {
+    made = tasks.map(["2001-01-01", "2002-01-01"], date => try_to_make(copy start, date))
+    dates = made.filter_map(date => date)
+    expect dates.size <= 1
+    if dates is [date] {
+      expect (reopen() catch io.Error(_) { return }).board.dates() == [date]
+    }
+  })
 }
 
 fn page(path: Str) -> Capture { capture(:page, path, "2001-01-01", "P") }
