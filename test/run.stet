@@ -1,19 +1,6 @@
-// Types into the built program, PROGRAM, on a terminal of its own, and checks what it draws.
-// The largest list has 100,000 captures.
-import exec
+// Runs the built program on large lists. The largest has 100,000 captures.
 import io
-import net
-import settings
-import tasks
-import extra/tui
-
-// Plays the program's output on `screen`, which is a terminal emulator, until that shows `text`.
-fn wait_for(terminal: net.Conn, edit screen: tui.Pane, text: Str) {
-  while not screen.frame(0).text().contains(text) {
-    output = tasks.limit_waits(60s, () => terminal.next()) catch _ { none }
-    _ = screen.push(output else panic("it didn't show {text}, but {screen.frame(0).text()}"))
-  }
-}
+import ./typing { down, right, run }
 
 const visits = 5
 const pages = 19_000
@@ -59,39 +46,8 @@ fn often_captured_list() -> Text {
   list
 }
 
-// Runs the program, typing each step's keys and waiting for its text, and then quits.
-fn run(steps: [(Str, Str)], max_step: Duration = 60s) {
-  program = settings.program("PROGRAM") else panic("PROGRAM isn't set")
-  options = exec.Start {
-    input: :terminal,
-    output: :terminal,
-    rows: 24,
-    columns: 80,
-    input_permit: exec.any_input(),
-  }
-
-  :started(child) = exec.start("{program} list.csv work", options) else panic("it didn't start")
-  terminal = Exec.stream(child, :input) else panic("it has no terminal")
-  var screen = tui.Pane.new(80, 24, 0)
-  wait_for(terminal, edit screen, "Unsorted")
-  for (keys, text) in steps {
-    started = Clock.monotonic()
-    terminal.add(keys.bytes)
-    wait_for(terminal, edit screen, text)
-    taken = Clock.monotonic() - started
-    if taken > max_step { panic("it took {taken} to show {text}") }
-  }
-
-  terminal.add("q".bytes)
-
-  // Read to the end, since it can't end while the terminal's buffer is full.
-  while tasks.limit_waits(60s, () => terminal.next()) is not none {}
-  if not exec.wait_for_end(child) is :exited(0) { panic("it didn't end cleanly") }
-}
-
 fn main() {
   io.save("list.csv", large_list(are_losses_shared: true))
-  right = "\x1b[C"
   run([
     ("n\r", "Made edition 2001-01-01"),
     ("{right}f\r", "Added 19,000 pages"),
@@ -141,7 +97,6 @@ fn main() {
 
   io.remove_tree("work")
   io.save("list.csv", often_captured_list())
-  down = "\x1b[B"
   run(
     [
       ("n\r{right}f\r", "Added 1,000 pages"),
