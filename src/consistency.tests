@@ -61,3 +61,31 @@ test "no capture suits the pages better than the best" (
   pages = ([one] + more).map(drawn => drawn.to_capture(:page, ""))
   expect best_capture(history, pages) == history.min_by(file => plain_rank(history, pages, file))
 }
+
+// The nearest capture on each side, and the first of any that tie, unless one between them differs.
+fn plain_bracket(history: [Capture], page: Capture) -> Bracket? {
+  earlier = history.filter(one => one.date.latest < page.date.earliest)
+  later = history.filter(one => page.date.latest < one.date.earliest)
+  before = try earlier.min_by(one => page.date.earliest - one.date.earliest)
+  after = try later.min_by(one => one.date.latest)
+  between = history.filter(one => {
+    before.date.earliest <= one.date.latest and one.date.earliest <= after.date.latest
+  })
+
+  if between.all(one => one.label == before.label) { Bracket { before, after } } else { none }
+}
+
+// Exports name a bracket's two captures, so it matters which of several is given.
+test "a bracket is of the nearest captures, and the first of any that tie" (
+  files: List<(Drawn, u8)>,
+  drawn: Drawn,
+) {
+  // Most have one label, or few pages would have a bracket.
+  captures = files.map(((file, pick)) => {
+    Drawn { ..file, label: pick % 8 == 1 }.to_capture(:image, "logo.gif")
+  })
+
+  history = captures.sorted_by(file => file.date.earliest)
+  one = drawn.to_capture(:page, "")
+  expect find_bracket(history, one) == plain_bracket(history, one)
+}

@@ -32,21 +32,75 @@ fn logo_with_each_page(visits: Int, pages: Int) -> Text {
 
 fn sort_one_long_visit() {
   start_afresh(logo_with_each_page(1, 50_000))
-  filled: List<(Str, Str)> = [
-    ("", "50,000 pages ↔ 13h"),
-    ("", "!0 ✗0"),
-    ("\r", "/logo.gif  20010101065639"),
-    ("\r", "m/0-9"),
-  ]
-  move: List<(Str, Str)> = [
-    ("0", "Moved /p0 to Unsorted"),
-    ("\r", "/logo.gif  20010101065640"),
-    ("\ru", "Undone"),
-  ]
-  fill: List<(Str, Str)> = [("n\r{right}f\r", "Added 50,000 pages")]
-  run(fill + filled + move + filled, max_step: 2s, max_start: 4s)
-  again: List<(Str, Str)> = [(right, "")]
-  run(again + filled, max_step: 2s, max_start: 4s)
+  run(
+    [
+      ("n\r{right}f\r", "50,000 pages ↔ 13h"),
+      ("", "!0 ✗0"),
+      ("\r", "/logo.gif  20010101065639"),
+      ("\r0", "Moved /p0 to Unsorted"),
+      ("\r", "/logo.gif  20010101065640"),
+      ("\ru", "50,000 pages ↔ 13h"),
+      ("\r", "/logo.gif  20010101065639"),
+      ("\r", "!0 ✗0"),
+    ],
+    max_step: 2s,
+    max_start: 4s,
+  )
+  run(
+    [("", "50,000 pages ↔ 13h"), ("{right}\r", "/logo.gif  20010101065639"), ("\r", "!0 ✗0")],
+    max_step: 2s,
+    max_start: 4s,
+  )
 }
 
-fn main() { sort_one_long_visit() }
+// How a list's dates, visits or labels vary from row to row.
+type Variety = all_alike | in_two_halves | all_different
+
+fn Variety.at(self, row: Int, rows: Int) -> Int {
+  match self {
+    :all_alike => 0
+    :in_two_halves => 2 * row / rows
+    :all_different => row
+  }
+}
+
+// Pages with a logo each, and more logos before and after them. One date for all is a whole day.
+fn varied_list(pages: Int, dates: Variety, visits: Variety, labels: Variety) -> Text {
+  var list = header + "http://a.org/logo.gif,2000-01-01,image,G0,,\n"
+  for page in 0..pages {
+    moment = digits(2001, dates.at(page, pages) * 1s)
+    date = if dates is :all_alike { "2001-01-01" } else { moment }
+    visit = visits.at(page, pages)
+    list.add("http://a.org/p{page},{date},page,P,v{visit},logo.gif\n")
+    list.add("http://a.org/logo.gif,{date},image,G{labels.at(page, pages)},v{visit},\n")
+    list.add("http://a.org/logo.gif,{digits(2002, page * 1s)},image,G0,,\n")
+  }
+
+  list
+}
+
+// However a history is made up, no step's time may go by its size times the number of pages. These
+// nine lists have each pair of varieties.
+fn sort_varied_lists() {
+  for row, dates in Variety.all {
+    for column, visits in Variety.all {
+      start_afresh(varied_list(20_000, dates, visits, Variety.all[(row + column) % 3]))
+      run(
+        [
+          ("n\r{right}f\r", "Added 20,000 pages"),
+          ("0", "Moved /p0"),
+          ("u", "Undone"),
+          ("x", "Exported 1 edition"),
+        ],
+        max_step: 2s,
+        max_start: 4s,
+      )
+      run([("", "20,000 pages")], max_start: 4s)
+    }
+  }
+}
+
+fn main() {
+  sort_one_long_visit()
+  sort_varied_lists()
+}
