@@ -1,6 +1,7 @@
 // The captures that the library has made. Nothing changes them once they're loaded.
 import ./addresses
 import ./stamps { Stamp }
+import ./timelines { Timeline }
 
 pub type Kind = page | image | style | other
 
@@ -33,12 +34,11 @@ pub type Archive {
   pub readonly hosts: Set<Text>,
   // Whether the list has a links column. Without one, nothing is known of any capture's links.
   pub readonly knows_links: Bool,
-  histories: Map<Text, List<Capture>>,
+  timelines: Map<Text, Timeline>,
 }
-  claim every address, history in @histories {
-    every capture in history { capture.address == address }
+  claim every address, timeline in @timelines {
+    every capture in timeline.captures { capture.address == address }
   }
-  claim every _, history in @histories { is_oldest_first(history) }
 
 pub spec fn is_oldest_first(captures: [Capture]) -> Bool {
   every later in 0..captures.size {
@@ -80,7 +80,16 @@ pub fn Archive.new(take captures: List<Capture>, knows_links: Bool = true) -> Ar
 
   pages = captures.filter(capture => capture.kind is :page)
   hosts = Set.of(origins.filter_map((origin, _) => addresses.site_host(origin)))
-  Archive { pages, origins, hosts, knows_links, histories }
+  var timelines = Map<Text, Timeline>()
+  for address, history in histories {
+    invariant every other: Text {
+      timelines.get(other)?.captures == if _rest.has(other) { none } else { histories.get(other) }
+    }
+
+    timelines[address] = Timeline.of(copy history)
+  }
+
+  Archive { pages, origins, hosts, knows_links, timelines }
 }
 
 // Returns every capture of this address, the oldest first.
@@ -88,5 +97,11 @@ pub fn Archive.history(self, address: Str) -> [Capture] {
   claim every capture in result { capture.address == address }
   claim is_oldest_first(result)
 
-  @histories.get(address) else return []
+  @timeline(address).captures
+}
+
+const never_captured = Timeline.of([])
+
+pub fn Archive.timeline(self, address: Str) -> read Timeline {
+  @timelines.get(address) else never_captured
 }

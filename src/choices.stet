@@ -197,7 +197,7 @@ fn choose(
 
   earlier: read Choice? = choices.get(address)
   if earlier is some(choice) and choice.users == users { return choice.capture }
-  best = consistency.best_capture(archive.history(address), users)
+  best = consistency.best_capture(archive.timeline(address), users)
     else panic("only files that were captured are chosen")
   var changes = earlier?.changes else 0
   if earlier is some(choice) and choice.capture.embeds != best.embeds {

@@ -1,5 +1,6 @@
 // Decides whether a capture of a file is consistent with a page, and which capture suits best.
 import ./archive { Capture }
+import ./timelines { Timeline }
 
 // Two identical captures of a file, one on each side of a page's date.
 pub data Bracket { before: Capture, after: Capture }
@@ -27,7 +28,8 @@ pub spec fn is_consistent(history: [Capture], page: Capture, file: Capture) -> B
   }
 }
 
-fn find_bracket(history: [Capture], page: Capture) -> Bracket? {
+fn find_bracket(timeline: Timeline, page: Capture) -> Bracket? {
+  spec history = timeline.captures
   claim if result is some(found) {
     history.has(found.before)
       and history.has(found.after)
@@ -43,46 +45,9 @@ fn find_bracket(history: [Capture], page: Capture) -> Bracket? {
   }
 
   // The nearest on each side leave the least room for a different capture between them.
-  var last_before: Size? = none, first_after: Size? = none
-  for index, capture in history {
-    invariant if last_before is some(at) {
-      at < index and history[at].date.latest < page.date.earliest
-    }
-
-    invariant if first_after is some(at) {
-      at < index and page.date.latest < history[at].date.earliest
-    }
-
-    invariant every seen in history[..index] {
-      if seen.date.latest < page.date.earliest {
-        last_before is some(at) and seen.date.earliest <= history[at].date.earliest
-      }
-    }
-
-    invariant every seen in history[..index] {
-      if page.date.latest < seen.date.earliest {
-        first_after is some(at) and history[at].date.latest <= seen.date.latest
-      }
-    }
-
-    if capture.date.latest < page.date.earliest {
-      if last_before is some(at) and capture.date.earliest <= history[at].date.earliest { continue }
-      last_before = index
-    } else if page.date.latest < capture.date.earliest {
-      if first_after is some(at) and history[at].date.latest <= capture.date.latest { continue }
-      first_after = index
-    }
-  }
-
-  before = history[try last_before]
-  after = history[try first_after]
-  if before.label != after.label { return none }
-  has_changed = history.any(other => {
-    before.date.earliest <= other.date.latest
-      and other.date.earliest <= after.date.latest
-      and other.label != before.label
-  })
-
+  before = try timeline.last_before(page.date.earliest)
+  after = try timeline.first_after(page.date.latest)
+  has_changed = timeline.has_other_label(before.label, before.date.earliest, after.date.latest)
   if has_changed { none } else { Bracket { before, after } }
 }
 
@@ -103,8 +68,9 @@ pub spec fn is_true_fit(history: [Capture], page: Capture, file: Capture, given:
   }
 }
 
-// `history` is every capture of the file's address.
-pub fn fit(history: [Capture], page: Capture, file: Capture) -> Fit {
+// `timeline` has every capture of the file's address.
+pub fn fit(timeline: Timeline, page: Capture, file: Capture) -> Fit {
+  spec history = timeline.captures
   claim is_true_fit(history, page, file, result)
 
   // No reader is told that a file is of its page's time when the archive saw something else there
@@ -118,7 +84,7 @@ pub fn fit(history: [Capture], page: Capture, file: Capture) -> Fit {
   }
 
   if is_same_visit(page, file) { return :same_visit }
-  if find_bracket(history, page) is some(pair) and pair.before.label == file.label {
+  if find_bracket(timeline, page) is some(pair) and pair.before.label == file.label {
     return :bracketed(pair)
   }
 
@@ -165,9 +131,10 @@ spec fn distance(page: Capture, file: Capture) -> Int {
 }
 
 // Returns the one capture of a file that these pages should share.
-pub fn best_capture(history: [Capture], pages: [Capture]) -> Capture? {
+pub fn best_capture(timeline: Timeline, pages: [Capture]) -> Capture? {
   require not pages.is_empty()
 
+  spec history = timeline.captures
   claim (result is none) == history.is_empty()
   claim if result is some(best) { history.has(best) and is_best(history, pages, best) }
 
@@ -178,13 +145,13 @@ pub fn best_capture(history: [Capture], pages: [Capture]) -> Capture? {
     }
   }
 
-  labels = pages.map(page => bracketed_label(history, page))
+  tally = Tally.of(timeline, pages)
   dates = pages.map(page => page.date.earliest)
   first = dates.min() else panic("there's a page")
   last = dates.max() else panic("there's a page")
   var best: Capture? = none, most_suited = 0, least_reach = 0s
   spec var best_at = 0
-  for at, file in history {
+  for at, file in timeline.captures {
     invariant (best is none) == (at == 0)
     invariant if best is some(chosen) {
       is_best_at(history, pages, best_at, at)
@@ -193,7 +160,7 @@ pub fn best_capture(history: [Capture], pages: [Capture]) -> Capture? {
         and least_reach.micros() == farthest(pages, chosen)
     }
 
-    suited = count_suited(history, pages, labels, file)
+    suited = tally.suited_by(file)
     reach = max(file.date.earliest - first, last - file.date.earliest)
     prove reach.micros() == farthest(pages, file)
     if best is none or suited > most_suited or (suited == most_suited and reach < least_reach) {
@@ -215,23 +182,46 @@ spec fn is_bracketed_label(history: [Capture], page: Capture, label: Text?) -> B
   }
 }
 
-fn bracketed_label(history: [Capture], page: Capture) -> Text? {
-  claim is_bracketed_label(history, page, result)
+fn bracketed_label(timeline: Timeline, page: Capture) -> Text? {
+  claim is_bracketed_label(timeline.captures, page, result)
 
-  find_bracket(history, page).map(pair => pair.before.label)
+  find_bracket(timeline, page).map(pair => pair.before.label)
 }
 
-// `labels` has each page's bracketed label, which is the same for every capture of the file.
-fn count_suited(history: [Capture], pages: [Capture], labels: [Text?], file: Capture) -> Int {
-  proved require labels.size == pages.size and history.has(file)
-  proved require every at in 0..pages.size { is_bracketed_label(history, pages[at], labels[at]) }
+// How many pages are bracketed by each label, how many are from each visit, and how many are both.
+data Tally {
+  by_label: Map<Text, Int> = Map(),
+  by_visit: Map<Text, Int> = Map(),
+  by_both: Map<(Text, Text), Int> = Map(),
+}
 
-  claim result == suited_count(history, pages, file)
-
-  var suited = 0
-  for at, page in pages {
-    if is_same_visit(page, file) or labels[at] == file.label { suited += 1 }
+fn Tally.of(timeline: Timeline, pages: [Capture]) -> Tally {
+  claim every file in timeline.captures {
+    result.suited_by(file) == suited_count(timeline.captures, pages, file)
   }
 
-  suited
+  var tally = Tally {}
+  for at, page in pages {
+    invariant every _, count in tally.by_label { 0 <= count <= at }
+    invariant every _, count in tally.by_visit { 0 <= count <= at }
+    invariant every key, count in tally.by_both { 0 <= count <= at and tally.by_visit.has(key.1) }
+    invariant every file in timeline.captures {
+      tally.suited_by(file) == suited_count(timeline.captures, pages[..at], file)
+    }
+
+    bracketed = bracketed_label(timeline, page)
+    if bracketed is some(label) { tally.by_label.increment(label) }
+    visit = page.visit else continue
+    tally.by_visit.increment(visit)
+    if bracketed is some(label) { tally.by_both.increment((label, visit)) }
+  }
+
+  tally
+}
+
+fn Tally.suited_by(self, file: Capture) -> Int {
+  bracketed = @by_label.get(file.label) else 0
+  visit = file.visit else return bracketed
+  visited = @by_visit.get(visit) else return bracketed
+  bracketed + visited - (@by_both.get((file.label, visit)) else 0)
 }

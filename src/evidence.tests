@@ -6,8 +6,9 @@ test "the capture that a substitute's reason names is the page's own best, if th
 ) {
   page = drawn.to_capture(:page, "", embeds: "logo.gif")
   archive = Archive.new(files.map(file => file.to_capture(:image, "logo.gif")))
-  history = archive.history(site + "logo.gif")
-  suited = history.filter(file => consistency.fit(history, page, file) is not :substitute)
-  expect consistent_capture(history, page)
+  timeline = archive.timeline(site + "logo.gif")
+  suited =
+    timeline.captures.filter(file => consistency.fit(timeline, page, file) is not :substitute)
+  expect consistent_capture(timeline, page)
     == suited.min_by(file => (file.date.earliest - page.date.earliest).ms().abs())
 }

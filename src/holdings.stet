@@ -108,7 +108,7 @@ pub fn Holdings.nest(self, archive: Archive, page: Capture) -> Nest {
   for Embed { address, depth } in embeds.of(page, @by_address) {
     found = @by_address.get(address).map(capture => Found {
       capture,
-      fit: consistency.fit(archive.history(address), page, capture),
+      fit: consistency.fit(archive.timeline(address), page, capture),
       is_pinned: @pinned.has(address),
     })
 

@@ -163,7 +163,7 @@ test "a file is chosen for the pages that embed it, and for no others" (
   users = archive.pages.filter(page => not page.embeds.is_empty())
   if users.is_empty() { return }
   expect holdings_of(archive).by_address.get("{site}logo.gif")
-    == consistency.best_capture(archive.history("{site}logo.gif"), users)
+    == consistency.best_capture(archive.timeline("{site}logo.gif"), users)
 }
 
 // Whether a page ends up with a file. It adds what each held file embeds until there's no more.
@@ -183,7 +183,7 @@ fn files_not_best(archive: Archive, held: Holdings) -> List<Text> {
   files = held.by_address.values().filter(file => file.kind is not :page)
   files.filter_map(file => {
     users = archive.pages.filter(page => plainly_needs(held, page, file.address))
-    best = consistency.best_capture(archive.history(file.address), users)
+    best = consistency.best_capture(archive.timeline(file.address), users)
     if best == file { none } else { file.address }
   })
 }
