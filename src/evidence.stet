@@ -25,6 +25,7 @@ fn for_substitute(timeline: Timeline, page: Capture, file: Capture) -> Text {
   }
 }
 
+// Returns the nearest capture that's consistent with the page.
 fn consistent_capture(timeline: Timeline, page: Capture) -> Capture? {
   spec history = timeline.captures
   claim match result {
@@ -32,8 +33,10 @@ fn consistent_capture(timeline: Timeline, page: Capture) -> Capture? {
     some(file) => history.has(file) and consistency.is_consistent(history, page, file)
   }
 
-  own_best = try consistency.best_capture(timeline, [page])
-  if consistency.fit(timeline, page, own_best) is :substitute { none } else { own_best }
+  // If any captures bracket the page, the nearest of all is one of them or lies between them.
+  near = try timelines.nearest(timeline.captures, page.date.earliest)
+  if consistency.fit(timeline, page, near) is not :substitute { return near }
+  timelines.nearest(timeline.of_visit(try page.visit), page.date.earliest)
 }
 
 pub fn for_spread(spread: Spread) -> Text {

@@ -33,6 +33,8 @@ pub type Timeline {
   first_to_end: List<Size>,
   // For each position, the endings of the captures up to and including it.
   endings: List<Endings>,
+  // Those that have a visit, in order of that, and within one the oldest first.
+  by_visit: List<Capture>,
 }
   claim is_oldest_first(@captures)
   claim @first_to_end.size == @captures.size and @endings.size == @captures.size
@@ -40,13 +42,32 @@ pub type Timeline {
   claim every at, ends in @endings {
     at < @captures.size and are_endings(@captures[..at + 1], ends)
   }
+  claim every one: Capture {
+    @by_visit.has(one) == (@captures.has(one) and one.visit is not none)
+  }
+  claim is_by_visit(@by_visit)
+
+fn visit_of(capture: Capture) -> Str { capture.visit else "" }
+
+spec fn is_by_visit(captures: [Capture]) -> Bool {
+  every later in 0..captures.size {
+    every earlier in 0..later { visit_of(captures[earlier]) <= visit_of(captures[later]) }
+  }
+}
 
 pub fn Timeline.of(take captures: List<Capture>) -> Timeline {
   proved require is_oldest_first(captures)
 
   claim result.captures == old captures
 
-  Timeline { first_to_end: list_first_to_end(captures), endings: list_endings(captures), captures }
+  Timeline {
+    first_to_end: list_first_to_end(captures),
+    endings: list_endings(captures),
+    by_visit: captures
+      .filter(capture => capture.visit is not none)
+      .sorted_by(capture => visit_of(capture)),
+    captures,
+  }
 }
 
 fn list_first_to_end(captures: [Capture]) -> List<Size> {
@@ -130,4 +151,37 @@ pub fn Timeline.has_other_label(self, label: Str, from: Moment, to: Moment) -> B
   end = @captures.partition_point(one => one.date.earliest <= to)
   endings = @endings[..end].last() else return false
   endings.last_unlike(label) is some(other) and from <= other.date.latest
+}
+
+// Returns the captures that this visit made, the oldest first.
+pub fn Timeline.of_visit(self, visit: Str) -> [Capture] {
+  claim every one: Capture {
+    result.has(one) == (@captures.has(one) and one.visit == visit)
+  }
+
+  rest = @by_visit[@by_visit.partition_point(one => visit_of(one) < visit)..]
+  rest[..rest.partition_point(one => visit_of(one) <= visit)]
+}
+
+// Returns the capture that begins nearest to this moment, or the first of any that tie. They have
+// to be given oldest first.
+pub fn nearest(captures: [Capture], moment: Moment) -> Capture? {
+  claim (result is none) == captures.is_empty()
+  claim if result is some(found) { captures.has(found) }
+
+  // It's never beyond another capture.
+  claim if is_oldest_first(captures) and result is some(found) {
+    every one in captures {
+      not (found.date.earliest < one.date.earliest < moment)
+        and not (moment < one.date.earliest < found.date.earliest)
+    }
+  }
+
+  end = captures.partition_point(one => one.date.earliest < moment)
+  earlier = captures[..end].last()?.date.earliest else return captures.first()
+  if captures.get(end) is some(later) and later.date.earliest - moment < moment - earlier {
+    return later
+  }
+
+  captures[captures[..end].partition_point(one => one.date.earliest < earlier)]
 }
