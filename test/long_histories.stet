@@ -1,7 +1,7 @@
 // Times the built program on lists in which one address was captured thousands of times.
 import io
 import time
-import ./typing { right, run }
+import ./typing { end, right, run }
 
 const header = "address,date,kind,label,visit,embeds\n"
 
@@ -50,6 +50,53 @@ fn sort_one_long_visit() {
     [("", "50,000 pages ↔ 13h"), ("{right}\r", "/logo.gif  20010101065639"), ("\r", "!0 ✗0")],
     max_step: 2s,
     max_start: 4s,
+  )
+}
+
+fn compare_a_logo() {
+  start_afresh(logo_with_each_page(20, 1000))
+  run(
+    [
+      ("n\r{right}f\r\r", "/logo.gif"),
+      ("c", "automatic ↔ 16min !0 ✗0"),
+      (end, "20200101001639 G v19 ↔ 19y !1 ✗0"),
+      ("\r\r", "1,000 pages ↔ 19y"),
+      ("", "!1 ✗0"),
+    ],
+    max_step: 2s,
+  )
+}
+
+// A home page and its ten images are captured daily for ten years, and 999 more pages once.
+fn daily_home_page() -> Text {
+  var list = copy header
+  images = List.filled_by(10, at => "i{at}.gif")
+  for day in 0..3650 {
+    date = digits(2001, day * 24h)
+    for page in 0..(if day == 0 { 1000 } else { 1 }) {
+      path = if page == 0 { "" } else { "p{page}" }
+      list.add("http://a.org/{path},{date},page,H,v{day},{images.join(" ")}\n")
+    }
+
+    for image in images {
+      list.add("http://a.org/{image},{date},image,{image},v{day},\n")
+    }
+  }
+
+  list
+}
+
+fn compare_a_home_page() {
+  start_afresh(daily_home_page())
+  run(
+    [
+      ("n\r{right}f\r", "Added 1,000 pages"),
+      ("c", "✓ 20010101000000 H v0 held ↔ 0s !0 ✗0"),
+      ("", "✓ 20010102000000 H v1 ↔ 1d !0 ✗0"),
+      (end, "! 20101229000000 H v3649 ↔ 9y 11mo !1 ✗0"),
+      ("\r", "Moved / to"),
+    ],
+    max_step: 2s,
   )
 }
 
@@ -102,5 +149,7 @@ fn sort_varied_lists() {
 
 fn main() {
   sort_one_long_visit()
+  compare_a_logo()
+  compare_a_home_page()
   sort_varied_lists()
 }

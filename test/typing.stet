@@ -7,11 +7,17 @@ import extra/tui
 
 pub const down = "\x1b[B"
 pub const right = "\x1b[C"
+pub const end = "\x1b[F"
+
+// Cuts each run of spaces down to one.
+fn squeezed(text: Str) -> Text {
+  text.split(' ').filter(word => not word.is_empty()).join(" ")
+}
 
 // Plays the program's output on `screen`, which is a terminal emulator, until that shows `text`.
 fn wait_for(terminal: net.Conn, edit screen: tui.Pane, text: Str, limit: Duration) {
   started = Clock.monotonic()
-  while not screen.frame(0).text().contains(text) {
+  while not squeezed(screen.frame(0).text()).contains(squeezed(text)) {
     output = tasks.limit_waits(limit, () => terminal.next()) catch _ { none }
     _ = screen.push(
       output else panic("it didn't show {text} within {limit}, but {screen.frame(0).text()}")
