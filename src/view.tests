@@ -1,12 +1,12 @@
 // A Session runs the view with no terminal.
 import io
 import system { FakeDisk }
-import ./archive { Capture }
+import ./archive { Archive, Capture, Details, Kind }
 import ./board { Board }
 import ./capture_list
 import ./holdings { Nest, Part }
-import ./samples { DrawnSite, day, list_of }
-import ./survey
+import ./samples { Drawn, DrawnSite, day, list_of }
+import ./survey { Survey }
 import ./workspace { Workspace }
 import ./wording
 
@@ -1184,6 +1184,47 @@ test "a window touches nothing while the saved work isn't what it last saw, and 
           seen[at] = Fs.files.get("editions.json") else continue
         }
       }
+    }
+  }
+}
+
+// What a comparison's row has to end with, if choosing it leaves this board.
+fn true_figures(archive: Archive, board: Board) -> Text {
+  figures = Survey.of(archive, board.editions.values()[0].value).figures()
+  spread = wording.length_of(figures.spread else panic("it has a page"))
+  " ↔ {spread} !{figures.doubtful} ✗{figures.gaps} {wording.dead_link_count(figures)}"
+}
+
+test "wherever a long comparison is scrolled, each row on the screen has its true figures" (
+  drawn: DrawnSite,
+  rivals: [(Drawn, u8); 40],
+  steps: [(u8, u8); 6],
+) {
+  (kind, path, opening) = each((Kind.page, "p0", "c"), (Kind.style, "s", "{end}\rc"))
+  offered = List.filled_by(rivals.size, at => {
+    (one, pick) = rivals[at]
+    rival = one.to_capture(kind, path, "f{pick % 4}", "p{pick / 4 % 4}")
+    Frozen.of(Details { ..copy rival.value, label: "L{at}." })
+  })
+
+  styled = samples.capture(:page, "z", "2001-01-03", "Z", embeds: "s")
+  var desk = Desk.new(list_of(drawn.captures() + offered + [styled]), (140, 30))
+  _ = desk.press("n\r{right}f\r{opening}")
+  for (key, height) in steps {
+    if height % 3 == 1 { desk.session.resize((140, 9 + height % 25)) }
+    screen = desk.press([up, down, page_up, page_down, home, end][key % 6])
+    expect screen.contains("↔")
+    for capture in offered {
+      row = screen.lines().first_where(line => line.contains(" {capture.label} ")) else continue
+      var board = copy desk.app.workspace.board.value
+      date = board.dates()[0]
+      if kind is :page {
+        board.place(capture, date)
+      } else {
+        board.set_pin(date, capture.address, capture)
+      }
+
+      expect row.contains(true_figures(desk.app.archive.value, board))
     }
   }
 }

@@ -1,7 +1,7 @@
 // Times the built program on lists in which one address was captured thousands of times.
 import io
 import time
-import ./typing { end, right, run }
+import ./typing { end, home, right, run }
 
 const header = "address,date,kind,label,visit,embeds\n"
 
@@ -142,7 +142,16 @@ fn sort_varied_lists() {
         max_step: 2s,
         max_start: 4s,
       )
-      run([("", "20,000 pages")], max_start: 4s)
+      run(
+        [
+          ("{right}\rc", "automatic"),
+          (end, "20020101053319 G0"),
+          (home, "automatic"),
+          ("\r\r", "20,000 pages"),
+        ],
+        max_step: 5s,
+        max_start: 4s,
+      )
     }
   }
 }

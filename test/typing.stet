@@ -7,6 +7,7 @@ import extra/tui
 
 pub const down = "\x1b[B"
 pub const right = "\x1b[C"
+pub const home = "\x1b[H"
 pub const end = "\x1b[F"
 
 // Cuts each run of spaces down to one.
