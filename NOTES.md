@@ -16,6 +16,7 @@
 10. A pin decides which capture is held, and never how it's judged. An idle pin affects no figure or export, unless it's what made its own file unneeded (see below).
 11. A join is one change, which one `u` takes back exactly, with both editions' titles and pins. It changes no third edition.
 12. A window never overwrites saved work that it hasn't seen, and doesn't export over it. README.md gives the limits.
+13. No shortcut for speed changes a chosen capture, a mark, a figure or an export. Each row that a comparison shows has its true figures, however many it offers.
 
 ## Other rules
 - Pages in one edition share one capture of a file, so a page can get a substitute although a consistent capture exists.

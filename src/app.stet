@@ -3,7 +3,7 @@ import io
 import time { Date }
 import ./archive { Archive, Capture }
 import ./board { Board, count_replaced, days_apart }
-import ./comparisons { Choice, Comparison }
+import ./comparisons { Choice, Comparison, Outcome }
 import ./export
 import ./lanes { Lane, Surveyed }
 import ./outlines { Outline }
@@ -43,6 +43,8 @@ pub data Comparing {
   comparison: Frozen<Comparison>,
   row: Size,
   opened_from: Outline?,
+  // Those of the rows that have come near the screen, by position. There may be thousands more.
+  outcomes: Frozen<Map<Size, Outcome>> = Frozen.of(Map()),
   // Whether the curator is being asked about taking that row's page from another edition.
   is_asking: Bool = false,
 }
@@ -308,6 +310,20 @@ fn App.compare(
 
   @mode =
     :comparing(Comparing { row: comparison.start, comparison: Frozen.of(comparison), opened_from })
+}
+
+// Works out any outcome that's lacking within `reach` rows of this one.
+pub fn App.survey_rows(self, edit comparing: Comparing, row: Size, reach: Size) {
+  var lacking = List<Size>()
+  for at in max(row - reach, 0)..min(row + reach + 1, comparing.comparison.rows.size) {
+    if not comparing.outcomes.has(at) { lacking.push(at) }
+  }
+
+  if lacking.is_empty() { return }
+  found = comparing.comparison.outcomes(@archive.value, @workspace.board.value, lacking)
+  comparing.outcomes.edit_value(known => {
+    for index, at in lacking { known[at] = found[index] }
+  })
 }
 
 // Chooses the selected row at once, unless that takes a page from another edition, which is asked

@@ -41,12 +41,9 @@ pub fn Choice.apply(self, board: Board, date: Date) -> Board {
 
 pub data Row {
   choice: Choice,
-  figures: Figures,
-  // The mark that a page would get. A file has none, since each page judges it differently.
-  mark: Standing?,
   is_held: Bool,
   // The other edition that a page would be taken from.
-  taken_from: Date?,
+  taken_from: Date? = none,
 }
 
 // `start` is the row that's selected at first.
@@ -68,7 +65,12 @@ pub fn Comparison.of_pages(
   if history.is_empty() { fail Refusal.never_captured }
   pages = history.filter(capture => capture.kind is :page)
   nearest = pages.find_min_by(page => days_apart(date, page)) else fail Refusal.not_a_page
-  rows = cores.map(pages, page => Row.of(archive, board, date, held, :page(page)))
+  others = board.dates().filter(other => other != date)
+  rows = pages.map(page => Row {
+    ..Row.of(held, :page(page)),
+    taken_from: others.first_where(other => board.holds(other, page)),
+  })
+
   Comparison { date, address, rows, start: rows.find_where(row => row.is_held) else nearest }
 }
 
@@ -84,24 +86,43 @@ pub fn Comparison.of_file(
   history = archive.history(address)
   if history.is_empty() { fail Refusal.never_captured }
   choices = [Choice.automatic(address)] + history.map(file => Choice.pin(file))
-  rows = cores.map(choices, choice => Row.of(archive, board, date, held, choice))
+  rows = choices.map(choice => Row.of(held, choice))
   pin = board.editions[date].pins.get(address)
   start = choices.find_where(choice => choice.capture() == pin) else panic("a pin is in the list")
   Comparison { date, address, rows, start }
 }
 
-// It makes the choice on a copy of the board, and surveys the edition as its lane would. That's
-// slow for a large edition, so the rows are made on several cores.
-fn Row.of(archive: Archive, board: Board, date: Date, held: Holdings, choice: Choice) -> Row {
+fn Row.of(held: Holdings, choice: Choice) -> Row {
+  is_held = choice.capture() is some(capture) and held.by_address.get(capture.address) == capture
+  Row { choice, is_held }
+}
+
+// What the lane would show if a row were chosen.
+pub data Outcome {
+  figures: Figures,
+  // The mark that a page would get. A file has none, since each page judges it differently.
+  mark: Standing?,
+}
+
+// It makes the choice on a copy of the board, and surveys the edition as its lane would.
+fn Outcome.of(archive: Archive, board: Board, date: Date, choice: Choice) -> Outcome {
   require board.editions.has(date)
 
   report = Survey.of(archive, choice.apply(board, date).editions[date].value)
-  is_held = choice.capture() is some(capture) and held.by_address.get(capture.address) == capture
-  row = Row { choice, figures: report.figures(), mark: none, is_held, taken_from: none }
-  :page(page) = choice else return row
-  Row {
-    ..row,
-    mark: report.holdings.nest(archive, page).standing(),
-    taken_from: board.dates().first_where(other => other != date and board.holds(other, page)),
-  }
+  figures = report.figures()
+  :page(page) = choice else return Outcome { figures, mark: none }
+  Outcome { figures, mark: report.holdings.nest(archive, page).standing() }
+}
+
+// Returns the outcomes of the rows at these positions. Each is slow for a large edition, so they're
+// worked out on several cores.
+pub fn Comparison.outcomes(
+  self,
+  archive: Archive,
+  board: Board,
+  positions: [Size],
+) -> List<Outcome> {
+  require board.editions.has(@date)
+
+  cores.map(positions, at => Outcome.of(archive, board, @date, @rows[at].choice))
 }

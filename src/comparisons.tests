@@ -77,7 +77,10 @@ test "a page's row has its own mark, and the figures of the edition with it" {
     capture(:page, "", "2001-01-03", "H3", "v2", "logo.gif"),
     capture(:image, "logo.gif", "2001-01-01", "L", "v1"),
   ])
-  rows = compare(archive, board_with([]), "", as_pages: true).rows
+  board = board_with([])
+  comparison = compare(archive, board, "", as_pages: true)
+  expect comparison.rows.size == 3
+  rows = comparison.outcomes(archive, board, [0, 1, 2])
   expect rows.filter_map(row => row.mark) == [:consistent, :gap, :substitute]
   expect rows.filter_map(row => row.figures.spread?.length()) == [0s, 24h, 48h]
   expect rows.map(row => (row.figures.doubtful, row.figures.gaps)) == [(0, 0), (0, 1), (1, 0)]
