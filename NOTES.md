@@ -17,6 +17,7 @@
 11. A join is one change, which one `u` takes back exactly, with both editions' titles and pins. It changes no third edition.
 12. A window never overwrites saved work that it hasn't seen, and doesn't export over it. README.md gives the limits.
 13. No shortcut for speed changes a chosen capture, a mark, a figure or an export. Each row that a comparison shows has its true figures, however many it offers.
+14. A page is always found by its address as the list spelled it.
 
 ## Other rules
 - Pages in one edition share one capture of a file, so a page can get a substitute although a consistent capture exists.
@@ -46,6 +47,7 @@
 - A comparison returns to the entry that it was opened on. If that has gone, it returns to the nearest one that's left.
 - A pin belongs to one edition. It stays through moves, fills, a change of date and restarts, follows its edition into a join, and goes when the edition is deleted.
 - A frame can be pinned whichever lane its capture is in, and nothing is asked, since no page moves.
+- For a search, the dashed spelling of `20040701080000` is `2004-07-01T08:00:00Z`. A date's all-digit spelling has no fraction or offset, and no time unless one was written.
 - `f` takes only the unsorted pages that the search shows. A search never narrows a report or an export.
 - The CSV export writes a label or a visit such as `=1+1` exactly. No address can start a formula.
 - Undo goes back as far as the start of the session.

@@ -36,6 +36,13 @@ The first argument is the list of captures. The second is a folder for your work
 | `/`, Esc | Show only the pages with some address, date or visit, or all of them again |
 | `z`, `u`, `q` | Fold the files away, undo, quit |
 
+## Searching
+A page is shown if every word finds it. Case is ignored only for A to Z. A word finds a page:
+
+- whose address or visit contains it. In an address and a word, escapes are also read as the characters that they stand for, so `café` finds `/caf%C3%A9`.
+- whose whole address it is, in any spelling that counts as the same, such as `http://a.org:80/x#top`. An address that has spaces is found as the list spelled it, too.
+- whose date starts with it, with dashes or all in digits: `2004-07` and `200407` find the same pages. That goes by the digits as written, with no offset applied.
+
 ## Joining two editions
 Press `e` in the edition that should go, give it the other's date, and press Enter. You're asked first, with the number of pages and the figures that the joined lane would show. Enter joins them, and Esc goes back to the form. One `u` brings both back.
 

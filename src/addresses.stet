@@ -54,6 +54,12 @@ fn normalize_escapes(written: Str) -> Text {
   normal
 }
 
+// Returns the bytes that this text stands for. A % that starts no escape stands for itself.
+pub fn unescape(text: Str) -> List<u8> {
+  if not text.has('%') { return copy text.bytes }
+  normalize_escapes(text).bytes.percent_decode() else panic("each % now starts an escape")
+}
+
 // Returns the addresses that a capture of `base` means by these references, once each. One that's
 // too broken to read is kept as it is, so that it turns up as a gap or a dead link.
 pub fn resolve_all(base: Str, references: Str) -> List<Text> {

@@ -34,6 +34,8 @@ pub type Archive {
   pub readonly hosts: Set<Text>,
   // Whether the list has a links column. Without one, nothing is known of any capture's links.
   pub readonly knows_links: Bool,
+  // The addresses that the list wrote with a space, as it wrote them but in lowercase.
+  pub readonly spaced_spellings: Set<Text>,
   timelines: Map<Text, Timeline>,
 }
   claim every address, timeline in @timelines {
@@ -48,7 +50,11 @@ pub spec fn is_oldest_first(captures: [Capture]) -> Bool {
   }
 }
 
-pub fn Archive.new(take captures: List<Capture>, knows_links: Bool = true) -> Archive {
+pub fn Archive.new(
+  take captures: List<Capture>,
+  knows_links: Bool = true,
+  take spaced_spellings: Set<Text> = Set(),
+) -> Archive {
   // **Nothing goes missing.** A history has each capture of its address, and no other.
   claim every capture in old captures { result.history(capture.address).has(capture) }
   claim every address: Text {
@@ -89,7 +95,7 @@ pub fn Archive.new(take captures: List<Capture>, knows_links: Bool = true) -> Ar
     timelines[address] = Timeline.of(copy history)
   }
 
-  Archive { pages, origins, hosts, knows_links, timelines }
+  Archive { pages, origins, hosts, knows_links, spaced_spellings, timelines }
 }
 
 // Returns every capture of this address, the oldest first.

@@ -17,11 +17,11 @@ pub fn parse(text: Str) -> Archive {
   // No two pages have the same identity, which is how the lanes and the saved file know them.
   claim if succeeds { have_own_identities(result.pages) }
 
-  (captures, has_links_column) = read_rows(text) catch csv.ParseError(e) {
+  (captures, has_links_column, spaced_spellings) = read_rows(text) catch csv.ParseError(e) {
     fail BadList { line: e.line, reason: "{e.kind.message()}" }
   }
 
-  Archive.new(captures, knows_links: has_links_column)
+  Archive.new(captures, has_links_column, spaced_spellings)
 }
 
 spec fn have_own_identities(captures: [Capture]) -> Bool {
@@ -30,8 +30,8 @@ spec fn have_own_identities(captures: [Capture]) -> Bool {
   }
 }
 
-// Returns the captures, and whether there's a links column.
-fn read_rows(text: Str) -> (List<Capture>, Bool) {
+// Returns the captures, whether there's a links column, and the addresses that have a space.
+fn read_rows(text: Str) -> (List<Capture>, Bool, Set<Text>) {
   claim if succeeds { have_own_identities(result.0) }
   claim if succeeds {
     every read_row(_) returned row { result.0.has(Frozen.of(row)) }
@@ -46,7 +46,7 @@ fn read_rows(text: Str) -> (List<Capture>, Bool) {
   }
 
   // Lists that were joined together repeat rows, and a repeat isn't a second capture.
-  var captures = Map<Identity, Capture>()
+  var captures = Map<Identity, Capture>(), spaced = Set<Text>()
   while reader.next() {
     invariant every identity, capture in captures { capture.identity() == identity }
     invariant every read_row(_) returned row { captures.get(row.identity()) == Frozen.of(row) }
@@ -58,9 +58,12 @@ fn read_rows(text: Str) -> (List<Capture>, Bool) {
         reason: "an earlier line has this capture, with another kind or other files or links",
       }
     }
+
+    written = required_cell(reader, "address")
+    if written.has(' ') { spaced.add(written.lower_ascii()) }
   }
 
-  (captures.values(), reader.names.has("links"))
+  (captures.values(), reader.names.has("links"), spaced)
 }
 
 fn read_row(reader: csv.Reader) -> Details {

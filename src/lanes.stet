@@ -3,6 +3,7 @@ import time { Date }
 import ./archive { Archive, Capture, Identity }
 import ./board { Board, Edition }
 import ./holdings { Nest }
+import ./searches { Search }
 import ./survey { Survey }
 
 pub data Surveyed { date: Date, edition: Frozen<Edition>, survey: Frozen<Survey> }
@@ -17,7 +18,8 @@ pub data Lane {
 }
 
 // The `earlier` lanes lend their selections, and the surveys of editions that haven't changed.
-pub fn lay_out(archive: Archive, board: Board, search: Str, earlier: [Lane]) -> List<Lane> {
+pub fn lay_out(archive: Archive, board: Board, typed: Str, earlier: [Lane]) -> List<Lane> {
+  search = Search.of(archive, typed)
   var lanes: List<Lane> = [Lane.of(none, unsorted_pages(archive, board), search)]
   for date in board.dates() {
     edition = board.editions[date]
@@ -35,16 +37,8 @@ pub fn lay_out(archive: Archive, board: Board, search: Str, earlier: [Lane]) -> 
   lanes
 }
 
-fn Lane.of(take surveyed: Surveyed?, pages: [Capture], search: Str) -> Lane {
-  words = search.lower_ascii().words().map(word => copy word)
-  matching = pages.filter(page => words.all(word => mentions(page, word)))
-  Lane { surveyed, pages: Frozen.of(matching), total: pages.size }
-}
-
-fn mentions(page: Capture, word: Str) -> Bool {
-  page.address.lower_ascii().contains(word)
-    or page.date.written.lower_ascii().starts_with(word)
-    or (page.visit is some(visit) and visit.lower_ascii().contains(word))
+fn Lane.of(take surveyed: Surveyed?, pages: [Capture], search: Search) -> Lane {
+  Lane { surveyed, pages: Frozen.of(pages.filter(page => search.finds(page))), total: pages.size }
 }
 
 fn unsorted_pages(archive: Archive, board: Board) -> List<Capture> {

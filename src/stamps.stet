@@ -24,6 +24,17 @@ pub fn Stamp.parse(written: Str) -> Stamp? {
   Stamp { written, earliest: moment, latest: moment }
 }
 
+// These two spellings are for searching. They have the digits as written, with no offset applied.
+pub fn Stamp.with_dashes(self) -> Text {
+  text = @written
+  if text.has('-') { return text.replace(" ", "T") }
+  "{text[..4]}-{text[4..6]}-{text[6..8]}T{text[8..10]}:{text[10..12]}:{text[12..]}Z"
+}
+
+pub fn Stamp.in_digits(self) -> List<u8> {
+  @written.bytes.first_items("2001-03-04T10:20:30".size).filter(byte => byte.is_digit())
+}
+
 fn parse_compact(digits: [u8]) -> Moment? {
   if digits.size != 14 or not digits.all(digit => digit.is_digit()) { return none }
   day = try time.Date.of(

@@ -55,6 +55,8 @@ fn main() {
   ])
   run([
     ("", "18,999 pages"),
+    ("/200501 %70\r", "19,000 of 76,001 pages"),
+    ("/\x15\r", "│76,001 pages"),
     ("/v5\r", "19,000 of 76,001 pages"),
     ("1", "Moved /p0"),
     ("{right}/\x15\r", "!1 ✗1 1 dead link"),
