@@ -1,6 +1,7 @@
 // A Session runs the view with no terminal.
 import io
 import system { FakeDisk }
+import time
 import ./archive { Archive, Capture, Details, Kind }
 import ./board { Board }
 import ./capture_list
@@ -1274,4 +1275,55 @@ test "a fill takes the pages that a date finds in either spelling, and exports t
   expect desk.row_numbers(1) == [1, 2]
   expect desk.export("csv", "2004-07-01")
     .contains("\npage,http://a.org/caf%C3%A9,http://a.org/caf%C3%A9,consistent,20040701080000,")
+}
+
+// Presses the key until the selected text has `goal`, and returns every screen on the way.
+fn Desk.page_to(edit self, key: Str, goal: Str) -> Text {
+  var screens = @press("")
+  for _ in 0..200 {
+    if @select("").contains(goal) { return screens }
+    screens.add(@press(key))
+  }
+
+  panic("paging never reached {goal}")
+}
+
+// A list of pages from /p00 on, which embed so many files each.
+fn list_of_cards(files: [Int]) -> Text {
+  rows = List.filled_by(files.size, at => {
+    embeds = ["a", "b", "c", "d", "e", "f", "g"].first_items(files[at]).join(" ")
+    "http://a.org/p{at.zero_pad(2)},2001-01-01,page,H,{embeds}\n"
+  })
+
+  "address,date,kind,label,embeds\n{rows.join("")}"
+}
+
+// A list of daily captures of one page, whose labels have so many letters added.
+fn list_of_rows(letters: [Int]) -> Text {
+  rows = List.filled_by(letters.size, at => {
+    "http://a.org/,{nth_day(at)},page,L{at.zero_pad(2)}{"x".repeat(letters[at])},\n"
+  })
+
+  "address,date,kind,label,embeds\n{rows.join("")}"
+}
+
+fn nth_day(at: Int) -> Text { "{time.date(day("2001-01-01").start_of_day() + at * 24h)}" }
+
+test "paging through short and tall cards shows each page's name and mark" {
+  var desk = Desk.new(list_of_cards(List.filled_by(12, at => if at < 5 { 0 } else { 6 })), (80, 24))
+  for (key, goal) in [(page_down, "/p11"), (page_up, "/p00")] {
+    screens = desk.page_to(key, goal)
+    for at in 0..12 {
+      expect screens.contains("{if at < 5 { "✓" } else { "✗" }} /p{at.zero_pad(2)}")
+    }
+  }
+}
+
+test "paging through a comparison's short and tall rows shows each" {
+  var desk = Desk.new(list_of_rows(List.filled_by(80, at => at / 10 % 2 * 150)), (80, 24))
+  _ = desk.press("n\r1{right}c")
+  for (key, goal) in [(page_down, nth_day(79)), (page_up, nth_day(0))] {
+    screens = desk.page_to(key, goal)
+    for at in 0..80 { expect screens.contains("✓ {nth_day(at)}") }
+  }
 }
