@@ -1327,3 +1327,57 @@ test "paging through a comparison's short and tall rows shows each" {
     for at in 0..80 { expect screens.contains("✓ {nth_day(at)}") }
   }
 }
+
+// Up to 30 heights, in runs, since a screenful of short items before tall ones is the hard case.
+fn in_runs(runs: [(u8, u8); 5]) -> List<Int> {
+  runs.flat_map(((length, height)) => List.filled(1 + length % 6, Int(height % 8)))
+}
+
+test "from any page of any lane, paging either way shows each name and mark that it passes" (
+  runs: [(u8, u8); 5],
+  start: u8,
+  rows: u8,
+  is_folded: Bool,
+) {
+  files = in_runs(runs)
+  names = List.filled_by(files.size, at => "/p{at.zero_pad(2)}")
+  var desk = Desk.new(list_of_cards(files), (80, 12 + rows % 30))
+  _ = desk.press(each("", "n\r{right}f\r") + if is_folded { "z" } else { "" })
+  from = start % files.size
+  last = files.size - 1
+  _ = desk.press(down.repeat(from))
+  for (key, low, high, goal) in [(page_down, from, last, last), (page_up, 0, last, 0)] {
+    screens = desk.page_to(key, names[goal])
+    for at in low..=high {
+      expect screens.contains("{if files[at] == 0 { "✓" } else { "✗" }} {names[at]}")
+    }
+  }
+}
+
+test "from any row of a comparison, paging either way shows each row that it passes" (
+  runs: [(u8, u8); 5],
+  start: u8,
+  rows: u8,
+) {
+  letters = in_runs(runs).map(height => 60 * height)
+  var desk = Desk.new(list_of_rows(letters), (80, 12 + rows % 30))
+  from = start % letters.size
+  last = letters.size - 1
+  _ = desk.press("n\r1{right}c{down.repeat(from)}")
+  for (key, low, high, goal) in [(page_down, from, last, last), (page_up, 0, last, 0)] {
+    screens = desk.page_to(key, nth_day(goal))
+    for at in low..=high { expect screens.contains("✓ {nth_day(at)}") }
+  }
+}
+
+test "paging through an unsorted page's sheet shows each file" (runs: [(u8, u8); 5], rows: u8) {
+  heights = in_runs(runs)
+  names = List.filled_by(heights.size, at => "/f{at.zero_pad(2)}")
+  files = List.filled_by(heights.size, at => names[at] + "x".repeat(60 * heights[at]))
+  var desk = Desk.new(unlinked_list.replace("l.gif", files.join(" ")), (80, 12 + rows % 30))
+  _ = desk.press("\r")
+  for key in [page_down, page_up] {
+    seen = desk.scroll_through(key, 45).filter(name => name.starts_with("/"))
+    expect seen.map(name => copy name[..4]).sorted() == names
+  }
+}
