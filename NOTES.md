@@ -18,6 +18,7 @@
 12. A window never overwrites saved work that it hasn't seen, and doesn't export over it. README.md gives the limits.
 13. No shortcut for speed changes a chosen capture, a mark, a figure or an export. Each row that a comparison shows has its true figures, however many it offers.
 14. A page is always found by its address as the list spelled it.
+15. Paging either way never passes over a page's name and mark, a comparison's row or a sheet's entry without showing it.
 
 ## Other rules
 - Pages in one edition share one capture of a file, so a page can get a substitute although a consistent capture exists.

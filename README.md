@@ -26,6 +26,7 @@ The first argument is the list of captures. The second is a folder for your work
 | Key | What it does |
 |-|-|
 | arrows | Select a lane and a page |
+| Page Down, Page Up | Go on from the page or row at the edge of the screen, so that none is skipped |
 | Enter | Open the page: each file's date, the reason for its mark, and dead links |
 | `m`, `0` to `9` | Move the page to a lane that you pick, or straight to that lane. 0 is Unsorted |
 | `n`, `e`, `d` | Make an edition, change its date or title, or delete it. To join it into another, give it that one's date |

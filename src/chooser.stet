@@ -4,6 +4,7 @@ import extra/tui { Run, Style }
 import ./app { App, Comparing }
 import ./cards
 import ./comparisons { Outcome, Row }
+import ./paging
 import ./wording
 
 // The list asks for other rows too, as when it jumps. They're surveyed a few at a time, so as to
@@ -25,6 +26,10 @@ pub fn show(edit app: App, take comparing: Comparing) {
         style: cards.muted,
       )
       ui.separator()
+      if not comparing.is_asking {
+        comparing.row = paging.turn("captures", rows.size, comparing.row)
+      }
+
       ui.with_size((columns, height) => {
         // The selected row is in view, so this covers the screen before the columns are measured.
         app.survey_rows(edit comparing, comparing.row, height)

@@ -6,6 +6,7 @@ import ./cards
 import ./chooser
 import ./dialogs
 import ./lanes { Lane }
+import ./paging
 import ./sheets
 
 // The lists highlight one line of the selected item themselves, so that a card keeps its colors.
@@ -122,7 +123,14 @@ fn lane_panel(edit app: App, index: Size) {
   ui.panel("{index} {lane.name()}", width: :fill, height: :fill, () => {
     lane_summary(lane)
     ui.separator()
-    row = ui.list(list_name(lane), lane.pages.size, lane.row, at => {
+    has_keys = index == app.lane and app.mode is :browsing
+    selected = if has_keys {
+      paging.turn(list_name(lane), lane.pages.size, lane.row)
+    } else {
+      lane.row
+    }
+
+    row = ui.list(list_name(lane), lane.pages.size, selected, at => {
       nest = lane.nest(app.archive.value, lane.pages[at])
       cards.card(nest, app.site, index == app.lane and at == lane.row, app.is_folded)
     })

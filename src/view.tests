@@ -1381,3 +1381,33 @@ test "paging through an unsorted page's sheet shows each file" (runs: [(u8, u8);
     expect seen.map(name => copy name[..4]).sorted() == names
   }
 }
+
+fn without_scrollbar(screen: Str) -> Text { screen.replace("┃", "").replace(" ", "") }
+
+test "paging keys that arrive together end where they would one at a time" (
+  runs: [(u8, u8); 5],
+  downs: [Bool; 5],
+) {
+  (list, opening) = each(
+    (list_of_cards(in_runs(runs)), ""),
+    (list_of_rows(in_runs(runs).map(height => 30 * height)), "n\r1{right}c"),
+  )
+  keys = downs.map(is_down => if is_down { page_down } else { page_up })
+  var quick = Desk.new(list, (80, 24)), slow = Desk.new(list, (80, 24))
+  screen = quick.press(opening + keys.join(""))
+  io.remove("editions.json")
+  _ = slow.press(opening)
+  for key in keys { _ = slow.press(key) }
+
+  // The library sizes a scrollbar by the items that it has drawn so far, so that may differ.
+  expect without_scrollbar(slow.press("")) == without_scrollbar(screen)
+  expect slow.select("") == quick.select("")
+}
+
+test "paging moves nothing behind a question" {
+  var desk = Desk.in_first_of_two()
+  _ = desk.press("c{down}\r{page_up}\r")
+  expect desk.labels(1) == ["h2"]
+  _ = desk.press("{left}{home}m{page_down}{escape}")
+  expect desk.app.lanes[0].row == 0
+}
