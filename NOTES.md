@@ -1,7 +1,7 @@
 # Notes
 
 ## Open questions about the spec
-- Two editions that are joined may each have a page at one address, or pin different captures of one file, and only one can stay (rule 1). For now the edition that's being changed wins, as a page that's moved in does. The other's page goes back to Unsorted, its pin is replaced, and the question says how many of each. Should the edition that stays win instead, as its title does?
+None.
 
 ## Rules that must always hold
 1. An edition never holds two captures of one address, whether that's a page or a file.
@@ -32,29 +32,29 @@
 - A bracket's captures have to be strictly before and after the page. A date with no time is a whole day in UTC, so a capture on that day is on neither side. Spreads count it from midnight.
 - A spread is rounded down, and its months and years are the calendar's. Those, and the day of a page that `n`, `m` and `f` go by, are in UTC.
 - If captures tie for an end of an edition's spread, the date that's shown is that of the first by address.
-- A blank or `-` visit is unknown, and matches no other. A blank or `-` label is refused.
-- Addresses are compared without their fragments, default ports, `.` and `..`, the case of the scheme and host, or needless percent escapes. A character that a URL can't hold, such as `|` or `[`, is the same as its escape, and is shown as that. A delimiter, such as `/` or `'`, isn't.
+- A visit has no limit in time, so its name has to mean one crawl. A blank or `-` visit is unknown, and matches no other. A blank or `-` label is refused.
+- Addresses are compared without their fragments, default ports, `.` and `..`, the case of the scheme and host, or needless percent escapes. A character that a URL can't hold, such as `|` or `[`, is the same as its escape, and is shown as that. A delimiter, such as `/` or `'`, isn't. A backslash in a listed address's path is refused.
 - `http:` and `https:`, or `www.` and no `www.`, make different addresses.
 - Hosts are ASCII. `http://münchen.de/` is refused as an address, and as a reference it's a gap or a dead link even if its `xn--` form was captured. It's "outside the site" too, since it can't be matched with that host.
 - A reference is read as a browser reads it, so `images\logo.gif` is `images/logo.gif`. `about:`, `data:`, `javascript:`, `mailto:` and `tel:` references are ignored, and one whose host can't be read is reported as a gap or a dead link.
 - A link is dead if its edition doesn't hold the address, even if that's on another site. A link to a captured image that no page embeds stays dead, since only pages can be moved.
 - A gap is called "outside the site" only in the report and in the HTML export's table of gaps. Among its page's files, any gap is "never captured", and in the CSV its status is `gap`.
-- A row that's repeated counts once. Any mistake in the list stops the program at the start, with its line.
+- A row that's repeated counts once, but twice if its date is spelled two ways. Any mistake in the list stops the program at the start. The message gives its line, unless the list isn't UTF-8.
 - No two editions have the same date: `n` refuses one that's taken, and `e` offers to join the two. An edition's date only orders the lanes and guides `m` and `f`, and never limits what may go in.
 - Moving a page into an edition that has its address sends the other capture back to Unsorted. `m` and the digits ask first. A comparison asks only if the page is in another edition, and Esc at that question goes back to its rows.
-- In a join, a page or a pin of the edition that's being changed replaces the other's at the same address, even if that pin is idle. A page never removes a pin, but makes it idle. The question counts all of the joined edition's pages, whatever the search shows.
+- In a join's clash the edition that's being changed wins: its page or pin replaces the other's at the same address, even if that pin is idle. A page never removes a pin, but makes it idle. The question counts all of the joined edition's pages, whatever the search shows.
 - A comparison of pages starts on the held one, or else on the nearest to the edition's date in whole days, whichever lane it's in. A tie goes to the oldest.
 - Choosing what already stands leaves nothing to undo. Choosing a file's held capture pins it, unless it's pinned already.
 - A comparison returns to the entry that it was opened on. If that has gone, it returns to the nearest one that's left.
 - A pin belongs to one edition. It stays through moves, fills, a change of date and restarts, follows its edition into a join, and goes when the edition is deleted.
 - A frame can be pinned whichever lane its capture is in, and nothing is asked, since no page moves.
 - For a search, the dashed spelling of `20040701080000` is `2004-07-01T08:00:00Z`. A date's all-digit spelling has no fraction or offset, and no time unless one was written.
-- `f` takes only the unsorted pages that the search shows. A search never narrows a report or an export.
+- `f` goes by whole days, and a tie goes to the oldest. It takes only the unsorted pages that the search shows. A search never narrows a report or an export.
 - The CSV export writes a label or a visit such as `=1+1` exactly. No address can start a formula.
 - Undo goes back as far as the start of the session.
 - A change that can't be saved isn't made, and the curator is told. If the disk failed at the very end of the save, that change may still be there at the next start.
 - If the saved work was changed elsewhere, a digit is refused before it asks anything, and `u` even if there's nothing to undo. A form, a question or a comparison is refused at its last Enter. If editions.json can't be read, changes, `u` and `x` are refused too.
-- The list may grow between sessions. If it has lost a page that's in an edition or a pinned capture, even an idle one, or editions.json breaks a rule, the program names the fault and doesn't start.
-- Only one copy of the program may have a folder open, and the list may not be inside its export folder.
+- The list may grow between sessions, which can change an edition's unpinned files. A sorted page or a pinned capture is known by its address, date, label and visit, so its row has to keep them. If the list has lost a page that's in an edition or a pinned capture, even an idle one, or editions.json breaks a rule, the program names the fault and doesn't start.
+- Only one copy of the program may have a folder open, and the list may not be inside its export folder. That folder can't be a link to elsewhere, and a curator's copy of an export inside it may be replaced or removed as any export is.
 - A list that has no place on a disk, such as `<(cat list.csv)`, is refused. A named pipe or `/dev/stdin` isn't.
 - The exit code is 0 after `q`, 130 after Ctrl-C, 2 for a wrong command line and 1 for any other failure to start.

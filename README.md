@@ -48,7 +48,7 @@ A page is shown if every word finds it. Case is ignored only for A to Z. A word 
 Press `e` in the edition that should go, give it the other's date, and press Enter. You're asked first, with the number of pages and the figures that the joined lane would show. Enter joins them, and Esc goes back to the form. One `u` brings both back.
 
 - Its pages and pins go into the other edition, whatever the search shows. That one keeps its title, or takes the form's if it has none.
-- If both have a page at one address, the one that comes in stays and the other goes back to Unsorted. If both pin one address, the pin that comes in stays. The question says how many would be replaced. To keep the others instead, join the other way round, and then change the date.
+- If both have a page at one address, the one that comes in stays and the other goes back to Unsorted. If both pin one address, the pin that comes in stays, even if it's idle. The question says how many would be replaced. To keep the others instead, join the other way round, and then change the date.
 
 ## Comparing and pinning
 `c` lists an address's captures, oldest first, each with the figures that the lane would show if it were chosen. Enter chooses one, which `u` in the lanes can undo, and Esc goes back.
@@ -97,6 +97,16 @@ If editions.json isn't what this window last read or saved, every change, `u` an
 - A missing editions.json is no difference. The next change writes this window's work afresh, and `x` exports that work.
 - It's checked just before each save, and once at the start of an export. A restore that lands in the instant of a save can still be overwritten, and an export that's under way doesn't notice one. So it's safest to quit first.
 
+## Warnings
+- **Keep your own copies of exports outside the export folder.** In there, `x` replaces or removes any that's named for a date, without asking. The export folder can't be a link to elsewhere.
+- **A visit's name has to mean one crawl,** since it has no limit in time. With a name that's reused, such as `weekly`, a file from years later is called consistent.
+- **A capture counts twice if its date is spelled two ways,** such as `2001-03-01T10:00:00Z` and `20010301100000`.
+- **A list that grows can change an edition's unpinned files.** Pin those that have to stay.
+- **A sorted page's row has to keep its address, date, label and visit,** and so does a pinned capture's. Otherwise the program doesn't start until the row is restored.
+- **A backslash in an address's path is refused,** with a message that the address has to be whole. Write it as `%5C`.
+- **A list that isn't UTF-8 is refused without a line number.**
+- **`f` goes by whole days, and a tie goes to the oldest,** so it can pass over a capture that's nearer by some hours.
+
 ## What's proved
 Each rule below is proved for every input, except for the parts that it calls only tested. All of them share one gap: that a key acts on the right page and edition, and that the screen then shows the result, is only tested.
 
@@ -126,7 +136,7 @@ Each rule below is proved for every input, except for the parts that it calls on
 - Every gap, dead link and page with a substitute is found, and no page is given one that it doesn't have. A gap is an address that was never captured. Counting them for a lane or a report is only tested.
 - Links are called not checked exactly when the list was found to have no `links` column. Finding that column is only tested.
 - The CSV export has a row for each page, and for each of its files, pinned files and dead links, a `not_checked` row if links weren't checked, and no others. A page's or a file's status is true, and its dates are as written. A dead link is `left_out` exactly when it was captured. Telling `never_captured` from `off_site`, `spread_seconds`, the order of the rows, and turning the rows into text and saving it are only tested.
-- The HTML export is only tested.
+- The HTML export is only tested. So is which captures either export names as a bracket, where several would do.
 
 **The screen**
 - A card draws its page's mark and its date as written, and shows `!` if any file is a substitute. Unless it's folded, it draws each of its first six files with that file's own mark. A file's entry on a page's sheet has its own mark and date.
