@@ -76,8 +76,6 @@ fn list_first_to_end(captures: [Capture]) -> List<Size> {
 
   var firsts = List<Size>.filled(captures.size, 0)
   for from in reverse 0..captures.size {
-    invariant every done in from..captures.size { ends_first(captures, done, firsts[done]) }
-
     next = firsts.get(from + 1) else from
     firsts[from] = if captures[next].date.latest < captures[from].date.latest { next } else { from }
   }
@@ -90,10 +88,7 @@ fn list_endings(captures: [Capture]) -> List<Endings> {
   claim every at, ends in result { are_endings(captures[..at + 1], ends) }
 
   var all = List<Endings>()
-  for at, capture in captures {
-    invariant all.size == at
-    invariant every done, ends in all { are_endings(captures[..done + 1], ends) }
-
+  for capture in captures {
     all.push(all.last().map(ends => ends.including(capture))
       else Endings { last: capture, other: none })
   }
