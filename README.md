@@ -150,4 +150,4 @@ Each rule below is proved for every input, except for the parts that it calls on
 Everything else is only tested, including undo, the wording of a spread, which files an export replaces or removes, and surviving a kill, a power cut or a second copy of the program. That a fill is given only unsorted pages is checked on every call.
 
 ## Speed
-On four cores, a list of 100,000 captures opens within about 2 seconds and takes about 250 MB. A fill, a move or an undo takes under a second in an edition of 50,000 pages, even if a file was fetched with each of them. A comparison works out only the rows near the screen, so its time goes by the edition's size and not by the number of captures: it opens or turns a page in a fifth of a second with 1,000 pages, and in about a second with 50,000. A start with 2,000 editions takes about 10 seconds.
+On four cores, a list of 100,000 captures opens within about 2 seconds and takes about 250 MB. A fill, a move or an undo takes under a second in an edition of 50,000 pages, even if a file was fetched with each of them. A comparison works out only the rows near the screen, so its time goes by the edition's size and not by the number of captures: it opens or turns a page in a fifth of a second with 1,000 pages of ten files, and in about a second with 50,000 pages of one. A start with 2,000 editions takes about 10 seconds, if each has 40 pages.
