@@ -1,43 +1,21 @@
-// A Session runs the view with no terminal.
+// Tests of the screen as a whole.
 import io
 import system { FakeDisk }
 import time
-import ./archive { Archive, Capture, Details, Kind }
+import ./archive { Archive, Details, Kind }
 import ./board { Board }
 import ./capture_list
-import ./holdings { Nest, Part }
+import ./desk {
+  Desk, card_lines, captures_of_both, clear, down, end, escape, has_lines, home, left, page_down,
+  page_up, path_of, redate, right, sign_of, unlinked_list, up, with_column,
+}
+import ./holdings { Nest }
 import ./samples { Drawn, DrawnSite, day, list_of }
 import ./survey { Survey }
-import ./workspace { Workspace }
 import ./wording
+import ./workspace { Workspace }
 
 with Fs, Disk, FileInfo, FileControl = FakeDisk.new()
-
-const ferry: Str = embed "../example/ferry.csv"
-const up = "\x1b[A"
-const down = "\x1b[B"
-const home = "\x1b[H"
-const end = "\x1b[F"
-const page_up = "\x1b[5~"
-const page_down = "\x1b[6~"
-const right = "\x1b[C"
-const left = "\x1b[D"
-const escape = "\x1b"
-const clear = "\x15"
-
-data Desk { app: App, session: ui.Session }
-
-fn Desk.new(list: Str = ferry, size: (Int, Int) = (100, 30)) -> Desk {
-  archive = capture_list.parse(list)
-  Desk { app: App.new(archive, Workspace.open(".", archive)), session: ui.Session.new(size, theme) }
-}
-
-// Types the keys, and returns the screen with each run of spaces cut down to one.
-fn Desk.press(edit self, keys: Str) -> Text {
-  @session.send_keys(keys, uses_alt: false)
-  frame = @session.render((edit provider) => with ui.View = edit provider { show(edit @app) })
-  frame.text().lines().map(line => line.words().list().join(" ")).join("\n")
-}
 
 test "each page has its spread, and each file its mark" {
   var desk = Desk.new()
@@ -72,8 +50,6 @@ test "a long date is shown whole in a narrow lane, and beside a long address" {
   expect unsorted.map(cell => cell.trim()).join("").contains(date)
   expect desk.press("m").lines().any(line => line.contains("Move") and line.contains(date))
 }
-
-fn Desk.lane_names(self) -> List<Text> { @app.lanes.map(lane => lane.name()) }
 
 test "editions are made, redated, deleted and brought back" {
   var desk = Desk.new()
@@ -113,19 +89,10 @@ test "a change that can't be saved isn't shown as done" {
   expect desk.press("n\r").contains("Not done") and desk.lane_names() == ["Unsorted"]
 }
 
-// A desk with editions for 1999 and 2001.
-fn Desk.with_editions(size: (Int, Int) = (100, 30)) -> Desk {
-  var desk = Desk.new(size: size)
-  _ = desk.press("n\rn{clear}2001-10-01\r")
-  desk
-}
-
 test "a date with a time in UTC takes one line, even in a narrow lane" {
   var desk = Desk.with_editions((80, 24))
   expect desk.press("").contains("│ 1999-05-12T09:15:40Z")
 }
-
-fn Desk.labels(self, lane: Size) -> List<Text> { @app.lanes[lane].pages.map(page => page.label) }
 
 test "a digit moves a page to that lane, and the next page takes its place" {
   var desk = Desk.with_editions()
@@ -193,33 +160,6 @@ test "whatever is typed, each page is in one lane, and the screen shows what's s
       == desk.app.lanes.map(lane => lane.surveyed)
   }
 }
-
-// Whether the screen has these pieces of text in this order, each on a line of its own.
-fn has_lines(screen: Str, expected: [Text]) -> Bool {
-  var next = 0
-  for line in screen.lines() {
-    if next < expected.size and line.contains(expected[next]) { next += 1 }
-  }
-
-  next == expected.size
-}
-
-fn sign_of(part: Part) -> Str {
-  match part.found?.fit {
-    none => "✗"
-    some(:substitute) => "!"
-    some(:same_visit | :bracketed(_)) => "✓"
-  }
-}
-
-fn card_lines(nest: Nest) -> List<Text> {
-  signs = nest.parts.map(part => sign_of(part))
-  worst = ["!", "✗"].first_where(sign => signs.has(sign)) else "✓"
-  files = nest.parts.map(part => "{sign_of(part)} {part.address.trim_prefix(samples.site)} ")
-  ["{worst} /{nest.page.address.trim_prefix(samples.site)} ", nest.page.date.written] + files
-}
-
-fn path_of(address: Str) -> Str { address.trim_prefix("http://a.org") }
 
 // What's in a survey and a nest is proved, so this only has to show that the screen says the same.
 test "cards, sheets and the report have each file, gap and dead link, with its mark and date" (
@@ -384,22 +324,6 @@ test "captures that are a year apart have a spread of a year" {
   expect screen.contains("! / ↔ 1y ") and screen.contains("! logo.gif +1y ")
 }
 
-// Exports, and returns the text of the file for the edition of that date.
-fn Desk.export(edit self, extension: Str, date: Str = "2001-03-04") -> Text {
-  expect @press("x").contains("Exported 1 edition")
-  io.read_text("export/{date}.{extension}")
-}
-
-const unlinked_list = """
-  address,date,kind,label,embeds
-  http://a.org/,2001-03-04,page,h1,l.gif
-  """
-
-fn with_column(list: Str, name: Str, cell: Str) -> Text {
-  lines = list.lines()
-  (["{lines[0]},{name}"] + lines[1..].map(row => "{row},{cell}")).join("\n")
-}
-
 test "a list with no links column says that links weren't checked, until it has one" {
   var desk = Desk.new(each(copy unlinked_list, with_column(unlinked_list, "outlinks", "lost.html")))
   expect desk.press("n\r1").contains("!0 ✗1 links not checked")
@@ -554,13 +478,6 @@ test "the report and both exports have every gap and dead link, on the site or o
     == (embeds + dead).map(address => copy path_of(address))
 }
 
-// Types the keys, and returns the text that's selected.
-fn Desk.select(edit self, keys: Str) -> Text {
-  _ = @press(keys)
-  frame = @session.render((edit provider) => with ui.View = edit provider { show(edit @app) })
-  ui.highlighted_text(frame).words().list().join(" ")
-}
-
 test "the arrows select each entry of a report or a sheet in turn, and no heading" {
   var desk = Desk.with_editions((80, each(12, 24)))
   (keys, entries) = each(
@@ -585,26 +502,12 @@ test "an empty report, and an unsorted page's sheet, have nothing selected" {
   expect desk.select(each("\r{down}", "{right}r{down}{down}{up}")) == ""
 }
 
-// A desk in the lane of an edition that has the list's first page.
-fn Desk.in_edition(list: Str = samples.two_visits) -> Desk {
-  var desk = Desk.new(list, (80, 24))
-  _ = desk.press("n\r1{right}")
-  desk
-}
-
 // Types the keys, and returns the rows of the comparison that's then on the screen.
 fn Desk.rows(edit self, keys: Str) -> List<Text> {
   screen = @press(keys)
   expect screen.contains("Enter choose")
   rows = screen.lines().filter(line => line.contains("↔"))
   rows.map(line => copy line.replace("│", "").replace("┃", "").trim())
-}
-
-// Types the keys, and returns the figures that the first edition's lane then shows.
-fn Desk.figures(edit self, keys: Str = "") -> Text {
-  lines = @press(keys).lines()
-  cells = lines[2..4].filter_map(line => line.split_text("│").get(3)?.trim())
-  "↔ {cells[0].cut_text("↔ ").1 else ""} {cells[1]}"
 }
 
 test "a dead link is mended from the report" {
@@ -682,13 +585,6 @@ test "a pin is idle while no page needs it, and applies again after a new date a
   expect desk.figures(escape) == "↔ 1d !0 ✗0 0 dead links"
 }
 
-// A desk with a second edition too, which has the later home page.
-fn Desk.in_first_of_two() -> Desk {
-  var desk = Desk.in_edition()
-  _ = desk.press("{left}{down}n\r2{right}")
-  desk
-}
-
 test "taking a page from another edition is asked about, whatever the search shows" {
   var desk = Desk.in_first_of_two()
   before = desk.app.workspace.board
@@ -738,16 +634,6 @@ test "with nothing to offer, c says why and changes nothing" {
   before = desk.app.workspace.board
   expect desk.press(keys).contains(reason)
   expect desk.app.mode is not :comparing(_) and desk.app.workspace.board == before
-}
-
-// The captures of a site that was crawled twice, so that its pages have rivals.
-fn captures_of_both(drawn: DrawnSite, recaptured: DrawnSite) -> List<Capture> {
-  var captures = drawn.captures()
-  for one in recaptured.captures() {
-    if not captures.any(other => other.identity() == one.identity()) { captures.push(one) }
-  }
-
-  captures
 }
 
 // Each step picks a lane's page, its sheet or the report, then an entry, and then a row.
@@ -879,9 +765,6 @@ fn Desk.in_second_of_three(list: Str = split_crawl) -> Desk {
   desk
 }
 
-// The keys that give the selected edition this date.
-fn redate(date: Str) -> Text { "e{clear}{date}\r" }
-
 // Types the keys, and returns the title and the figures of the question that's then on the screen.
 fn Desk.question(edit self, keys: Str) -> Text {
   lines = @press(keys).lines()
@@ -889,15 +772,6 @@ fn Desk.question(edit self, keys: Str) -> Text {
   title = lines[top].cut_text("╭ Join ").1?.cut('?').0 else ""
   cells = lines[top + 2..top + 4].filter_map(line => line.split_text("│").get(2)?.trim())
   "Join {title}? {cells.join(" ")}"
-}
-
-// Types the keys, and returns the count and the figures that the selected lane then shows.
-fn Desk.summary(edit self, keys: Str = "") -> Text {
-  lines = @press(keys).lines()
-  name = "{@app.lane} {@app.current().name()} "
-  panel = lines[1].split_text("╭ ").list().find_where(title => title.starts_with(name))
-    else panic("the selected lane is in view")
-  lines[2..4].filter_map(line => line.split_text("│").get(2 * panel - 1)?.trim()).join(" ")
 }
 
 test "another edition's date asks to join them, Esc goes back to the form, and Enter joins" {
