@@ -71,13 +71,6 @@ pub fn Desk.select(edit self, keys: Str) -> Text {
   ui.highlighted_text(frame).words().list().join(" ")
 }
 
-// Types the keys, and returns the figures that the first edition's lane then shows.
-pub fn Desk.figures(edit self, keys: Str = "") -> Text {
-  lines = @press(keys).lines()
-  cells = lines[2..4].filter_map(line => line.split_text("│").get(3)?.trim())
-  "↔ {cells[0].cut_text("↔ ").1 else ""} {cells[1]}"
-}
-
 // Types the keys, and returns the count and the figures that the selected lane then shows.
 pub fn Desk.summary(edit self, keys: Str = "") -> Text {
   lines = @press(keys).lines()
@@ -85,6 +78,19 @@ pub fn Desk.summary(edit self, keys: Str = "") -> Text {
   panel = lines[1].split_text("╭ ").list().find_where(title => title.starts_with(name))
     else panic("the selected lane is in view")
   lines[2..4].filter_map(line => line.split_text("│").get(2 * panel - 1)?.trim()).join(" ")
+}
+
+// Presses the key so many times, and returns every screen on the way. Given a goal, it stops once
+// the selected text has that, and fails the test if it never does.
+pub fn Desk.scroll(edit self, key: Str, presses: Int = 200, goal: Text? = none) -> Text {
+  var screens = @press("")
+  for _ in 0..presses {
+    if goal is some(text) and @select("").contains(text) { return screens }
+    screens.add("\n{@press(key)}")
+  }
+
+  if goal is some(text) { panic("scrolling never reached {text}") }
+  screens
 }
 
 pub fn Desk.lane_names(self) -> List<Text> { @app.lanes.map(lane => lane.name()) }
@@ -107,6 +113,16 @@ pub fn has_lines(screen: Str, expected: [Text]) -> Bool {
   }
 
   next == expected.size
+}
+
+// Each name that has a ✗ on these screens of a sheet, once, in the order that they came.
+pub fn missing_names(screens: Str) -> List<Text> {
+  var seen = Set<Text>()
+  for line in screens.lines() {
+    if line.cut_text("│ ✗ ").1 is some(rest) { seen.add(rest.cut(' ').0) }
+  }
+
+  seen.keys()
 }
 
 pub fn sign_of(part: Part) -> Str {

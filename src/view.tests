@@ -6,8 +6,9 @@ import ./archive { Archive, Details, Kind }
 import ./board { Board }
 import ./capture_list
 import ./desk {
-  Desk, card_lines, captures_of_both, clear, down, end, escape, has_lines, home, left, page_down,
-  page_up, path_of, redate, right, sign_of, unlinked_list, up, with_column,
+  Desk, card_lines, captures_of_both, clear, down, end, escape, has_lines, home, left,
+  missing_names, page_down, page_up, path_of, redate, right, sign_of, unlinked_list, up,
+  with_column,
 }
 import ./holdings { Nest }
 import ./samples { Drawn, DrawnSite, day, list_of }
@@ -436,25 +437,13 @@ test "a capture's scheme, port and www. don't put a gap or a dead link outside t
   desk.expect_causes("http://img.a.org/m.gif http://www.www.a.org/", "outside the site")
 }
 
-// Presses the key that many times in a sheet, and returns each name that had a ✗, in order.
-fn Desk.scroll_through(edit self, key: Str, steps: Int) -> List<Text> {
-  var seen = Set<Text>()
-  for step in 0..=steps {
-    for line in @press(if step == 0 { "" } else { key }).lines() {
-      if line.cut_text("│ ✗ ").1 is some(rest) { seen.add(rest.cut(' ').0) }
-    }
-  }
-
-  seen.keys()
-}
-
 test "scrolling the report, or the page's sheet, shows each of 60 dead links" {
   (keys, heading) = each(("r", "Dead links: 60"), ("\r", "Dead links"))
   paths = List.filled_by(60, at => "/d{(at + 1).zero_pad(2)}")
   list = with_column(unlinked_list.replace("l.gif", ""), "links", paths.join(" "))
   var desk = Desk.new(list, (80, 24))
   expect desk.press("n\r1{right}{keys}").contains(heading)
-  expect desk.scroll_through(down, 130) == paths
+  expect missing_names(desk.scroll(down, 130)) == paths
 }
 
 test "the report and both exports have every gap and dead link, on the site or off it" (
@@ -474,7 +463,7 @@ test "the report and both exports have every gap and dead link, on the site or o
   }
 
   _ = desk.press("{right}r")
-  expect desk.scroll_through(page_down, (embeds.size + dead.size) / 20 + 1)
+  expect missing_names(desk.scroll(page_down, (embeds.size + dead.size) / 20 + 1))
     == (embeds + dead).map(address => copy path_of(address))
 }
 
@@ -512,7 +501,7 @@ fn Desk.rows(edit self, keys: Str) -> List<Text> {
 
 test "a dead link is mended from the report" {
   var desk = Desk.in_edition()
-  expect desk.figures() == "↔ 0s !0 ✗0 1 dead link" and desk.press("").contains("c compare")
+  expect desk.summary() == "1 page ↔ 0s !0 ✗0 1 dead link" and desk.press("").contains("c compare")
   expect desk.select("r") == "/news" and desk.press("").contains("c compare")
   expect desk.rows("c")
     == ["✓ 2001-03-02 n1 v1 ↔ 1d !0 ✗0 0 dead links", "✓ 2001-06-02 n2 v2 ↔ 3mo !1 ✗0 0 dead links"]
@@ -561,14 +550,14 @@ test "a pinned style sheet brings its own files" {
   expect has_lines(sheet, ["! /s.css 2001-06-01", "substitute:", "✗ /lost.gif", "✓ /logo.gif"])
   expect sheet.replace(" │\n│", "").contains("pinned by the curator")
     and not sheet.contains("/bg.gif")
-  expect desk.figures(escape) == "↔ 3mo !1 ✗1 1 dead link"
+  expect desk.summary(escape) == "1 page ↔ 3mo !1 ✗1 1 dead link"
   expect has_lines(desk.press("r"), ["Dead links: 1", "Pins: 1", "│ /s.css 2001-06-01 │"])
 }
 
 test "a pin is idle while no page needs it, and applies again after a new date and a restart" {
   var desk = Desk.in_edition()
   expect desk.press("\rc{end}\r{escape}0{left}{home}").contains("│✓ / ↔ 0s")
-  expect desk.figures("{down}1{right}") == "↔ 1d !0 ✗0 0 dead links"
+  expect desk.summary("{down}1{right}") == "1 page ↔ 1d !0 ✗0 0 dead links"
   expect desk.press("r").contains("/s.css 2001-06-01 idle")
   expect not desk.rows("c").any(row => row.contains("held"))
   _ = desk.press("{escape}{escape}")
@@ -579,10 +568,10 @@ test "a pin is idle while no page needs it, and applies again after a new date a
   _ = desk.press("e{clear}2001-04-01\r")
 
   desk = Desk.new(samples.two_visits, (80, 24))
-  expect desk.figures("1{right}") == "↔ 3mo !1 ✗1 0 dead links"
+  expect desk.summary("1{right}") == "2 pages ↔ 3mo !1 ✗1 0 dead links"
   expect desk.select("r{end}c").starts_with("2001-06-01 s2 v2 held")
   expect not desk.press("{home}\r").contains("Pins:")
-  expect desk.figures(escape) == "↔ 1d !0 ✗0 0 dead links"
+  expect desk.summary(escape) == "2 pages ↔ 1d !0 ✗0 0 dead links"
 }
 
 test "taking a page from another edition is asked about, whatever the search shows" {
@@ -594,7 +583,7 @@ test "taking a page from another edition is asked about, whatever the search sho
   ]
   expect desk.press("{down}\r").contains("Take this page from edition 2001-06-01?")
   expect not desk.press(escape).contains("Take") and desk.app.workspace.board == before
-  expect desk.figures("\r\r") == "↔ 0s !0 ✗1 2 dead links"
+  expect desk.summary("\r\r") == "0 of 1 page ↔ 0s !0 ✗1 2 dead links"
   _ = desk.press(escape)
   expect desk.labels(0) == ["h1", "n1", "n2"]
     and desk.labels(1) == ["h2"]
@@ -609,9 +598,9 @@ test "pinning a frame moves no page, and the edition's own page there makes the 
     http://a.org/menu,2001-03-02,page,m1,v1,,
     http://a.org/menu,2001-06-01,page,m2,v2,,old
     """)
-  expect desk.figures("\rc{end}\r{escape}") == "↔ 3mo !1 ✗0 1 dead link"
+  expect desk.summary("\rc{end}\r{escape}") == "1 page ↔ 3mo !1 ✗0 1 dead link"
   expect desk.labels(0) == ["m1", "m2"]
-  expect desk.figures("{left}1{right}") == "↔ 1d !0 ✗0 0 dead links"
+  expect desk.summary("{left}1{right}") == "2 pages ↔ 1d !0 ✗0 0 dead links"
   expect not desk.export("csv", "2001-03-01").contains("pin")
   expect desk.select("r") == "/menu 2001-06-01 idle" and desk.rows("c")[0].starts_with("automatic")
   expect desk.rows("{escape}{escape}{home}\rc") == [
@@ -657,7 +646,7 @@ test "a row says what the lane shows once it's chosen, and undo takes back just 
     said = rows.first_where(one => one.ends_with(highlighted)) else panic("the row is in view")
     before = desk.app.workspace.board
     if desk.press("\r").contains("Take this page") { _ = desk.press("\r") }
-    expect said.ends_with(" {desk.figures(escape)}")
+    expect desk.summary(escape).cut_text("↔ ").1 is some(figures) and said.ends_with(" ↔ {figures}")
     choice = comparing.comparison.rows[at].choice
     if choice is :page(page) {
       card = card_lines(desk.app.lanes[1].nest(desk.app.archive.value, page))[0]
@@ -744,8 +733,9 @@ test "Page Down and Page Up show every entry, wherever a heading falls and howev
   )
   var desk = Desk.new(list, (80, each(24, 25)))
   _ = desk.press("n\r1{right}r")
-  expect desk.scroll_through(page_down, 15).map(name => copy name[..4]) == gaps + links
-  expect desk.scroll_through(page_up, 15).map(name => copy name[..4]).sorted() == gaps + links
+  expect missing_names(desk.scroll(page_down, 15)).map(name => copy name[..4]) == gaps + links
+  expect missing_names(desk.scroll(page_up, 15)).map(name => copy name[..4]).sorted()
+    == gaps + links
 }
 
 const split_crawl = """
@@ -1151,17 +1141,6 @@ test "a fill takes the pages that a date finds in either spelling, and exports t
     .contains("\npage,http://a.org/caf%C3%A9,http://a.org/caf%C3%A9,consistent,20040701080000,")
 }
 
-// Presses the key until the selected text has `goal`, and returns every screen on the way.
-fn Desk.page_to(edit self, key: Str, goal: Str) -> Text {
-  var screens = @press("")
-  for _ in 0..200 {
-    if @select("").contains(goal) { return screens }
-    screens.add(@press(key))
-  }
-
-  panic("paging never reached {goal}")
-}
-
 // A list of pages from /p00 on, which embed so many files each.
 fn list_of_cards(files: [Int]) -> Text {
   rows = List.filled_by(files.size, at => {
@@ -1186,7 +1165,7 @@ fn nth_day(at: Int) -> Text { "{time.date(day("2001-01-01").start_of_day() + at 
 test "paging through short and tall cards shows each page's name and mark" {
   var desk = Desk.new(list_of_cards(List.filled_by(12, at => if at < 5 { 0 } else { 6 })), (80, 24))
   for (key, goal) in [(page_down, "/p11"), (page_up, "/p00")] {
-    screens = desk.page_to(key, goal)
+    screens = desk.scroll(key, goal: goal)
     for at in 0..12 {
       expect screens.contains("{if at < 5 { "✓" } else { "✗" }} /p{at.zero_pad(2)}")
     }
@@ -1197,7 +1176,7 @@ test "paging through a comparison's short and tall rows shows each" {
   var desk = Desk.new(list_of_rows(List.filled_by(80, at => at / 10 % 2 * 150)), (80, 24))
   _ = desk.press("n\r1{right}c")
   for (key, goal) in [(page_down, nth_day(79)), (page_up, nth_day(0))] {
-    screens = desk.page_to(key, goal)
+    screens = desk.scroll(key, goal: goal)
     for at in 0..80 { expect screens.contains("✓ {nth_day(at)}") }
   }
 }
@@ -1221,7 +1200,7 @@ test "from any page of any lane, paging either way shows each name and mark that
   last = files.size - 1
   _ = desk.press(down.repeat(from))
   for (key, low, high, goal) in [(page_down, from, last, last), (page_up, 0, last, 0)] {
-    screens = desk.page_to(key, names[goal])
+    screens = desk.scroll(key, goal: names[goal])
     for at in low..=high {
       expect screens.contains("{if files[at] == 0 { "✓" } else { "✗" }} {names[at]}")
     }
@@ -1239,7 +1218,7 @@ test "from any row of a comparison, paging either way shows each row that it pas
   last = letters.size - 1
   _ = desk.press("n\r1{right}c{down.repeat(from)}")
   for (key, low, high, goal) in [(page_down, from, last, last), (page_up, 0, last, 0)] {
-    screens = desk.page_to(key, nth_day(goal))
+    screens = desk.scroll(key, goal: nth_day(goal))
     for at in low..=high { expect screens.contains("✓ {nth_day(at)}") }
   }
 }
@@ -1251,7 +1230,7 @@ test "paging through an unsorted page's sheet shows each file" (runs: [(u8, u8);
   var desk = Desk.new(unlinked_list.replace("l.gif", files.join(" ")), (80, 12 + rows % 30))
   _ = desk.press("\r")
   for key in [page_down, page_up] {
-    seen = desk.scroll_through(key, 45).filter(name => name.starts_with("/"))
+    seen = missing_names(desk.scroll(key, 45)).filter(name => name.starts_with("/"))
     expect seen.map(name => copy name[..4]).sorted() == names
   }
 }
