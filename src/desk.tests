@@ -80,6 +80,14 @@ pub fn Desk.summary(edit self, keys: Str = "") -> Text {
   lines[2..4].filter_map(line => line.split_text("│").get(2 * panel - 1)?.trim()).join(" ")
 }
 
+// Types the keys, and returns the rows of the comparison that's then on the screen.
+pub fn Desk.rows(edit self, keys: Str) -> List<Text> {
+  screen = @press(keys)
+  expect screen.contains("Enter choose")
+  rows = screen.lines().filter(line => line.contains("↔"))
+  rows.map(line => copy line.replace("│", "").replace("┃", "").trim())
+}
+
 // Presses the key so many times, and returns every screen on the way. Given a goal, it stops once
 // the selected text has that, and fails the test if it never does.
 pub fn Desk.scroll(edit self, key: Str, presses: Int = 200, goal: Text? = none) -> Text {
