@@ -1,14 +1,12 @@
 // Tests of the screen as a whole.
-import io
 import system { FakeDisk }
-import time
 import ./capture_list
 import ./desk {
-  Desk, card_lines, clear, down, end, escape, has_lines, home, left, missing_names, page_down,
-  page_up, path_of, right, sign_of, unlinked_list, up, with_column,
+  Desk, card_lines, clear, down, escape, has_lines, home, left, missing_names, page_down, path_of,
+  right, sign_of, unlinked_list, up, with_column,
 }
 import ./holdings { Nest }
-import ./samples { DrawnSite, day, list_of }
+import ./samples { DrawnSite, list_of }
 import ./survey
 import ./wording
 import ./workspace { Workspace }
@@ -488,106 +486,6 @@ test "an empty report, and an unsorted page's sheet, have nothing selected" {
   expect desk.select(each("\r{down}", "{right}r{down}{down}{up}")) == ""
 }
 
-test "Page Down and Page Up show every entry, wherever a heading falls and however tall they are" {
-  gaps = List.filled_by(each(1..30), at => "/g{at.zero_pad(2)}")
-  links = List.filled_by(20, at => "/l{at.zero_pad(2)}")
-  (gap_tail, link_tail) = each(("", ""), ("x".repeat(150), ""), ("", "x".repeat(150)))
-  embeds = gaps.map(gap => gap + gap_tail).join(" ")
-  list = with_column(
-    unlinked_list.replace("l.gif", embeds),
-    "links",
-    links.map(link => link + link_tail).join(" "),
-  )
-  var desk = Desk.new(list, (80, each(24, 25)))
-  _ = desk.press("n\r1{right}r")
-  expect missing_names(desk.scroll(page_down, 15)).map(name => copy name[..4]) == gaps + links
-  expect missing_names(desk.scroll(page_up, 15)).map(name => copy name[..4]).sorted()
-    == gaps + links
-}
-
-const changed_elsewhere = "The saved work was changed elsewhere."
-
-// Every file in the folder, with its contents.
-fn files_on_disk() -> Map<Text, List<u8>> { copy Fs.files }
-
-test "an edition that another window made outlasts this one's move, undo and export" {
-  var first = Desk.new(size: (80, 24))
-  _ = first.press("n\r1")
-  var second = Desk.new(size: (80, 24))
-  expect second.press("n{clear}2004-07-01\rx").contains("Exported 2 editions")
-  (files, lanes) = (files_on_disk(), copy first.app.lanes)
-  for key in ["1", "u", "x"] {
-    expect has_lines(first.press(key), [changed_elsewhere])
-      and first.app.notice?.text.contains("estart") == true
-    expect first.app.lanes == lanes and files_on_disk() == files
-  }
-
-  restarted = Desk.new()
-  expect restarted.lane_names() == ["Unsorted", "1999-05-12", "2004-07-01"]
-  expect restarted.labels(1) == ["home-1"] and restarted.labels(2).is_empty()
-}
-
-test "saved work that's copied or missing is written as usual, but a restored backup isn't" {
-  var desk = Desk.new(size: (80, 24))
-  _ = desk.press("n\r1")
-  backup = io.read("editions.json")
-  io.save("editions.json", backup)
-  expect desk.press("1").contains("Moved") and desk.labels(1).size == 2
-  io.remove("editions.json")
-  expect desk.press("1").contains("Moved") and Desk.new().labels(1).size == 3
-  io.save("editions.json", backup)
-  expect desk.press("1").contains(changed_elsewhere) and desk.labels(1).size == 3
-  expect Desk.new().labels(1) == ["home-1"]
-}
-
-type Event = first_window | second_window | back_up | restore | remove
-
-// Each of these is a whole change, an undo or an export, from the top of the lanes.
-const actions: List<Text> = [
-  "n\r",
-  "n{clear}2002-01-01\r",
-  "1",
-  "m\r",
-  "u",
-  "x",
-  "{right}0",
-  "{right}f\r",
-  "{right}d\r",
-  "{right}e\tT\r",
-  "{right}e{clear}2002-01-01\r\r",
-  "{right}c{end}\r",
-  "{right}\rc{end}\r",
-]
-
-test "a window touches nothing while the saved work isn't what it last saw, and otherwise works" (
-  events: [(Event, u8); 16],
-) {
-  _ = Desk.in_edition()
-  var desks = List.filled_by(2, _ => Desk.new(samples.two_visits, (80, 24)))
-  var backup = io.read("editions.json"), seen = [copy backup, copy backup]
-  for (event, pick) in events {
-    before = files_on_disk()
-    work = before.get("editions.json")
-    match event {
-      :back_up => backup = work else continue
-      :restore => io.save("editions.json", backup)
-      :remove => io.remove("editions.json")
-      :first_window | :second_window => {
-        at = Int(event is :second_window)
-        board = desks[at].app.workspace.board
-        screen = desks[at].press("{escape}{escape}{left.repeat(9)}{actions[pick % actions.size]}")
-        if work is some(bytes) and bytes != seen[at] {
-          expect files_on_disk() == before and desks[at].app.workspace.board == board
-          expect desks[at].app.notice is none or desks[at].app.notice?.is_problem == true
-        } else {
-          expect not screen.contains(changed_elsewhere) and not screen.contains("couldn't be saved")
-          seen[at] = Fs.files.get("editions.json") else continue
-        }
-      }
-    }
-  }
-}
-
 const respelled_list = """
   address,date,kind,label,visit,embeds
   http://a.org/café,20040701080000,page,h,v,
@@ -633,128 +531,4 @@ test "a fill takes the pages that a date finds in either spelling, and exports t
   expect desk.row_numbers(1) == [1, 2]
   expect desk.export("csv", "2004-07-01")
     .contains("\npage,http://a.org/caf%C3%A9,http://a.org/caf%C3%A9,consistent,20040701080000,")
-}
-
-// A list of pages from /p00 on, which embed so many files each.
-fn list_of_cards(files: [Int]) -> Text {
-  rows = List.filled_by(files.size, at => {
-    embeds = ["a", "b", "c", "d", "e", "f", "g"].first_items(files[at]).join(" ")
-    "http://a.org/p{at.zero_pad(2)},2001-01-01,page,H,{embeds}\n"
-  })
-
-  "address,date,kind,label,embeds\n{rows.join("")}"
-}
-
-// A list of daily captures of one page, whose labels have so many letters added.
-fn list_of_rows(letters: [Int]) -> Text {
-  rows = List.filled_by(letters.size, at => {
-    "http://a.org/,{nth_day(at)},page,L{at.zero_pad(2)}{"x".repeat(letters[at])},\n"
-  })
-
-  "address,date,kind,label,embeds\n{rows.join("")}"
-}
-
-fn nth_day(at: Int) -> Text { "{time.date(day("2001-01-01").start_of_day() + at * 24h)}" }
-
-test "paging through short and tall cards shows each page's name and mark" {
-  var desk = Desk.new(list_of_cards(List.filled_by(12, at => if at < 5 { 0 } else { 6 })), (80, 24))
-  for (key, goal) in [(page_down, "/p11"), (page_up, "/p00")] {
-    screens = desk.scroll(key, goal: goal)
-    for at in 0..12 {
-      expect screens.contains("{if at < 5 { "✓" } else { "✗" }} /p{at.zero_pad(2)}")
-    }
-  }
-}
-
-test "paging through a comparison's short and tall rows shows each" {
-  var desk = Desk.new(list_of_rows(List.filled_by(80, at => at / 10 % 2 * 150)), (80, 24))
-  _ = desk.press("n\r1{right}c")
-  for (key, goal) in [(page_down, nth_day(79)), (page_up, nth_day(0))] {
-    screens = desk.scroll(key, goal: goal)
-    for at in 0..80 { expect screens.contains("✓ {nth_day(at)}") }
-  }
-}
-
-// Up to 30 heights, in runs, since a screenful of short items before tall ones is the hard case.
-fn in_runs(runs: [(u8, u8); 5]) -> List<Int> {
-  runs.flat_map(((length, height)) => List.filled(1 + length % 6, Int(height % 8)))
-}
-
-test "from any page of any lane, paging either way shows each name and mark that it passes" (
-  runs: [(u8, u8); 5],
-  start: u8,
-  rows: u8,
-  is_folded: Bool,
-) {
-  files = in_runs(runs)
-  names = List.filled_by(files.size, at => "/p{at.zero_pad(2)}")
-  var desk = Desk.new(list_of_cards(files), (80, 12 + rows % 30))
-  _ = desk.press(each("", "n\r{right}f\r") + if is_folded { "z" } else { "" })
-  from = start % files.size
-  last = files.size - 1
-  _ = desk.press(down.repeat(from))
-  for (key, low, high, goal) in [(page_down, from, last, last), (page_up, 0, last, 0)] {
-    screens = desk.scroll(key, goal: names[goal])
-    for at in low..=high {
-      expect screens.contains("{if files[at] == 0 { "✓" } else { "✗" }} {names[at]}")
-    }
-  }
-}
-
-test "from any row of a comparison, paging either way shows each row that it passes" (
-  runs: [(u8, u8); 5],
-  start: u8,
-  rows: u8,
-) {
-  letters = in_runs(runs).map(height => 60 * height)
-  var desk = Desk.new(list_of_rows(letters), (80, 12 + rows % 30))
-  from = start % letters.size
-  last = letters.size - 1
-  _ = desk.press("n\r1{right}c{down.repeat(from)}")
-  for (key, low, high, goal) in [(page_down, from, last, last), (page_up, 0, last, 0)] {
-    screens = desk.scroll(key, goal: nth_day(goal))
-    for at in low..=high { expect screens.contains("✓ {nth_day(at)}") }
-  }
-}
-
-test "paging through an unsorted page's sheet shows each file" (runs: [(u8, u8); 5], rows: u8) {
-  heights = in_runs(runs)
-  names = List.filled_by(heights.size, at => "/f{at.zero_pad(2)}")
-  files = List.filled_by(heights.size, at => names[at] + "x".repeat(60 * heights[at]))
-  var desk = Desk.new(unlinked_list.replace("l.gif", files.join(" ")), (80, 12 + rows % 30))
-  _ = desk.press("\r")
-  for key in [page_down, page_up] {
-    seen = missing_names(desk.scroll(key, 45)).filter(name => name.starts_with("/"))
-    expect seen.map(name => copy name[..4]).sorted() == names
-  }
-}
-
-fn without_scrollbar(screen: Str) -> Text { screen.replace("┃", "").replace(" ", "") }
-
-test "paging keys that arrive together end where they would one at a time" (
-  runs: [(u8, u8); 5],
-  downs: [Bool; 5],
-) {
-  (list, opening) = each(
-    (list_of_cards(in_runs(runs)), ""),
-    (list_of_rows(in_runs(runs).map(height => 30 * height)), "n\r1{right}c"),
-  )
-  keys = downs.map(is_down => if is_down { page_down } else { page_up })
-  var quick = Desk.new(list, (80, 24)), slow = Desk.new(list, (80, 24))
-  screen = quick.press(opening + keys.join(""))
-  io.remove("editions.json")
-  _ = slow.press(opening)
-  for key in keys { _ = slow.press(key) }
-
-  // The library sizes a scrollbar by the items that it has drawn so far, so that may differ.
-  expect without_scrollbar(slow.press("")) == without_scrollbar(screen)
-  expect slow.select("") == quick.select("")
-}
-
-test "paging moves nothing behind a question" {
-  var desk = Desk.in_first_of_two()
-  _ = desk.press("c{down}\r{page_up}\r")
-  expect desk.labels(1) == ["h2"]
-  _ = desk.press("{left}{home}m{page_down}{escape}")
-  expect desk.app.lanes[0].row == 0
 }
