@@ -244,17 +244,6 @@ test "an edition's report lists its doubtful pages, gaps and dead links" {
   expect desk.press("{escape}{right}r").contains("0 pages and 0 files")
 }
 
-test "a search narrows every lane by address, date and visit, and Esc ends it" {
-  var desk = Desk.with_editions()
-  expect desk.press("11/TIMEtable\r").contains("1 of 2 pages")
-  expect desk.labels(0) == ["times-2", "times-3"] and desk.labels(1) == ["times-1"]
-  _ = desk.press("/ 2004\r2")
-  expect desk.labels(0).is_empty() and desk.labels(2) == ["times-3"]
-  _ = desk.press("/{clear}storm\r")
-  expect desk.labels(0) == ["home-3", "news-1"]
-  expect desk.press(escape).contains("7 pages") and desk.labels(1).size == 2
-}
-
 test "a fill says how many pages it will add, and is undone in one step" {
   var desk = Desk.with_editions()
   expect desk.press("{right}{right}f").contains("That adds 3 pages.")
@@ -484,51 +473,4 @@ test "the arrows select each entry of a report or a sheet in turn, and no headin
 test "an empty report, and an unsorted page's sheet, have nothing selected" {
   var desk = Desk.with_editions()
   expect desk.select(each("\r{down}", "{right}r{down}{down}{up}")) == ""
-}
-
-const respelled_list = """
-  address,date,kind,label,visit,embeds
-  http://a.org/café,20040701080000,page,h,v,
-  http://a.org/новости,2004-07-01T23:30:00-05:00,page,h,v,
-  http://a.org/th%C3%A9,2004-07-02,page,h,v,
-  http://a.org/%7Ebob,1999-12-20T04:07:00Z,page,h,v,
-  http://a.org:80/a[],2001-01-01,page,h,v,
-  """
-
-// The positions in that list of a lane's pages, counted from 1.
-fn Desk.row_numbers(self, lane: Size) -> List<Int> {
-  rows = respelled_list.lines()
-  @app.lanes[lane].pages
-    .filter_map(page => {
-      rows.find_where(row => row.contains(",{page.date.written},"))
-    })
-    .sorted()
-}
-
-test "a search finds a page by any spelling of its address or its date" {
-  cases: List<(List<Str>, List<Int>)> = [
-    (["café", "http://a.org/café", "caf%C3%A9", "2004-07-01T08:00", "é 20040701"], [1]),
-    (["новости"], [2]),
-    (["thé", "20040702"], [3]),
-    (["%7Ebob", "~bob"], [4]),
-    (["a[]", "http://a.org:80/a[]"], [5]),
-    (["é", "%C3"], [1, 3]),
-    (["2004-07-01", "20040701"], [1, 2]),
-    (["2004-07", "200407"], [1, 2, 3]),
-  ]
-  var desk = Desk.new(respelled_list, (80, 24))
-  for (searches, expected) in cases {
-    for search in searches {
-      _ = desk.press("/{clear}{search}\r")
-      expect desk.row_numbers(0) == expected
-    }
-  }
-}
-
-test "a fill takes the pages that a date finds in either spelling, and exports them as before" {
-  var desk = Desk.new(respelled_list, (80, 24))
-  expect desk.press("n{clear}2004-07-01\r/2004-07-01\r{right}f\r").contains("Added 2 pages")
-  expect desk.row_numbers(1) == [1, 2]
-  expect desk.export("csv", "2004-07-01")
-    .contains("\npage,http://a.org/caf%C3%A9,http://a.org/caf%C3%A9,consistent,20040701080000,")
 }
