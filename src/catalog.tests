@@ -1,5 +1,4 @@
-import ./board { Board }
-import ./samples { DrawnSite, capture, day }
+import ./samples { DrawnSite, capture, survey_of }
 
 test "the catalog marks substitutes, lists what's missing, and escapes what it's given" {
   home = capture(:page, "", "20010102000000", "H", "v1", "a b <c>", links: "gone")
@@ -8,10 +7,7 @@ test "the catalog marks substitutes, lists what's missing, and escapes what it's
     capture(:image, "a", "2001-01-02", "A", "v1"),
     capture(:image, "b", "2003-01-03T01:00:00+01:00", "B"),
   ])
-  var board = Board.new()
-  board.add_edition(day("2001-01-01"), "")
-  board.place(home, day("2001-01-01"))
-  report = Survey.of(archive, board.editions[day("2001-01-01")].value)
+  report = survey_of(archive, [home])
   page = of(archive, "Q&A", report).text().replace("\n", "").replace("http://a.org", "")
   expect page.contains("<h1>Edition Q&amp;A</h1><p>1 page, 1 with substitutes.")
   expect page.contains("Captured 20010102000000. Spread 2y,")
@@ -45,13 +41,12 @@ test "the catalog has each page, file, gap and dead link, with its own mark and 
   is_left_out: [Bool; 3],
 ) {
   archive = Archive.new(drawn.captures())
-  var board = Board.new()
-  board.add_edition(day("2001-01-01"), "")
+  var pages = List<Capture>()
   for at, page in archive.pages {
-    if not is_left_out[at] { board.place(page, day("2001-01-01")) }
+    if not is_left_out[at] { pages.push(page) }
   }
 
-  report = Survey.of(archive, board.editions[day("2001-01-01")].value)
+  report = survey_of(archive, pages)
   html = of(archive, "", report).text().replace("\n", "")
   [_, contents, gaps, dead_links] = html.split_text("<h2").list() else panic("it has three parts")
   expect table_rows(gaps) == missing_rows(archive, report.gaps)
@@ -88,11 +83,7 @@ test "a pinned file's reason ends by saying so, whatever its mark" {
   ]
   others = [capture(:image, "b", "2001-01-03", "B"), capture(:image, "d", "2001-01-02", "D", "v1")]
   archive = Archive.new([home] + pins + others)
-  var board = Board.new()
-  board.add_edition(day("2001-01-01"), "")
-  board.place(home, day("2001-01-01"))
-  for file in pins { board.set_pin(day("2001-01-01"), file.address, file) }
-  html = of(archive, "", Survey.of(archive, board.editions[day("2001-01-01")].value)).text()
+  html = of(archive, "", survey_of(archive, [home], pins)).text()
   expect not html.contains("idle")
   expect table_rows(html.replace("\n", "")).map(row => copy (row.cut_text("<b>").1 else row)) == [
     "consistent</b>: from the same visit as the page; pinned by the curator",

@@ -1,16 +1,7 @@
-import ./board { Board }
-import ./samples { Drawn, DrawnSite, capture, day }
+import ./samples { Drawn, DrawnSite, capture, survey_of }
 
-// The survey of an edition that has the latest capture of every page.
-fn survey_of(archive: Archive, pins: [Capture] = []) -> Survey {
-  var board = Board.new()
-  board.add_edition(day("2001-01-01"), "")
-  for page in archive.pages { board.place(page, day("2001-01-01")) }
-  for file in pins { board.set_pin(day("2001-01-01"), file.address, file) }
-  Survey.of(archive, board.editions[day("2001-01-01")].value)
-}
-
-fn manifest_of(archive: Archive) -> Text { of(archive, survey_of(archive)) }
+// The manifest of an edition that has the latest capture of every page.
+fn manifest_of(archive: Archive) -> Text { of(archive, survey_of(archive, archive.pages)) }
 
 test "the manifest has each page, file, gap and dead link, with dates as the list wrote them" {
   archive = Archive.new([
@@ -68,7 +59,7 @@ test "the text reads back as the rows that are proved, whatever a label holds" (
   label: Text,
 ) {
   archive = Archive.new(drawn.captures() + [capture(:page, "odd", "2001-01-01", "={label}.")])
-  report = survey_of(archive)
+  report = survey_of(archive, archive.pages)
   expect csv.decode<Row>(of(archive, report), ',')
     == report.pages.flat_map(page => rows(archive, report.holdings, page))
 }
@@ -80,7 +71,7 @@ test "each row of a pinned file is followed by a pin's row, and no other row is"
   captures = drawn.captures()
   archive = Archive.new(captures)
   pin = captures[pick % captures.size]
-  written = csv.decode<Row>(of(archive, survey_of(archive, [pin])), ',')
+  written = csv.decode<Row>(of(archive, survey_of(archive, archive.pages, [pin])), ',')
   var expected = List<Row>()
   for row in written.filter(row => row.record is not :pin) {
     expected.push(row)

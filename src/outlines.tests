@@ -1,17 +1,10 @@
-import ./board { Board }
 import ./lanes
-import ./samples { capture, day }
+import ./samples { board_of, capture }
 
 // The report of an edition that has all of these pages, and the other captures as pins.
 fn report_of(captures: List<Capture>) -> Outline {
   archive = Archive.new(captures)
-  var board = Board.new()
-  board.add_edition(day("2001-01-01"), "")
-  board.fill(day("2001-01-01"), archive.pages)
-  for file in captures.filter(one => one.kind is not :page) {
-    board.set_pin(day("2001-01-01"), file.address, file)
-  }
-
+  board = board_of(archive.pages, captures.filter(one => one.kind is not :page))
   surveyed = lanes.lay_out(archive, board, "", [])[1].surveyed else panic("it's an edition")
   Outline.of_edition(surveyed)
 }

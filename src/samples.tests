@@ -1,7 +1,9 @@
-// Short ways for tests to make captures. Every address is on one site.
+// Short ways for tests to make captures and editions. Every address is on one site.
 import time
-import ./archive { Capture, Details, Kind }
+import ./archive { Archive, Capture, Details, Kind }
+import ./board { Board }
 import ./stamps { Stamp }
+import ./survey { Survey }
 
 pub const site = "http://a.org/"
 
@@ -26,6 +28,20 @@ pub fn capture(
 }
 
 pub fn day(written: Str) -> time.Date { time.Date.parse(written) else panic("{written} is a day") }
+
+// A board with one edition, which has these pages and pins. Of two at one address, the later stays.
+pub fn board_of(pages: [Capture], pins: [Capture] = []) -> Board {
+  date = day("2001-01-01")
+  var board = Board.new()
+  board.add_edition(date, "")
+  for page in pages { board.place(page, date) }
+  for file in pins { board.set_pin(date, file.address, file) }
+  board
+}
+
+pub fn survey_of(archive: Archive, pages: [Capture], pins: [Capture] = []) -> Survey {
+  Survey.of(archive, board_of(pages, pins).editions.values()[0].value)
+}
 
 // A generated capture. It has few choices, so that dates, labels and visits often coincide.
 pub data Drawn { day: u8, hour: u8?, label: Bool, visit: Bool? }

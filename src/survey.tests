@@ -1,14 +1,6 @@
 import ./archive { Kind }
-import ./board { Board }
 import ./capture_list
-import ./samples { capture, day, site }
-
-fn survey_of(archive: Archive, pages: [Capture]) -> Survey {
-  var board = Board.new()
-  board.add_edition(day("2001-01-01"), "")
-  for page in pages { board.place(page, day("2001-01-01")) }
-  Survey.of(archive, board.editions[day("2001-01-01")].value)
-}
+import ./samples { capture, site, survey_of }
 
 fn missing(path: Str, pages: List<Capture>) -> Missing { Missing { address: site + path, pages } }
 
