@@ -1,14 +1,8 @@
 // Times the built program on lists in which one address was captured thousands of times.
-import io
 import time
-import ./typing { end, home, right, run }
+import ./typing { end, home, right, run, start_afresh }
 
 const header = "address,date,kind,label,visit,embeds\n"
-
-fn start_afresh(list: Str) {
-  io.remove_tree("work")
-  io.save("list.csv", list)
-}
 
 // The moment that's so long after the start of this year, as a web archive writes it.
 fn digits(year: Int, later: Duration) -> Text {

@@ -1,6 +1,6 @@
 // Runs the built program on large lists. The largest has 100,000 captures.
 import io
-import ./typing { down, right, run }
+import ./typing { clear, down, end, home, right, run, start_afresh }
 
 const visits = 5
 const pages = 19_000
@@ -46,20 +46,23 @@ fn often_captured_list() -> Text {
   list
 }
 
-fn main() {
-  io.save("list.csv", large_list(are_losses_shared: true))
+fn fill_a_large_edition() {
+  start_afresh(large_list(are_losses_shared: true))
   run([
     ("n\r", "Made edition 2001-01-01"),
     ("{right}f\r", "Added 19,000 pages"),
     ("0", "18,999 pages"),
   ])
+}
+
+fn search_and_export() {
   run([
     ("", "18,999 pages"),
     ("/200501 %70\r", "19,000 of 76,001 pages"),
-    ("/\x15\r", "│76,001 pages"),
+    ("/{clear}\r", "│76,001 pages"),
     ("/v5\r", "19,000 of 76,001 pages"),
     ("1", "Moved /p0"),
-    ("{right}/\x15\r", "!1 ✗1 1 dead link"),
+    ("{right}/{clear}\r", "!1 ✗1 1 dead link"),
     ("r", "19,000 pages and 1,000 files"),
     ("\rx", "Exported 1 edition"),
   ])
@@ -69,36 +72,43 @@ fn main() {
   if rows[2] != "file,http://a.org/p0,http://a.org/i0.gif,substitute,2001-01-01,I1,v1,,," {
     panic("the substitute's row is {rows[2]}")
   }
+}
 
-  // However many gaps and dead links there are, the report ends with the last, and none is dropped.
+// However many gaps and dead links there are, the report ends with the last, and none is dropped.
+fn report_many_losses() {
   io.save("list.csv", large_list(are_losses_shared: false))
-  run([("{right}r", "Gaps: 19000"), ("\x1b[F", "/gone18999"), ("\rx", "Exported 1 edition")])
+  run([("{right}r", "Gaps: 19000"), (end, "/gone18999"), ("\rx", "Exported 1 edition")])
   html = io.read_text("work/export/2001-01-01.html")
   in_html = html.count("<td>never captured</td>")
   if in_html != 2 * pages { panic("the HTML export has {in_html} gaps and dead links") }
   table = io.read_text("work/export/2001-01-01.csv")
   in_csv = table.count(",gap,") + table.count(",never_captured,")
   if in_csv != 2 * pages { panic("the CSV export has {in_csv} gaps and dead links") }
+}
 
-  // The first page is compared, and then its image is pinned for the 19 pages that share it.
+// The first page is compared, and then its image is pinned for the 19 pages that share it.
+fn compare_and_pin() {
   run([
     ("{right}c", "2005-01-01  P5  v5  held"),
-    ("\x1b[H\r", "Moved /p0"),
+    ("{home}\r", "Moved /p0"),
     ("\rc", "automatic"),
-    ("\x1b[F\r", "Pinned /i0.gif of 2005-01-01."),
+    ("{end}\r", "Pinned /i0.gif of 2005-01-01."),
     ("\r", "!19 ✗19000"),
   ])
+}
 
-  // Another visit's edition is joined into that one, where it replaces every page.
+// Another visit's edition is joined into the first, where it replaces every page.
+fn join_large_editions() {
   run([
-    ("n\x152003-01-01\r{right}{right}f\r", "Added 19,000 pages"),
-    ("e\x152001-01-01\r", "This sends 19,000 pages of 2001-01-01 back"),
+    ("n{clear}2003-01-01\r{right}{right}f\r", "Added 19,000 pages"),
+    ("e{clear}2001-01-01\r", "This sends 19,000 pages of 2001-01-01 back"),
     ("\r", "Joined 2003-01-01 into 2001-01-01. 19,000 pages are unsorted again."),
     ("u", "!19 ✗19000"),
   ])
+}
 
-  io.remove_tree("work")
-  io.save("list.csv", often_captured_list())
+fn step_through_many_captures() {
+  start_afresh(often_captured_list())
   run(
     [
       ("n\r{right}f\r", "Added 1,000 pages"),
@@ -111,4 +121,15 @@ fn main() {
     ],
     max_step: 3s,
   )
+}
+
+fn main() {
+  // Each of these five goes on from the work that the one before it saved.
+  fill_a_large_edition()
+  search_and_export()
+  report_many_losses()
+  compare_and_pin()
+  join_large_editions()
+
+  step_through_many_captures()
 }

@@ -1,5 +1,6 @@
 // Types into the built program, PROGRAM, on a terminal of its own, and checks what it draws.
 import exec
+import io
 import net
 import settings
 import tasks
@@ -9,6 +10,7 @@ pub const down = "\x1b[B"
 pub const right = "\x1b[C"
 pub const home = "\x1b[H"
 pub const end = "\x1b[F"
+pub const clear = "\x15"
 
 // Cuts each run of spaces down to one.
 fn squeezed(text: Str) -> Text {
@@ -27,6 +29,12 @@ fn wait_for(terminal: net.Conn, edit screen: tui.Pane, text: Str, limit: Duratio
 
   taken = Clock.monotonic() - started
   if taken > limit { panic("it took {taken} to show {text}") }
+}
+
+// Gives the next run this list, and no saved work.
+pub fn start_afresh(list: Str) {
+  io.remove_tree("work")
+  io.save("list.csv", list)
 }
 
 // Runs the program, typing each step's keys and waiting for its text, and then quits.
