@@ -25,3 +25,22 @@ test "an edition takes one capture of an address, and finds its files, however t
   expect desk.press("n\r{right}f\r").contains("Added 1 page to")
   expect desk.press("").contains("!0 ✗0")
 }
+
+// These are three of README.md's warnings.
+test "a date spelled two ways counts twice, a visit has no limit, and a fill goes by whole days" {
+  var desk = Desk.new(
+    """
+      address,date,kind,label,visit,embeds
+      http://a.org/,2001-03-01T00:05:00Z,page,A,weekly,l.gif
+      http://a.org/,20010301000500,page,A,weekly,l.gif
+      http://a.org/,2001-03-01T23:55:00Z,page,B,weekly,l.gif
+      http://a.org/l.gif,2009-03-02,image,L,weekly,
+      """,
+    (80, 24),
+  )
+  screen = desk.press("")
+  expect screen.contains("3 pages")
+  expect screen.count("✓ / ↔ 8y") == 3 and screen.count("✓ l.gif visit") == 3
+  _ = desk.press("n{clear}2001-03-02\r{right}f\r")
+  expect desk.app.lanes[1].pages.map(page => page.date.written) == ["2001-03-01T00:05:00Z"]
+}

@@ -169,3 +169,29 @@ test "a list that has lost a pinned capture is refused, and the pin is kept for 
     press(start(), "\x1b[Cr", "/s.css  2001-06-01")
   })
 }
+
+test "one argument, or three, is a wrong command line" with scenarios {
+  with_machine(() => {
+    expect run_command(each("list.csv", "list.csv work more")).exit_code == 2
+  })
+}
+
+// Returns the message for a list that stops the program at the start.
+fn refusal_of(bytes: [u8]) -> Text {
+  write_file("list.csv", bytes)
+  result = run_command("list.csv work")
+  expect result.exit_code == 1
+  result.stderr
+}
+
+test "a repeated column, a backslash in a path and a byte that isn't UTF-8 are refused"
+    with scenarios {
+  with_machine(() => {
+    expect refusal_of("address,date,kind,label,visit,embeds,Label\n")
+      .contains("line 1 of the list: two columns have the same name")
+    expect refusal_of(list.replace("home", `a\b`))
+      .contains("line 2 of the list: the address has to be whole, like http://example.org/")
+    message = refusal_of(list.bytes.replace("home", [0xE9]))
+    expect message.contains("can't read the list:") and message.contains("it isn't UTF-8 text")
+  })
+}

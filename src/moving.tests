@@ -1,6 +1,6 @@
 // Moving a page to another lane.
 import system { FakeDisk }
-import ./desk { Desk, down, escape, home, right }
+import ./desk { Desk, clear, down, escape, has_lines, home, right, up }
 
 with Fs, Disk, FileInfo, FileControl = FakeDisk.new()
 
@@ -40,4 +40,19 @@ test "an undo that can't be saved, or a move to the page's own lane, leaves the 
   Fs.free_bytes = 0
   expect desk.press("u").contains("Not undone") and desk.labels(1) == ["home-1"]
   expect Desk.new().labels(1) == ["home-1"]
+}
+
+test "m gives each lane's distance from the page, and warns only if a capture would be replaced" {
+  var desk = Desk.new(size: (80, 24))
+  _ = desk.press("n\rn{clear}2001-09-20\rn{clear}2004-07-01\r")
+  screen = desk.press("1{down}{down}m")
+  expect has_lines(screen, [
+    "Move the 2001-09-20T17:02:11Z capture of / ",
+    "0 Unsorted here",
+    "1 1999-05-12 has this address -2y 4mo",
+    "2 2001-09-20 same day",
+    "3 2004-07-01 +2y 9mo",
+  ])
+  expect desk.select("").contains("2 2001-09-20 same day") and not screen.contains("This sends")
+  expect desk.press(up).contains("This sends the capture of 1999-05-12T09:14:02Z back to Unsorted.")
 }

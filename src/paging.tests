@@ -150,3 +150,19 @@ test "paging moves nothing behind a question" {
   _ = desk.press("{left}{home}m{page_down}{escape}")
   expect desk.app.lanes[0].row == 0
 }
+
+test "in a lane, each paging key moves the selection" {
+  var desk = Desk.new(list_of_cards(List.filled(30, 0)), (80, 24))
+  for (key, name) in [(page_down, "/p05"), (page_down, "/p10"), (page_up, "/p09")] {
+    expect desk.select(key) == "{name} ↔ 0s"
+  }
+}
+
+test "in a report, Page Up moves the screen, and leaves a selection that's still on it" {
+  gaps = List.filled_by(30, at => "/g{at.zero_pad(2)}")
+  var desk = Desk.new(unlinked_list.replace("l.gif", gaps.join(" ")), (80, 24))
+  screen = desk.press("n\r1{right}r{page_down}")
+  expect missing_names(screen)[0] == "/g07" and desk.select("") == "/g07"
+  expect desk.select(page_down) == "/g17"
+  expect missing_names(desk.press(page_up)) == gaps[8..18] and desk.select("") == "/g17"
+}

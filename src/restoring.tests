@@ -1,7 +1,7 @@
 // What a window does once a restored backup, or another window, has changed the saved work.
 import io
 import system { FakeDisk }
-import ./desk { Desk, clear, end, escape, has_lines, left, right }
+import ./desk { Desk, clear, down, end, escape, has_lines, left, right }
 import ./samples
 
 with Fs, Disk, FileInfo, FileControl = FakeDisk.new()
@@ -87,4 +87,41 @@ test "a window touches nothing while the saved work isn't what it last saw, and 
       }
     }
   }
+}
+
+// A desk that has been restarted on an edition with one page.
+fn Desk.restarted() -> Desk {
+  var first = Desk.new(size: (80, 24))
+  _ = first.press("n\r1")
+  Desk.new(size: (80, 24))
+}
+
+test "changed work refuses u with nothing to undo, and refuses a question only at its Enter" {
+  var desk = Desk.restarted()
+  expect desk.press("u").contains("There's nothing to undo.")
+  work = io.read_text("editions.json") + "\n"
+  io.save("editions.json", work)
+  refusal = "{changed_elsewhere} Quit and restart to see it."
+  expect desk.press("u").contains(refusal)
+  expect desk.press("{right}d").contains("Delete edition 1999-05-12?")
+  expect desk.press("\r").contains(refusal) and io.read_text("editions.json") == work
+}
+
+test "if the saved work can't be read, a move, an undo and an export each say so in their own words" {
+  var desk = Desk.restarted()
+  io.remove("editions.json")
+  io.make_folders("editions.json")
+  expect desk.press("{right}0").contains("\nNot done, because it couldn't be saved:")
+  expect desk.press("u").contains("\nNot undone, because it couldn't be saved:")
+  expect desk.press("x").contains("\nThe export didn't finish:")
+}
+
+test "a digit that would replace a page asks nothing over changed work, but does if it's unreadable" {
+  var desk = Desk.restarted()
+  io.save("editions.json", "")
+  screen = desk.press("{down}{down}1")
+  expect screen.contains(changed_elsewhere) and not screen.contains("This sends")
+  Fs.denied = ["editions.json"]
+  expect desk.press("1").contains("This sends") and desk.app.notice is none
+  expect desk.press("\r").contains("Not done")
 }

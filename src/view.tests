@@ -126,3 +126,19 @@ test "no key does harm to an empty list" {
   _ = desk.press("\rm01zun2001-01-01\r{right}\rm0f\r{escape}r\r")
   expect desk.press("x").contains("Exported 1 edition")
 }
+
+test "the heading is the origin with the most captures, and any other is named in full" {
+  var desk = Desk.new(
+    """
+      address,date,kind,label,visit,embeds
+      http://a.org/,2004-01-30,page,H,,a b
+      http://a.org/a,2004-02-29,image,A,,
+      http://a.org/b,2004-03-01,image,B,,
+      http://b.org/x,2004-03-01,page,X,,
+      """,
+    (80, 24),
+  )
+  screen = desk.press("")
+  expect screen.starts_with("http://a.org ")
+  expect has_lines(screen, ["! / ↔ 1mo", "! a +30d", "! b +1mo", "✓ http://b.org/x "])
+}
