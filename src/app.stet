@@ -3,7 +3,7 @@ import io
 import time { Date }
 import ./archive { Archive, Capture }
 import ./board { Board, count_replaced, days_apart }
-import ./comparisons { Choice, Comparison, Outcome }
+import ./comparisons { Action, Comparison, Outcome }
 import ./export
 import ./lanes { Lane, Surveyed }
 import ./outlines { Outline }
@@ -335,13 +335,13 @@ pub fn App.choose(edit self, comparing: Comparing) {
     return
   }
 
-  board = row.choice.apply(@workspace.board.value, comparing.comparison.date)
-  if board != @workspace.board.value { _ = @commit(board, @describe_choice(row.choice)) }
+  board = row.action.apply(@workspace.board.value, comparing.comparison.date)
+  if board != @workspace.board.value { _ = @commit(board, @describe_action(row.action)) }
   @end_comparison(comparing)
 }
 
-fn App.describe_choice(self, choice: Choice) -> Text {
-  match choice {
+fn App.describe_action(self, action: Action) -> Text {
+  match action {
     :page(page) => @describe_move(page, @current())
     :pin(file) => "Pinned {wording.short_address(@site, file.address)} of {file.date.written}."
     :automatic(address) => "Removed the pin of {wording.short_address(@site, address)}."

@@ -136,8 +136,8 @@ test "a row says what the lane shows once it's chosen, and undo takes back just 
     before = desk.app.workspace.board
     if desk.press("\r").contains("Take this page") { _ = desk.press("\r") }
     expect desk.summary(escape).cut_text("↔ ").1 is some(figures) and said.ends_with(" ↔ {figures}")
-    choice = comparing.comparison.rows[at].choice
-    if choice is :page(page) {
+    action = comparing.comparison.rows[at].action
+    if action is :page(page) {
       card = card_lines(desk.app.lanes[1].nest(desk.app.archive.value, page))[0]
       expect desk.app.lanes[1].pages.has(page) and said.cut(' ').0 == card.cut(' ').0
     } else {

@@ -6,10 +6,11 @@ import ./board { Board, days_apart, have_same_pages, have_same_pins }
 import ./holdings { Holdings, Standing }
 import ./survey { Figures, Survey }
 
-// A page to move in, a capture of a file to pin, or the address of a pin to remove.
-pub type Choice = page(Capture) | pin(Capture) | automatic(Text)
+// What choosing a row does: it moves a page in, pins a capture of a file, or removes an address's
+// pin.
+pub type Action = page(Capture) | pin(Capture) | automatic(Text)
 
-pub fn Choice.capture(self) -> Capture? {
+pub fn Action.capture(self) -> Capture? {
   match self {
     :page(capture) | :pin(capture) => capture
     :automatic(_) => none
@@ -17,7 +18,7 @@ pub fn Choice.capture(self) -> Capture? {
 }
 
 // Returns the board once this is chosen for the edition of that date.
-pub fn Choice.apply(self, board: Board, date: Date) -> Board {
+pub fn Action.apply(self, board: Board, date: Date) -> Board {
   require board.editions.has(date)
 
   claim result.editions.has(date)
@@ -40,7 +41,7 @@ pub fn Choice.apply(self, board: Board, date: Date) -> Board {
 }
 
 pub data Row {
-  choice: Choice,
+  action: Action,
   is_held: Bool,
   // The other edition that a page would be taken from.
   taken_from: Date? = none,
@@ -85,16 +86,16 @@ pub fn Comparison.of_file(
 
   history = archive.history(address)
   if history.is_empty() { fail Refusal.never_captured }
-  choices = [Choice.automatic(address)] + history.map(file => Choice.pin(file))
-  rows = choices.map(choice => Row.of(held, choice))
+  actions = [Action.automatic(address)] + history.map(file => Action.pin(file))
+  rows = actions.map(action => Row.of(held, action))
   pin = board.editions[date].pins.get(address)
-  start = choices.find_where(choice => choice.capture() == pin) else panic("a pin is in the list")
+  start = actions.find_where(action => action.capture() == pin) else panic("a pin is in the list")
   Comparison { date, address, rows, start }
 }
 
-fn Row.of(held: Holdings, choice: Choice) -> Row {
-  is_held = choice.capture() is some(capture) and held.by_address.get(capture.address) == capture
-  Row { choice, is_held }
+fn Row.of(held: Holdings, action: Action) -> Row {
+  is_held = action.capture() is some(capture) and held.by_address.get(capture.address) == capture
+  Row { action, is_held }
 }
 
 // What the lane would show if a row were chosen.
@@ -104,13 +105,13 @@ pub data Outcome {
   mark: Standing?,
 }
 
-// It makes the choice on a copy of the board, and surveys the edition as its lane would.
-fn Outcome.of(archive: Archive, board: Board, date: Date, choice: Choice) -> Outcome {
+// It takes the action on a copy of the board, and surveys the edition as its lane would.
+fn Outcome.of(archive: Archive, board: Board, date: Date, action: Action) -> Outcome {
   require board.editions.has(date)
 
-  report = Survey.of(archive, choice.apply(board, date).editions[date].value)
+  report = Survey.of(archive, action.apply(board, date).editions[date].value)
   figures = report.figures()
-  :page(page) = choice else return Outcome { figures, mark: none }
+  :page(page) = action else return Outcome { figures, mark: none }
   Outcome { figures, mark: report.holdings.nest(archive, page).standing() }
 }
 
@@ -124,5 +125,5 @@ pub fn Comparison.outcomes(
 ) -> List<Outcome> {
   require board.editions.has(@date)
 
-  cores.map(positions, at => Outcome.of(archive, board, @date, @rows[at].choice))
+  cores.map(positions, at => Outcome.of(archive, board, @date, @rows[at].action))
 }

@@ -25,7 +25,7 @@ fn outline(comparison: Comparison) -> List<Text> {
     row = comparison.rows[at]
     selected = if at == comparison.start { ">" } else { "" }
     place = if row.is_held { " held" } else { row.taken_from.map(date => " in {date}") else "" }
-    "{selected}{row.choice.capture()?.label else "automatic"}{place}"
+    "{selected}{row.action.capture()?.label else "automatic"}{place}"
   })
 }
 

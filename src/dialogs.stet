@@ -98,7 +98,7 @@ pub fn find(edit app: App, take search: Text) {
   })
 }
 
-const max_choices_shown = 8
+const max_lanes_shown = 8
 
 pub fn choose_lane(edit app: App, move: Move) {
   page = move.page
@@ -106,13 +106,13 @@ pub fn choose_lane(edit app: App, move: Move) {
   // The date goes first, since a long title is cut short.
   title = "Move the {page.date.written} capture of {wording.short_address(app.site, page.address)}"
   question(edit app, title, "move  ↑↓ choose", (edit inner) => {
-    height: ui.Length = :fixed(min(inner.lanes.size, max_choices_shown))
+    height: ui.Length = :fixed(min(inner.lanes.size, max_lanes_shown))
     lane = ui.list("lanes", inner.lanes.size, move.lane, height: height, index => {
-      choice = inner.lanes[index]
+      target = inner.lanes[index]
       ui.row(gap: 2, style: Style { reverse: index == move.lane }, () => {
-        ui.label("{index} {choice.name()}", width: :fill)
-        if choice.rival_of(page) is not none { ui.label("has this address") }
-        distance = choice.date().map(date => days_after(page, date)) else ""
+        ui.label("{index} {target.name()}", width: :fill)
+        if target.rival_of(page) is not none { ui.label("has this address") }
+        distance = target.date().map(date => days_after(page, date)) else ""
         ui.label(
           if index == inner.lane { "here" } else { distance },
           align: :right,

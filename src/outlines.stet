@@ -9,10 +9,10 @@ pub type Line =
   | facts
   | heading(Text)
   | file(Part)
-  | link(Text)  // a dead link on a page's sheet
+  | dead_link_of_page(Text)  // on a page's sheet
   | doubtful(Capture)
   | gap(Missing)
-  | dead_link(Missing)
+  | dead_link_of_edition(Missing)  // in the report, with the pages that have it
   | pin(Capture)
 
 // What tells an entry from the others, even after the edition has changed.
@@ -24,10 +24,10 @@ pub fn Line.entry(self) -> Entry? {
   match self {
     :facts | :heading(_) => none
     :file(part) => Entry { section: :files, address: part.address }
-    :link(address) => Entry { section: :dead_links, address }
+    :dead_link_of_page(address) => Entry { section: :dead_links, address }
     :doubtful(page) => Entry { section: :doubtful, address: page.address }
     :gap(missing) => Entry { section: :gaps, address: missing.address }
-    :dead_link(missing) => Entry { section: :dead_links, address: missing.address }
+    :dead_link_of_edition(missing) => Entry { section: :dead_links, address: missing.address }
     :pin(file) => Entry { section: :pins, address: file.address }
   }
 }
@@ -51,7 +51,7 @@ pub fn Outline.of_page(archive: Archive, lane: Lane, page: Capture) -> Outline {
     if report.dead_links is none {
       lines.push(:heading(links_not_checked))
     } else if not dead.is_empty() {
-      lines += [Line.heading("Dead links")] + dead.map(address => Line.link(address))
+      lines += [Line.heading("Dead links")] + dead.map(address => Line.dead_link_of_page(address))
     }
   }
 
@@ -77,7 +77,7 @@ pub fn Outline.of_edition(surveyed: Surveyed) -> Outline {
   lines += report.gaps.map(gap => Line.gap(gap))
   if report.dead_links is some(dead) {
     lines.push(:heading("Dead links: {dead.size}"))
-    lines += dead.map(link => Line.dead_link(link))
+    lines += dead.map(link => Line.dead_link_of_edition(link))
   } else {
     lines.push(:heading(links_not_checked))
   }

@@ -10,7 +10,7 @@ import ./outlines { Outline }
 import ./survey { Cause, Missing, Survey }
 import ./wording
 
-const timeline_width = 24
+const bar_width = 24
 
 // Deeper files are indented no further, so that their names stay on the screen.
 const max_indents = 8
@@ -85,13 +85,13 @@ fn draw_line(app: App, outline: Outline, at: Size, is_selected: Bool) {
       nest = outline.nest else panic("only a page's sheet has files")
       part_entry(app, nest.page, part, nest.spread(), is_selected)
     }
-    :link(address) => {
+    :dead_link_of_page(address) => {
       cause = Cause.of(app.archive.value, address)
       entry(:gap, wording.short_address(app.site, address), cause.text, is_selected)
     }
     :doubtful(page) => doubtful_entry(app, app.current().nest(app.archive.value, page), is_selected)
     :gap(missing) => missing_entry(app, missing, "embedded in", is_selected)
-    :dead_link(missing) => missing_entry(app, missing, "linked from", is_selected)
+    :dead_link_of_edition(missing) => missing_entry(app, missing, "linked from", is_selected)
     :pin(file) => pin_entry(app, file, is_selected)
   }
 }
@@ -105,15 +105,15 @@ fn heading(text: Str) {
   ui.label(text, style: Style { bold: true, underline: true })
 }
 
-// A line for the name and its timeline, and the explanation below.
-fn entry(standing: Standing, name: Str, note: Str, is_selected: Bool, line: Str = "") {
+// A line for the name and any bar, and the explanation below.
+fn entry(standing: Standing, name: Str, note: Str, is_selected: Bool, bar: Str = "") {
   claim ui.label(content: cards.sign(standing)) called and ui.text(content: name) called
 
   ui.column(width: :fill, () => {
     ui.row(gap: 1, () => {
       ui.label(cards.sign(standing), style: cards.color(standing))
       ui.text(name, style: Style { reverse: is_selected }, width: :fill)
-      ui.label(line, style: cards.color(standing))
+      ui.label(bar, style: cards.color(standing))
     })
 
     ui.column(padding: (2, 0), () => ui.text(note, style: cards.muted))
@@ -153,17 +153,17 @@ fn part_entry(app: App, page: Capture, part: Part, spread: Spread, is_selected: 
   date = part.found.map(found => "  {found.capture.date.written}") else ""
   name = "{wording.short_address(app.site, part.address)}{date}"
   note = "{standing.name}: {evidence.for_part(app.archive.value, page, part)}"
-  line = part.found.map(found => timeline(spread, page, found.capture)) else ""
+  bar = part.found.map(found => spread_bar(spread, page, found.capture)) else ""
   ui.row(() => {
     ui.label("", width: :fixed(2 * min(part.depth, max_indents)))
-    entry(standing, name, note, is_selected, line)
+    entry(standing, name, note, is_selected, bar)
   })
 }
 
-// Draws the page's spread as a line, with the stretch between the page and the file in bold.
-fn timeline(spread: Spread, page: Capture, file: Capture) -> Text {
+// Draws the page's spread as a bar, with the stretch between the page and the file in bold.
+fn spread_bar(spread: Spread, page: Capture, file: Capture) -> Text {
   (page_at, file_at) = (column_of(spread, page), column_of(spread, file))
-  cells = List.filled_by(timeline_width, column => {
+  cells = List.filled_by(bar_width, column => {
     if column == page_at { return "◆" }
     if column == file_at { return "●" }
     if min(page_at, file_at) < column < max(page_at, file_at) { "━" } else { "·" }
@@ -172,11 +172,11 @@ fn timeline(spread: Spread, page: Capture, file: Capture) -> Text {
   cells.join("")
 }
 
-// The line is at least a day long, so that the seconds of one visit don't look like years.
+// The bar is at least a day long, so that the seconds of one visit don't look like years.
 fn column_of(spread: Spread, capture: Capture) -> Int {
   since_oldest = capture.date.earliest - spread.oldest.date.earliest
   length = max(spread.length(), 24h).ms()
-  (since_oldest.ms() * (timeline_width - 1) + length / 2) / length
+  (since_oldest.ms() * (bar_width - 1) + length / 2) / length
 }
 
 fn edition_facts(report: Survey) {

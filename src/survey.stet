@@ -180,17 +180,18 @@ pub fn dead_links_of(nest: Nest, holdings: Holdings) -> List<Text> {
   dead.keys()
 }
 
-// Why a link is dead. The curator can mend only the first kind.
+// Why an edition lacks the address of a gap or a dead link. Only a dead link can have been left
+// out, and that's the only cause that the curator can mend.
 pub table Cause  | text: Str {
   left_out       | "captured, but not in this edition"
   never_captured | "never captured"
   off_site       | "outside the site"
 }
 
-pub fn Cause.of(archive: Archive, link: Str) -> Cause {
-  claim (result is :left_out) == not archive.history(link).is_empty()
+pub fn Cause.of(archive: Archive, address: Str) -> Cause {
+  claim (result is :left_out) == not archive.history(address).is_empty()
 
-  if not archive.history(link).is_empty() { return :left_out }
-  host = addresses.site_host(link) else return :off_site
+  if not archive.history(address).is_empty() { return :left_out }
+  host = addresses.site_host(address) else return :off_site
   if archive.hosts.has(host) { :never_captured } else { :off_site }
 }

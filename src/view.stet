@@ -3,7 +3,7 @@ import extra/term_ui as ui
 import extra/tui { Run, Style }
 import ./app { App }
 import ./cards
-import ./chooser
+import ./comparison_sheet
 import ./dialogs
 import ./lanes { Lane }
 import ./paging
@@ -32,7 +32,7 @@ pub fn show(edit app: App) {
     :filling(fill) => dialogs.fill_form(edit app, fill)
     :finding(search) => dialogs.find(edit app, search)
     :reading(outline) => sheets.sheet(edit app, outline)
-    :comparing(comparing) => chooser.show(edit app, comparing)
+    :comparing(comparing) => comparison_sheet.show(edit app, comparing)
   }
 }
 

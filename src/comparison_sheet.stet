@@ -54,7 +54,7 @@ pub fn show(edit app: App, take comparing: Comparing) {
 fn confirm_taking(edit app: App, comparing: Comparing) {
   row = comparing.comparison.rows[comparing.row]
   (:page(page), some(other)) =
-    (row.choice, row.taken_from) else panic("nothing else is asked about")
+    (row.action, row.taken_from) else panic("nothing else is asked about")
   ui.dialog("question", "Take this page from edition {other}?", width: :fixed(76), () => {
     ui.text("The capture of {page.date.written} leaves it, and moves to {app.current().name()}.")
     if app.current().rival_of(page) is some(rival) {
@@ -73,7 +73,7 @@ fn confirm_taking(edit app: App, comparing: Comparing) {
 }
 
 fn name_of(row: Row) -> Text {
-  capture = row.choice.capture() else return "automatic"
+  capture = row.action.capture() else return "automatic"
   "{capture.date.written}  {capture.label}  {capture.visit else "-"}"
 }
 
