@@ -196,13 +196,13 @@ fn App.plan_join(self, date: Date, into: Date, title: Str) -> Join {
   (going, staying) = (@workspace.board.editions[date], @workspace.board.editions[into])
   var board = copy @workspace.board.value
   board.join(date, into, title)
-  report = Survey.of(@archive.value, board.editions[into].value)
+  survey = Survey.of(@archive.value, board.editions[into].value)
   Join {
     date,
     into,
     board: Frozen.of(board),
-    pages: report.pages.size,
-    figures: report.figures(),
+    pages: survey.pages.size,
+    figures: survey.figures(),
     replaced_pages: count_replaced(staying.pages, going.pages),
     replaced_pins: count_replaced(staying.pins, going.pins),
   }

@@ -18,11 +18,11 @@ const opening: Html = """
   <meta name="viewport" content="width=device-width">
   """
 
-pub fn of(archive: Archive, name: Str, report: Survey) -> Html {
+pub fn of(archive: Archive, name: Str, survey: Survey) -> Html {
   spread =
-    report.spread.map(dates => " The dates spread over {evidence.for_spread(dates)}.") else ""
-  pages = report.pages.map(page => page_section(archive, report.holdings.nest(archive, page)))
-  dead_links: Html = match report.dead_links {
+    survey.spread.map(dates => " The dates spread over {evidence.for_spread(dates)}.") else ""
+  pages = survey.pages.map(page => page_section(archive, survey.holdings.nest(archive, page)))
+  dead_links: Html = match survey.dead_links {
     none => "<p>Not checked: the list has no links column.</p>"
     some(dead) => missing_table(archive, dead, "Linked from")
   }
@@ -32,13 +32,13 @@ pub fn of(archive: Archive, name: Str, report: Survey) -> Html {
     <title>Edition {name}</title>
     {style}
     <h1>Edition {name}</h1>
-    <p>{report.pages.size.with_noun("page", "pages")}, {report.doubtful.size} with substitutes.{spread}</p>
-    <p><a href="#gaps">{report.gaps.size.with_noun("gap", "gaps")}</a>,
-    <a href="#dead-links">{wording.dead_link_count(report.figures())}</a></p>
+    <p>{survey.pages.size.with_noun("page", "pages")}, {survey.doubtful.size} with substitutes.{spread}</p>
+    <p><a href="#gaps">{survey.gaps.size.with_noun("gap", "gaps")}</a>,
+    <a href="#dead-links">{wording.dead_link_count(survey.figures())}</a></p>
     <h2>Contents</h2>
     {pages}
     <h2 id="gaps">Gaps</h2>
-    {missing_table(archive, report.gaps, "Embedded in")}
+    {missing_table(archive, survey.gaps, "Embedded in")}
     <h2 id="dead-links">Dead links</h2>
     {dead_links}
     </html>

@@ -7,8 +7,8 @@ test "the catalog marks substitutes, lists what's missing, and escapes what it's
     capture(:image, "a", "2001-01-02", "A", "v1"),
     capture(:image, "b", "2003-01-03T01:00:00+01:00", "B"),
   ])
-  report = survey_of(archive, [home])
-  page = of(archive, "Q&A", report).text().replace("\n", "").replace("http://a.org", "")
+  survey = survey_of(archive, [home])
+  page = of(archive, "Q&A", survey).text().replace("\n", "").replace("http://a.org", "")
   expect page.contains("<h1>Edition Q&amp;A</h1><p>1 page, 1 with substitutes.")
   expect page.contains("Captured 20010102000000. Spread 2y,")
   expect page.contains("may never have existed together")
@@ -46,19 +46,19 @@ test "the catalog has each page, file, gap and dead link, with its own mark and 
     if not is_left_out[at] { pages.push(page) }
   }
 
-  report = survey_of(archive, pages)
-  html = of(archive, "", report).text().replace("\n", "")
+  survey = survey_of(archive, pages)
+  html = of(archive, "", survey).text().replace("\n", "")
   [_, contents, gaps, dead_links] = html.split_text("<h2").list() else panic("it has three parts")
-  expect table_rows(gaps) == missing_rows(archive, report.gaps)
-  expect report.dead_links is some(dead) and table_rows(dead_links) == missing_rows(archive, dead)
+  expect table_rows(gaps) == missing_rows(archive, survey.gaps)
+  expect survey.dead_links is some(dead) and table_rows(dead_links) == missing_rows(archive, dead)
 
   sections = contents.split_text("<h3>").list()
-  expect sections.size == 1 + report.pages.size
-  for at, page in report.pages {
+  expect sections.size == 1 + survey.pages.size
+  for at, page in survey.pages {
     section = sections[1 + at]
-    nest = report.holdings.nest(archive, page)
+    nest = survey.holdings.nest(archive, page)
     expect section.starts_with("{page.address}</h3><p>Captured {page.date.written}. ")
-    expect section.contains("may never have existed together") == report.doubtful.has(page)
+    expect section.contains("may never have existed together") == survey.doubtful.has(page)
     expect table_rows(section) == nest.parts.map(part => {
       (mark, reason) = match part.found?.fit {
         none => ("gap", "never captured")

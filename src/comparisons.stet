@@ -109,10 +109,10 @@ pub data Outcome {
 fn Outcome.of(archive: Archive, board: Board, date: Date, action: Action) -> Outcome {
   require board.editions.has(date)
 
-  report = Survey.of(archive, action.apply(board, date).editions[date].value)
-  figures = report.figures()
+  survey = Survey.of(archive, action.apply(board, date).editions[date].value)
+  figures = survey.figures()
   :page(page) = action else return Outcome { figures, mark: none }
-  Outcome { figures, mark: report.holdings.nest(archive, page).standing() }
+  Outcome { figures, mark: survey.holdings.nest(archive, page).standing() }
 }
 
 // Returns the outcomes of the rows at these positions. Each is slow for a large edition, so they're

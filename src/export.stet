@@ -27,9 +27,9 @@ pub fn write_all(workspace: Path, archive: Archive, all: [Lane]) {
 
   for lane in all {
     surveyed = lane.surveyed else continue
-    report = surveyed.survey.value
-    io.save("{folder}/{surveyed.date}.csv", manifest.of(archive, report))
-    io.save("{folder}/{surveyed.date}.html", catalog.of(archive, lane.name(), report).text())
+    survey = surveyed.survey.value
+    io.save("{folder}/{surveyed.date}.csv", manifest.of(archive, survey))
+    io.save("{folder}/{surveyed.date}.html", catalog.of(archive, lane.name(), survey).text())
   }
 
   // An edition that has been deleted or redated mustn't be published under its old date.

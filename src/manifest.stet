@@ -101,20 +101,20 @@ spec fn are_rows_of(archive: Archive, holdings: Holdings, page: Capture, all: [R
   }
 }
 
-pub fn of(archive: Archive, report: Survey) -> Text {
+pub fn of(archive: Archive, survey: Survey) -> Text {
   // It writes the rows of each page, and no others.
-  claim every page in report.pages {
-    any write(_, all) returned _ { are_rows_of(archive, report.holdings, page, all) }
+  claim every page in survey.pages {
+    any write(_, all) returned _ { are_rows_of(archive, survey.holdings, page, all) }
   }
 
   claim before write(_, all) {
-    any page in report.pages { are_rows_of(archive, report.holdings, page, all) }
+    any page in survey.pages { are_rows_of(archive, survey.holdings, page, all) }
   }
 
   // A writer for people would put quote marks into some labels.
   var writer = csv.Writer.for_programs(',')
   writer.write_header<Row>()
-  for page in report.pages { write(edit writer, rows(archive, report.holdings, page)) }
+  for page in survey.pages { write(edit writer, rows(archive, survey.holdings, page)) }
 
   writer.take_text()
 }

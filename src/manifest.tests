@@ -59,9 +59,9 @@ test "the text reads back as the rows that are proved, whatever a label holds" (
   label: Text,
 ) {
   archive = Archive.new(drawn.captures() + [capture(:page, "odd", "2001-01-01", "={label}.")])
-  report = survey_of(archive, archive.pages)
-  expect csv.decode<Row>(of(archive, report), ',')
-    == report.pages.flat_map(page => rows(archive, report.holdings, page))
+  survey = survey_of(archive, archive.pages)
+  expect csv.decode<Row>(of(archive, survey), ',')
+    == survey.pages.flat_map(page => rows(archive, survey.holdings, page))
 }
 
 test "each row of a pinned file is followed by a pin's row, and no other row is" (

@@ -2,7 +2,7 @@
 import ./archive { Archive, Capture }
 import ./holdings { Nest, Part }
 import ./lanes { Lane, Surveyed }
-import ./survey { Missing }
+import ./survey { Missing, dead_links_of }
 
 // A line may take several rows of the screen.
 pub type Line =
@@ -46,9 +46,9 @@ const links_not_checked = "Dead links: not checked"
 pub fn Outline.of_page(archive: Archive, lane: Lane, page: Capture) -> Outline {
   nest = lane.nest(archive, page)
   var lines = [Line.facts] + nest.parts.map(part => Line.file(part))
-  if lane.surveyed?.survey is some(report) {
-    dead = survey.dead_links_of(nest, report.holdings)
-    if report.dead_links is none {
+  if lane.surveyed?.survey is some(survey) {
+    dead = dead_links_of(nest, survey.holdings)
+    if survey.dead_links is none {
       lines.push(:heading(links_not_checked))
     } else if not dead.is_empty() {
       lines += [Line.heading("Dead links")] + dead.map(address => Line.dead_link_of_page(address))
@@ -69,13 +69,13 @@ pub fn Outline.of_edition(surveyed: Surveyed) -> Outline {
       + (listed.dead_links?.size else 0)
       + if pin_count > 0 { 1 + pin_count } else { 0 }
 
-  report = surveyed.survey
+  survey = surveyed.survey
   var lines: List<Line> = [:facts]
-  lines.push(:heading("Pages whose parts may never have existed together: {report.doubtful.size}"))
-  lines += report.doubtful.map(page => Line.doubtful(page))
-  lines.push(:heading("Gaps: {report.gaps.size}"))
-  lines += report.gaps.map(gap => Line.gap(gap))
-  if report.dead_links is some(dead) {
+  lines.push(:heading("Pages whose parts may never have existed together: {survey.doubtful.size}"))
+  lines += survey.doubtful.map(page => Line.doubtful(page))
+  lines.push(:heading("Gaps: {survey.gaps.size}"))
+  lines += survey.gaps.map(gap => Line.gap(gap))
+  if survey.dead_links is some(dead) {
     lines.push(:heading("Dead links: {dead.size}"))
     lines += dead.map(link => Line.dead_link_of_edition(link))
   } else {

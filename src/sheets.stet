@@ -78,7 +78,7 @@ fn draw_line(app: App, outline: Outline, at: Size, is_selected: Bool) {
     :facts => if outline.nest is some(nest) {
       page_facts(nest.value)
     } else {
-      edition_facts(report_of(app).value)
+      edition_facts(current_survey(app).value)
     }
     :heading(text) => heading(text)
     :file(part) => {
@@ -96,7 +96,7 @@ fn draw_line(app: App, outline: Outline, at: Size, is_selected: Bool) {
   }
 }
 
-fn report_of(app: App) -> Frozen<Survey> {
+fn current_survey(app: App) -> Frozen<Survey> {
   app.current().surveyed?.survey else panic("only an edition has a report")
 }
 
@@ -179,10 +179,10 @@ fn column_of(spread: Spread, capture: Capture) -> Int {
   (since_oldest.ms() * (bar_width - 1) + length / 2) / length
 }
 
-fn edition_facts(report: Survey) {
-  files = report.holdings.by_address.size - report.pages.size
-  ui.text("{report.pages.size.with_noun("page", "pages")} and {files.with_noun("file", "files")}")
-  if report.spread is some(spread) { ui.text("Spread {evidence.for_spread(spread)}") }
+fn edition_facts(survey: Survey) {
+  files = survey.holdings.by_address.size - survey.pages.size
+  ui.text("{survey.pages.size.with_noun("page", "pages")} and {files.with_noun("file", "files")}")
+  if survey.spread is some(spread) { ui.text("Spread {evidence.for_spread(spread)}") }
 }
 
 fn doubtful_entry(app: App, nest: Nest, is_selected: Bool) {
@@ -201,7 +201,7 @@ fn missing_entry(app: App, missing: Missing, relation: Str, is_selected: Bool) {
 
 // A pin has no mark, since each page judges its file for itself.
 fn pin_entry(app: App, file: Capture, is_selected: Bool) {
-  idle = if report_of(app).holdings.pinned.has(file.address) { "" } else { "  idle" }
+  idle = if current_survey(app).holdings.pinned.has(file.address) { "" } else { "  idle" }
   name = "{wording.short_address(app.site, file.address)}  {file.date.written}{idle}"
   ui.column(padding: (2, 0), () => ui.text(name, style: Style { reverse: is_selected }))
 }

@@ -6,7 +6,7 @@ import ./desk {
 }
 import ./holdings { Nest }
 import ./samples { DrawnSite, list_of }
-import ./survey
+import ./survey { dead_links_of }
 import ./workspace { Workspace }
 
 with Fs, Disk, FileInfo, FileControl = FakeDisk.new()
@@ -63,26 +63,26 @@ test "cards, sheets and the report have each file, gap and dead link, with its m
   )
 
   screen = desk.press("n\r111{right}{home}")
-  report = desk.app.lanes[1].surveyed?.survey else panic("it's an edition")
-  nests = report.pages.map(page => report.holdings.nest(archive, page))
+  survey = desk.app.lanes[1].surveyed?.survey else panic("it's an edition")
+  nests = survey.pages.map(page => survey.holdings.nest(archive, page))
   expect nests.size == 3 and has_lines(screen, nests.flat_map(nest => card_lines(nest)))
   for nest in nests {
     files = nest.parts.map(part => {
       "{sign_of(part)} {path_of(part.address)} {part.found?.capture.date.written else ""}"
     })
 
-    links = survey.dead_links_of(nest, report.holdings).map(link => "✗ {path_of(link)} ")
+    links = dead_links_of(nest, survey.holdings).map(link => "✗ {path_of(link)} ")
     expect has_lines(desk.press("\r"), ["Captured {nest.page.date.written},"] + files + links)
     _ = desk.press("{escape}{down}")
   }
 
-  dead_links = report.dead_links else panic("the list has a links column")
+  dead_links = survey.dead_links else panic("the list has a links column")
   expect has_lines(
     desk.press("r"),
-    ["together: {report.doubtful.size}"]
-      + report.doubtful.map(page => "! {path_of(page.address)} ")
-      + ["Gaps: {report.gaps.size}"]
-      + report.gaps.map(gap => "✗ {path_of(gap.address)} ")
+    ["together: {survey.doubtful.size}"]
+      + survey.doubtful.map(page => "! {path_of(page.address)} ")
+      + ["Gaps: {survey.gaps.size}"]
+      + survey.gaps.map(gap => "✗ {path_of(gap.address)} ")
       + ["Dead links: {dead_links.size}"]
       + dead_links.map(link => "✗ {path_of(link.address)} "),
   )
