@@ -106,6 +106,13 @@ pub fn Archive.history(self, address: Str) -> [Capture] {
   @timeline(address).captures
 }
 
+pub fn Archive.find(self, identity: Identity) -> Capture? {
+  // The date is tested first only for speed, since making an identity copies its texts.
+  @history(identity.address).first_where(capture => {
+    capture.date.written == identity.date and capture.identity() == identity
+  })
+}
+
 const never_captured = Timeline.of([])
 
 pub fn Archive.timeline(self, address: Str) -> read Timeline {

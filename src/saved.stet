@@ -2,13 +2,19 @@
 import json { Json }
 import time { Date }
 import ./addresses
-import ./archive { Archive, Capture }
+import ./archive { Archive, Capture, Identity }
 import ./board { Board, Edition }
 
-data SavedPage { address: Text, date: Text, label: Text, visit: Text? = none }
+// Names a page or a pinned capture. It's apart from Identity so that the file's layout stays put.
+data SavedCapture { address: Text, date: Text, label: Text, visit: Text? = none }
 
-// A pinned capture is named as a page is.
-data SavedEdition { date: Date, title: Text, pages: List<SavedPage>, pins: List<SavedPage> = [] }
+data SavedEdition {
+  date: Date,
+  title: Text,
+  pages: List<SavedCapture>,
+  pins: List<SavedCapture> = [],
+}
+
 data SavedBoard { editions: List<SavedEdition> }
 
 SavedBoard is Json { is_saved = true }
@@ -16,15 +22,15 @@ SavedBoard is Json { is_saved = true }
 pub data BadBoard { reason: Text }
 
 // **Dates are never altered.**
-spec fn names(named: SavedPage, page: Capture) -> Bool {
-  named.address == page.address
-    and named.date == page.date.written
-    and named.label == page.label
-    and named.visit == page.visit
+spec fn names(named: SavedCapture, capture: Capture) -> Bool {
+  named.address == capture.address
+    and named.date == capture.date.written
+    and named.label == capture.label
+    and named.visit == capture.visit
 }
 
 // Whether it names these captures and no others.
-spec fn names_all(saved: [SavedPage], captures: Map<Text, Capture>) -> Bool {
+spec fn names_all(saved: [SavedCapture], captures: Map<Text, Capture>) -> Bool {
   (every _, capture in captures { saved.any(named => names(named, capture)) })
     and every named in saved {
       captures.get(named.address) is some(capture) and names(named, capture)
@@ -37,13 +43,13 @@ spec fn records(saved: SavedEdition, edition: Edition) -> Bool {
     and names_all(saved.pins, edition.pins)
 }
 
-fn name_all(captures: Map<Text, Capture>) -> List<SavedPage> {
+fn name_all(captures: Map<Text, Capture>) -> List<SavedCapture> {
   proved require every address, capture in captures { capture.address == address }
 
   claim names_all(result, captures)
 
   captures.map((address, capture) => {
-    SavedPage { address, date: capture.date.written, label: capture.label, visit: capture.visit }
+    SavedCapture { address, date: capture.date.written, label: capture.label, visit: capture.visit }
   })
 }
 
@@ -83,40 +89,47 @@ pub fn decode(bytes: [u8], archive: Archive) -> Board {
       fail BadBoard { reason: "two editions are dated {date}" }
     }
 
-    for named in edition.pages {
-      name = "the page {named.address} of {named.date}"
-      page = captures_named(archive, named).first_where(capture => capture.kind is :page)
-        else fail BadBoard { reason: "edition {date} has {name}, which isn't in the list" }
-
-      if board.editions[date].pages.has(page.address) {
-        fail BadBoard { reason: "edition {date} has two captures of {page.address}" }
-      }
-
-      if not board.is_unsorted(page) { fail BadBoard { reason: "{name} is in two editions" } }
-      board.place(page, date)
-    }
-
-    for named in edition.pins {
-      name = "{named.address} of {named.date}"
-      [file, ..] = captures_named(archive, named)
-        else fail BadBoard { reason: "edition {date} pins {name}, which isn't in the list" }
-
-      if board.editions[date].pins.has(file.address) {
-        fail BadBoard { reason: "edition {date} pins two captures of {file.address}" }
-      }
-
-      board.set_pin(date, file.address, file)
-    }
+    for named in edition.pages { restore(edit board, archive, date, :page, named) }
+    for named in edition.pins { restore(edit board, archive, date, :pin, named) }
   }
 
   board
 }
 
-fn captures_named(archive: Archive, named: SavedPage) -> List<Capture> {
-  address = addresses.normalize(named.address) else named.address
-  archive.history(address).filter(capture => {
-    capture.date.written == named.date
-      and capture.label == named.label
-      and capture.visit == named.visit
-  })
+// What an edition keeps a capture as, and a refusal's words for that.
+table Role | verb: Str | before_name: Str {
+  page     | "has"     | "the page "
+  pin      | "pins"    | ""
+}
+
+// Gives the edition of this date one of its saved pages or pins. A pin may be of any kind.
+fn restore(edit board: Board, archive: Archive, date: Date, role: Role, named: SavedCapture) {
+  require board.editions.has(date)
+
+  name = "{role.before_name}{named.address} of {named.date}"
+  found = archive.find(named.identity())
+  capture = (if role is :pin or found?.kind == :page { found } else { none })
+    else fail BadBoard { reason: "edition {date} {role.verb} {name}, which isn't in the list" }
+
+  is_second = match role {
+    :page => board.editions[date].pages.has(capture.address)
+    :pin => board.editions[date].pins.has(capture.address)
+  }
+
+  if is_second {
+    fail BadBoard { reason: "edition {date} {role.verb} two captures of {capture.address}" }
+  }
+
+  match role {
+    :page if board.is_unsorted(capture) => board.place(capture, date)
+    :page => fail BadBoard { reason: "{name} is in two editions" }
+    :pin => board.set_pin(date, capture.address, capture)
+  }
+}
+
+// An earlier version may have saved the address in a spelling that's no longer the normal one, such
+// as with a | that's now %7C. So it's normalized again, as the list's addresses were.
+fn SavedCapture.identity(self) -> Identity {
+  address = addresses.normalize(@address) else @address
+  Identity { address, date: @date, label: @label, visit: @visit }
 }

@@ -38,7 +38,7 @@ fn refusal(editions: [(Int, List<(Str, Str)>)]) -> Text? {
     editions: editions.map(((year, pages)) => SavedEdition {
       date: day("{year}-01-01"),
       title: "",
-      pages: pages.map(((path, label)) => SavedPage {
+      pages: pages.map(((path, label)) => SavedCapture {
         address: samples.site + path,
         date: "2001-01-01",
         label,
@@ -80,7 +80,7 @@ test "a file from before there were pins opens, and has none" {
 // Returns why a file is refused that pins the captures of logo.gif with these labels.
 fn pin_refusal(labels: [Str]) -> Text? {
   address = "{samples.site}logo.gif"
-  pins = labels.map(label => SavedPage { address, date: "2001-01-01", label })
+  pins = labels.map(label => SavedCapture { address, date: "2001-01-01", label })
   edition = SavedEdition { date: day("2002-01-01"), title: "", pages: [], pins }
   saved = SavedBoard { editions: [edition] }
   _ = decode(json.encode(saved), sample_archive()) catch e { return e.reason }
