@@ -34,7 +34,9 @@ pub type Archive {
   pub readonly hosts: Set<Text>,
   // Whether the list has a links column. Without one, nothing is known of any capture's links.
   pub readonly knows_links: Bool,
-  // The addresses that the list wrote with a space, as it wrote them but in lowercase.
+  // The addresses that the list wrote with a space, as it wrote them but in lowercase. A search
+  // needs them to tell such an address from several words. They aren't kept in the captures, since
+  // rows that differ only in spelling are one capture.
   pub readonly spaced_spellings: Set<Text>,
   timelines: Map<Text, Timeline>,
 }

@@ -11,17 +11,17 @@ pub data BadList { line: Size, reason: Text }
 pub fn parse(text: Str) -> Archive {
   // **No row is dropped.** Each one that's read is in its address's history.
   claim if succeeds {
-    every read_row(_) returned row { result.history(row.address).has(Frozen.of(row)) }
+    every read_row(_, _) returned row { result.history(row.address).has(Frozen.of(row)) }
   }
 
   // No two pages have the same identity, which is how the lanes and the saved file know them.
   claim if succeeds { have_own_identities(result.pages) }
 
-  (captures, has_links_column, spaced_spellings) = read_rows(text) catch csv.ParseError(e) {
+  rows = read_rows(text) catch csv.ParseError(e) {
     fail BadList { line: e.line, reason: "{e.kind.message()}" }
   }
 
-  Archive.new(captures, has_links_column, spaced_spellings)
+  Archive.new(take rows.captures, rows.has_links_column, take rows.spaced_spellings)
 }
 
 spec fn have_own_identities(captures: [Capture]) -> Bool {
@@ -30,11 +30,14 @@ spec fn have_own_identities(captures: [Capture]) -> Bool {
   }
 }
 
-// Returns the captures, whether there's a links column, and the addresses that have a space.
-fn read_rows(text: Str) -> (List<Capture>, Bool, Set<Text>) {
-  claim if succeeds { have_own_identities(result.0) }
+// The list's captures, and the two things about it that they can't tell. A capture has no links
+// whether its cell was blank or there was no column, and has only its address's normal spelling.
+data Rows { captures: List<Capture>, has_links_column: Bool, spaced_spellings: Set<Text> }
+
+fn read_rows(text: Str) -> Rows {
+  claim if succeeds { have_own_identities(result.captures) }
   claim if succeeds {
-    every read_row(_) returned row { result.0.has(Frozen.of(row)) }
+    every read_row(_, _) returned row { result.captures.has(Frozen.of(row)) }
   }
 
   var reader = csv.named_reader(text, ',')
@@ -46,34 +49,36 @@ fn read_rows(text: Str) -> (List<Capture>, Bool, Set<Text>) {
   }
 
   // Lists that were joined together repeat rows, and a repeat isn't a second capture.
-  var captures = Map<Identity, Capture>(), spaced = Set<Text>()
+  var captures = Map<Identity, Capture>(), spaced_spellings = Set<Text>()
   while reader.next() {
     invariant every identity, capture in captures { capture.identity() == identity }
-    invariant every read_row(_) returned row { captures.get(row.identity()) == Frozen.of(row) }
+    invariant every read_row(_, _) returned row { captures.get(row.identity()) == Frozen.of(row) }
 
-    capture = Frozen.of(read_row(reader))
+    spelling = required_cell(reader, "address")
+    if spelling.has(' ') { spaced_spellings.add(spelling.lower_ascii()) }
+    capture = Frozen.of(read_row(reader, read_address(spelling, reader.line)))
     if captures.get_or_insert(capture.identity(), capture) != capture {
       fail BadList {
         line: reader.line,
         reason: "an earlier line has this capture, with another kind or other files or links",
       }
     }
-
-    written = required_cell(reader, "address")
-    if written.has(' ') { spaced.add(written.lower_ascii()) }
   }
 
-  (captures.values(), reader.names.has("links"), spaced)
+  Rows {
+    captures: captures.values(),
+    has_links_column: reader.names.has("links"),
+    spaced_spellings,
+  }
 }
 
-fn read_row(reader: csv.Reader) -> Details {
+fn read_row(reader: csv.Reader, take address: Text) -> Details {
   // **Dates are never altered,** apart from any spaces around them.
   claim if succeeds {
     reader.get("date") is some(text) and result.date.written == text.trim()
   }
 
   line = reader.line
-  address = read_address(required_cell(reader, "address"), line)
   written = required_cell(reader, "date")
   date = Stamp.parse(written) else fail BadList {
     line,

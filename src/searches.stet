@@ -11,8 +11,10 @@ data Word {
 
 pub type Search {
   words: List<Word>,
-  // The address that all of it spells, if the list wrote one that way, with spaces.
-  address: Text?,
+  // A page has to be found by its address as the list spelled it, and one with spaces falls apart
+  // into words. So if the whole search is such a spelling, this is its address. No other search is
+  // read whole, or `http://a.org/#top 2004` would lose its second word to the fragment.
+  spaced_address: Text?,
 }
 
 pub fn Search.of(archive: Archive, text: Str) -> Search {
@@ -23,14 +25,14 @@ pub fn Search.of(archive: Archive, text: Str) -> Search {
   })
 
   is_listed = archive.spaced_spellings.has(text.lower_ascii())
-  Search { words, address: if is_listed { whole_address(text) } else { none } }
+  Search { words, spaced_address: if is_listed { whole_address(text) } else { none } }
 }
 
 fn whole_address(text: Str) -> Text? { addresses.normalize(text)?.lower_ascii() }
 
 pub fn Search.finds(self, page: Capture) -> Bool {
   @words.all(word => word.is_in_address(page) or word.starts_date(page) or word.is_in_visit(page))
-    or @address == page.address.lower_ascii()
+    or @spaced_address == page.address.lower_ascii()
 }
 
 fn Word.is_in_address(self, page: Capture) -> Bool {
