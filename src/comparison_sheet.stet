@@ -27,7 +27,7 @@ pub fn show(edit app: App, take comparing: Comparing) {
       )
       ui.separator()
       if not comparing.is_asking {
-        comparing.row = paging.turn("captures", rows.size, comparing.row)
+        comparing.row = paging.turn_from_selection("captures", rows.size, comparing.row)
       }
 
       ui.with_size((columns, height) => {

@@ -7,6 +7,7 @@ import ./cards
 import ./evidence
 import ./holdings { Nest, Part, Spread, Standing }
 import ./outlines { Outline }
+import ./paging { Turn }
 import ./survey { Cause, Missing, Survey }
 import ./wording
 
@@ -24,9 +25,14 @@ pub fn sheet(edit app: App, take outline: Outline) {
   ui.dialog("sheet", title, width: :fill, height: :fill, () => {
     is_unsorted = app.current().surveyed is none
     if is_unsorted {
+      // Nothing is selected, since only an edition has anything to compare. Such a list pages by
+      // rows of the screen and not by items, so its own paging skips nothing.
       ui.scroll_list("rows", outline.lines.size, at => draw_line(app, outline, at, false))
     } else {
-      turn_pages(edit outline)
+      if paging.turn_from_screen("rows", outline.lines.size) is some(turn) {
+        follow(edit outline, turn)
+      }
+
       selected = outline.selected()
       cursor = ui.list("rows", outline.lines.size, outline.cursor, at => {
         draw_line(app, outline, at, selected == at)
@@ -46,27 +52,12 @@ pub fn sheet(edit app: App, take outline: Outline) {
   })
 }
 
-// The list's own paging goes by a count of lines, so it skips some where they get taller. This
-// brings the line at one edge of the screen to the other.
-fn turn_pages(edit outline: Outline) {
-  ui.intercept_keys(event => {
-    (first, end) = ui.visible_items("rows")
-    match event {
-      :key(:page_down, _) => {
-        line = min(max(end - 1, first + 1), outline.lines.size - 1)
-        ui.scroll_to("rows", line)
-        if line > outline.cursor { outline.step_to(line) }
-      }
-      :key(:page_up, _) => {
-        line = max(min(first, end - 2), 0)
-        ui.scroll_to("rows", 0)
-        if line < outline.cursor { outline.step_to(line) }
-      }
-      else => return false
-    }
-
-    true
-  })
+// The cursor never goes against the key, so one that's already past the line stays where it is.
+fn follow(edit outline: Outline, turn: Turn) {
+  match turn {
+    :down(line) => if line > outline.cursor { outline.step_to(line) }
+    :up(line) => if line < outline.cursor { outline.step_to(line) }
+  }
 }
 
 pub fn notice_line(notice: Notice) {

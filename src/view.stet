@@ -125,7 +125,7 @@ fn lane_panel(edit app: App, index: Size) {
     ui.separator()
     has_keys = index == app.lane and app.mode is :browsing
     selected = if has_keys {
-      paging.turn(list_name(lane), lane.pages.size, lane.row)
+      paging.turn_from_selection(list_name(lane), lane.pages.size, lane.row)
     } else {
       lane.row
     }
