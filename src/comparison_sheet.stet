@@ -4,6 +4,7 @@ import extra/tui { Run, Style }
 import ./app { App, Comparing }
 import ./cards
 import ./comparisons { Outcome, Row }
+import ./dialogs
 import ./paging
 import ./wording
 
@@ -48,28 +49,7 @@ pub fn show(edit app: App, take comparing: Comparing) {
     },
   )
 
-  if comparing.is_asking { confirm_taking(edit app, comparing) }
-}
-
-fn confirm_taking(edit app: App, comparing: Comparing) {
-  row = comparing.comparison.rows[comparing.row]
-  (:page(page), some(other)) =
-    (row.action, row.taken_from) else panic("nothing else is asked about")
-  ui.dialog("question", "Take this page from edition {other}?", width: :fixed(76), () => {
-    ui.text("The capture of {page.date.written} leaves it, and moves to {app.current().name()}.")
-    if app.current().rival_of(page) is some(rival) {
-      ui.text("This sends the capture of {rival.date.written} back to Unsorted.", style: Style {
-        color: :yellow,
-      })
-    }
-
-    ui.label("")
-    ui.label("Enter move  Esc cancel", style: cards.muted)
-    if ui.is_pressed(:enter) { app.choose(comparing) }
-    if ui.is_pressed(:escape) {
-      app.mode = :comparing(Comparing { ..comparing, is_asking: false })
-    }
-  })
+  if comparing.is_asking { dialogs.confirm_taking(edit app, comparing) }
 }
 
 fn name_of(row: Row) -> Text {

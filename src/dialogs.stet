@@ -1,20 +1,38 @@
-// The questions that are asked over the lanes.
+// The questions that are asked over the lanes, or over a comparison.
 import time { Date }
 import extra/term_ui as ui
 import extra/tui { Style }
-import ./app { App, Fill, Form, Join, Move }
+import ./app { App, Comparing, Fill, Form, Join, Mode, Move }
 import ./archive { Capture }
 import ./cards
 import ./wording
 
-// A dialog that Esc closes. It shows a problem with its answer inside itself.
-fn question(edit app: App, title: Str, enter_does: Str, children: fn(edit App)) {
-  ui.dialog("question", title, width: :fixed(76), () => {
+// The words that frame a question, and the mode that Esc goes back to.
+data Question {
+  title: Text,
+  enter_does: Text,
+  escape_does: Text = "cancel",
+  back: Mode = :browsing,
+  // A question that's asked over another needs a name of its own.
+  name: Text = "question",
+}
+
+// Draws a question, with any problem with its answer inside it. Enter is left to `children`, since
+// a text input takes that key for itself.
+fn ask(edit app: App, question: Question, children: fn(edit App)) {
+  ui.dialog(question.name, question.title, width: :fixed(76), () => {
     children(edit app)
     ui.label(app.notice?.text else "", style: Style { color: :red })
-    ui.label("Enter {enter_does}  Esc cancel", style: Style { dim: true })
-    if ui.is_pressed(:escape) { app.mode = :browsing }
+    ui.label("Enter {question.enter_does}  Esc {question.escape_does}", style: cards.muted)
+    if ui.is_pressed(:escape) { app.mode = question.back }
   })
+}
+
+// The style for what the curator would give up by going on.
+const warning = Style { color: :yellow }
+
+fn sends_back(rival: Capture) -> Text {
+  "This sends the capture of {rival.date.written} back to Unsorted."
 }
 
 // Returns true at Enter.
@@ -30,7 +48,7 @@ fn field(name: Str, edit value: Text, placeholder: Str = "") -> Bool {
 
 pub fn edition_form(edit app: App, take form: Form) {
   title = if form.editing is none { "New edition" } else { "Change the edition" }
-  question(edit app, title, "save  Tab next field", (edit inner) => {
+  ask(edit app, Question { title, enter_does: "save  Tab next field" }, (edit inner) => {
     at_date = field("Date", edit form.date, "YYYY-MM-DD")
     at_title = field("Title", edit form.title, "optional")
     inner.mode = :naming(form)
@@ -42,14 +60,22 @@ pub fn edition_form(edit app: App, take form: Form) {
 }
 
 fn confirm_join(edit app: App, form: Form, join: Join) {
-  ui.dialog("join", "Join {join.date} into {join.into}?", width: :fixed(76), () => {
+  question = Question {
+    title: "Join {join.date} into {join.into}?",
+    enter_does: "join",
+    escape_does: "back",
+    back: :naming(Form { ..form, join: none }),
+    name: "join",
+  }
+
+  ask(edit app, question, (edit inner) => {
     ui.text("Its pages and pins go into {join.into}, which will then have:")
     cards.summary(join.pages.with_noun("page", "pages"), join.figures)
     if join.replaced_pages > 0 {
       pages = join.replaced_pages.with_noun("page", "pages")
       ui.text(
         "This sends {pages} of {join.into} back to Unsorted, where both have the same address.",
-        style: Style { color: :yellow },
+        style: warning,
       )
     }
 
@@ -57,41 +83,47 @@ fn confirm_join(edit app: App, form: Form, join: Join) {
       pins = join.replaced_pins.with_noun("pin", "pins")
       ui.text(
         "This replaces {pins} of {join.into}, where both pin the same address.",
-        style: Style { color: :yellow },
+        style: warning,
       )
     }
 
-    ui.label("")
-    ui.label("Enter join  Esc back", style: cards.muted)
-    if ui.is_pressed(:enter) { app.finish_join(join) }
-    if ui.is_pressed(:escape) { app.mode = :naming(Form { ..form, join: none }) }
+    if ui.is_pressed(:enter) { inner.finish_join(join) }
   })
 }
 
 pub fn confirm_removal(edit app: App, date: Date) {
-  question(edit app, "Delete edition {date}?", "delete", (edit inner) => {
-    ui.text("Its pages go back to Unsorted.")
-    if ui.is_pressed(:enter) { inner.remove_edition(date) }
-  })
+  ask(
+    edit app,
+    Question { title: "Delete edition {date}?", enter_does: "delete" },
+    (edit inner) => {
+      ui.text("Its pages go back to Unsorted.")
+      if ui.is_pressed(:enter) { inner.remove_edition(date) }
+    },
+  )
 }
 
 pub fn fill_form(edit app: App, take fill: Fill) {
-  question(edit app, "Fill edition {fill.date}", "fill", (edit inner) => {
-    among = if inner.search.is_empty() { "" } else { " that the search shows" }
-    ui.text(
-      "For each address that it lacks, add the nearest unsorted page{among}, if that's within so many days of its date."
-    )
-    is_entered = field("Days", edit fill.days)
-    ui.label(
-      inner.fillers(fill).map(pages => "That adds {pages.size.with_noun("page", "pages")}.") else ""
-    )
-    inner.mode = :filling(fill)
-    if is_entered { inner.finish_fill(fill) }
-  })
+  ask(
+    edit app,
+    Question { title: "Fill edition {fill.date}", enter_does: "fill" },
+    (edit inner) => {
+      among = if inner.search.is_empty() { "" } else { " that the search shows" }
+      ui.text(
+        "For each address that it lacks, add the nearest unsorted page{among}, if that's within so many days of its date."
+      )
+      is_entered = field("Days", edit fill.days)
+      ui.label(
+        inner.fillers(fill).map(pages => "That adds {pages.size.with_noun("page", "pages")}.")
+          else ""
+      )
+      inner.mode = :filling(fill)
+      if is_entered { inner.finish_fill(fill) }
+    },
+  )
 }
 
 pub fn find(edit app: App, take search: Text) {
-  question(edit app, "Show only some pages", "find", (edit inner) => {
+  ask(edit app, Question { title: "Show only some pages", enter_does: "find" }, (edit inner) => {
     is_entered = field("Find", edit search, "part of an address or a visit, or the start of a date")
     inner.mode = :finding(search)
     if is_entered { inner.find(search) }
@@ -105,7 +137,7 @@ pub fn choose_lane(edit app: App, move: Move) {
 
   // The date goes first, since a long title is cut short.
   title = "Move the {page.date.written} capture of {wording.short_address(app.site, page.address)}"
-  question(edit app, title, "move  ↑↓ choose", (edit inner) => {
+  ask(edit app, Question { title, enter_does: "move  ↑↓ choose" }, (edit inner) => {
     height: ui.Length = :fixed(min(inner.lanes.size, max_lanes_shown))
     lane = ui.list("lanes", inner.lanes.size, move.lane, height: height, index => {
       target = inner.lanes[index]
@@ -121,12 +153,9 @@ pub fn choose_lane(edit app: App, move: Move) {
       })
     })
 
-    warning = inner.lanes[lane].rival_of(page).map(rival => {
-      "This sends the capture of {rival.date.written} back to Unsorted."
-    })
-
+    // A label always takes one row, so the question keeps its height from lane to lane.
     ui.separator()
-    ui.label(warning else "", style: Style { color: :yellow })
+    ui.label(inner.lanes[lane].rival_of(page).map(sends_back) else "", style: warning)
     inner.mode = :moving(Move { page, lane })
     if ui.is_pressed(:enter) { inner.finish_move(Move { page, lane }) }
   })
@@ -135,4 +164,21 @@ pub fn choose_lane(edit app: App, move: Move) {
 fn days_after(page: Capture, date: Date) -> Text {
   day = time.date(page.date.earliest)
   if day == date { "same day" } else { wording.offset(day.start_of_day(), date.start_of_day()) }
+}
+
+pub fn confirm_taking(edit app: App, comparing: Comparing) {
+  row = comparing.comparison.rows[comparing.row]
+  (:page(page), some(other)) =
+    (row.action, row.taken_from) else panic("nothing else is asked about")
+  question = Question {
+    title: "Take this page from edition {other}?",
+    enter_does: "move",
+    back: :comparing(Comparing { ..comparing, is_asking: false }),
+  }
+
+  ask(edit app, question, (edit inner) => {
+    ui.text("The capture of {page.date.written} leaves it, and moves to {inner.current().name()}.")
+    if inner.current().rival_of(page) is some(rival) { ui.text(sends_back(rival), style: warning) }
+    if ui.is_pressed(:enter) { inner.choose(comparing) }
+  })
 }
