@@ -105,36 +105,41 @@ pub fn App.find(edit self, search: Str) {
   @refresh()
 }
 
-const changed_elsewhere = "The saved work was changed elsewhere. Quit and restart to see it."
+// Does work that needs the saved work to be as this window last saw it. If it isn't, this tells the
+// curator and returns false. Any other failure is left to the caller, to put in its own words.
+pub fn App.unless_changed_elsewhere<E>(
+  edit self,
+  work: fn(edit App) fails ChangedElsewhere | E,
+) -> Bool {
+  work(edit self) catch ChangedElsewhere(_) {
+    @warn("The saved work was changed elsewhere. Quit and restart to see it.")
+    return false
+  }
+
+  true
+}
 
 // Saves a new board and shows it. Returns false if it couldn't be saved.
 fn App.commit(edit self, take board: Board, description: Str) -> Bool {
   @mode = :browsing
-  @workspace.commit(board, description) catch e {
-    @warn(match e {
-      ChangedElsewhere(_) => changed_elsewhere
-      io.Error(problem) => "Not done, because it couldn't be saved: {problem}"
-    })
-
-    return false
+  @unless_changed_elsewhere((edit app) => {
+    app.workspace.commit(board, description)
+    app.refresh()
+    app.inform(description)
+  }) catch io.Error(problem) {
+    @warn("Not done, because it couldn't be saved: {problem}")
+    false
   }
-
-  @refresh()
-  @inform(description)
-  true
 }
 
 pub fn App.undo(edit self) {
-  undone = @workspace.undo() catch e {
-    return @warn(match e {
-      ChangedElsewhere(_) => changed_elsewhere
-      io.Error(problem) => "Not undone, because it couldn't be saved: {problem}"
-    })
+  _ = @unless_changed_elsewhere((edit app) => {
+    description = app.workspace.undo() else return app.warn("There's nothing to undo.")
+    app.refresh()
+    app.inform("Undone: {description}")
+  }) catch io.Error(problem) {
+    @warn("Not undone, because it couldn't be saved: {problem}")
   }
-
-  description = undone else return @warn("There's nothing to undo.")
-  @refresh()
-  @inform("Undone: {description}")
 }
 
 // The form starts with the selected page's day, since that page is likely to go in.
@@ -243,11 +248,10 @@ pub fn App.send_to(edit self, lane: Size) {
   if target.rival_of(page) is none { return @finish_move(move) }
 
   // There's no point in asking about a move that would be refused. Saving reports any other fault.
-  _ = @workspace.check_unchanged() catch e {
-    if e is ChangedElsewhere(_) { return @warn(changed_elsewhere) }
-  }
-
-  @mode = :moving(move)
+  _ = @unless_changed_elsewhere((edit app) => {
+    _ = app.workspace.check_unchanged() catch io.Error(_) {}
+    app.mode = :moving(move)
+  })
 }
 
 pub fn App.finish_move(edit self, move: Move) {
@@ -378,19 +382,17 @@ pub fn App.finish_fill(edit self, fill: Fill) {
 pub fn App.export_all(edit self) {
   claim before export.write_all(_, _, _) { Workspace.check_unchanged returned _ }
 
-  folder = @workspace.folder
-  {
-    _ = @workspace.check_unchanged()
-    export.write_all(folder, @archive.value, @lanes)
-  } catch e {
-    return @warn(match e {
-      ChangedElsewhere(_) => changed_elsewhere
+  _ = @unless_changed_elsewhere((edit app) => {
+    _ = app.workspace.check_unchanged()
+    folder = app.workspace.folder
+    export.write_all(folder, app.archive.value, app.lanes)
+    count = (app.lanes.size - 1).with_noun("edition", "editions")
+    app.inform("Exported {count} to {export.folder_in(folder).display()}.")
+  }) catch e {
+    @warn(match e {
       export.InTheWay(file) =>
         "Not exported: export/{file.name} isn't from an export. Move it away."
       io.Error(problem) => "The export didn't finish: {problem}"
     })
   }
-
-  count = (@lanes.size - 1).with_noun("edition", "editions")
-  @inform("Exported {count} to {export.folder_in(folder).display()}.")
 }
