@@ -2,35 +2,14 @@
 import io
 import time { Date }
 import ./archive { Archive, Capture }
-import ./board { Board, count_replaced, days_apart }
+import ./board { Board, days_apart }
 import ./comparisons { Action, Comparison, Outcome }
+import ./editing { Form }
 import ./export
 import ./lanes { Lane, Surveyed }
 import ./outlines { Outline }
-import ./survey { Figures, Survey }
 import ./wording
 import ./workspace { ChangedElsewhere, Workspace }
-
-// An edition's date and title as they're being typed. `editing` is none for a new edition.
-pub data Form {
-  editing: Date?,
-  date: Text,
-  title: Text = "",
-  // The join that the curator is being asked about, if the date is another edition's.
-  join: Join? = none,
-}
-
-// The board once the edition of `date` is joined into another, and what that one's lane would show.
-pub data Join {
-  date: Date,
-  into: Date,
-  board: Frozen<Board>,
-  pages: Size,
-  figures: Figures,
-  // How many of its own pages and pins the edition that stays would lose.
-  replaced_pages: Size,
-  replaced_pins: Size,
-}
 
 // A page, and the lane that's proposed for it.
 pub data Move { page: Capture, lane: Size }
@@ -87,9 +66,9 @@ pub fn App.step_lane(edit self, step: Int) { @lane = (@lane + step).clamp(0, @la
 
 fn App.inform(edit self, text: Str) { @notice = Notice { text } }
 
-fn App.warn(edit self, text: Str) { @notice = Notice { text, is_problem: true } }
+pub fn App.warn(edit self, text: Str) { @notice = Notice { text, is_problem: true } }
 
-fn App.go_to(edit self, date: Date?) {
+pub fn App.go_to(edit self, date: Date?) {
   @lane = @lanes.find_where(lane => lane.date() == date) else min(@lane, @lanes.size - 1)
 }
 
@@ -120,7 +99,7 @@ pub fn App.unless_changed_elsewhere<E>(
 }
 
 // Saves a new board and shows it. Returns false if it couldn't be saved.
-fn App.commit(edit self, take board: Board, description: Str) -> Bool {
+pub fn App.commit(edit self, take board: Board, description: Str) -> Bool {
   @mode = :browsing
   @unless_changed_elsewhere((edit app) => {
     app.workspace.commit(board, description)
@@ -142,14 +121,8 @@ pub fn App.undo(edit self) {
   }
 }
 
-// The form starts with the selected page's day, since that page is likely to go in.
-pub fn App.begin_edition(edit self) {
-  date = @current().selected().map(page => "{time.date(page.date.earliest)}") else ""
-  @mode = :naming(Form { editing: none, date })
-}
-
 // Tells the curator if the selected lane isn't an edition.
-fn App.selected_edition(edit self) -> Surveyed? {
+pub fn App.selected_edition(edit self) -> Surveyed? {
   if @lane == 0 { @warn("Go to an edition first, with → or n.") }
   @current().surveyed
 }
@@ -162,74 +135,6 @@ pub fn App.open_page(edit self) {
 pub fn App.open_report(edit self) {
   surveyed = @selected_edition() else return
   @mode = :reading(Outline.of_edition(surveyed))
-}
-
-pub fn App.begin_removal(edit self) {
-  surveyed = @selected_edition() else return
-  @mode = :removing(surveyed.date)
-}
-
-pub fn App.begin_revision(edit self) {
-  surveyed = @selected_edition() else return
-  date = surveyed.date
-  @mode = :naming(Form { editing: date, date: "{date}", title: surveyed.edition.title })
-}
-
-pub fn App.submit(edit self, form: Form) {
-  date = Date.parse(form.date.trim()) else return @warn("Write a real date, like 2001-03-04.")
-  title = form.title.trim()
-  var board = copy @workspace.board.value
-  {
-    match form.editing {
-      none => board.add_edition(date, title)
-      some(before) => board.revise_edition(before, date, title)
-    }
-  } catch _ {
-    before = form.editing else return @warn("There's already an edition dated {date}.")
-    @mode = :naming(Form { ..form, join: @plan_join(before, date, title) })
-    return
-  }
-
-  if form.editing is none {
-    _ = @commit(board, "Made edition {date}.")
-  } else if @commit(board, "Changed edition {date}.") {
-    @go_to(date)
-  }
-}
-
-fn App.plan_join(self, date: Date, into: Date, title: Str) -> Join {
-  (going, staying) = (@workspace.board.editions[date], @workspace.board.editions[into])
-  var board = copy @workspace.board.value
-  board.join(date, into, title)
-  survey = Survey.of(@archive.value, board.editions[into].value)
-  Join {
-    date,
-    into,
-    board: Frozen.of(board),
-    pages: survey.pages.size,
-    figures: survey.figures(),
-    replaced_pages: count_replaced(staying.pages, going.pages),
-    replaced_pins: count_replaced(staying.pins, going.pins),
-  }
-}
-
-pub fn App.finish_join(edit self, join: Join) {
-  var description = "Joined {join.date} into {join.into}."
-  if join.replaced_pages > 0 {
-    description.add(" {join.replaced_pages.with_noun("page is", "pages are")} unsorted again.")
-  }
-
-  if join.replaced_pins > 0 {
-    description.add(" {join.replaced_pins.with_noun("pin was", "pins were")} replaced.")
-  }
-
-  if @commit(join.board.value, description) { @go_to(join.into) }
-}
-
-pub fn App.remove_edition(edit self, date: Date) {
-  var board = copy @workspace.board.value
-  board.remove_edition(date)
-  _ = @commit(board, "Deleted edition {date}.")
 }
 
 // Proposes the edition that's nearest in date, or Unsorted for a page that's in an edition.

@@ -2,9 +2,11 @@
 import time { Date }
 import extra/term_ui as ui
 import extra/tui { Style }
-import ./app { App, Comparing, Fill, Form, Join, Mode, Move }
+import ./app { App, Comparing, Fill, Mode, Move }
 import ./archive { Capture }
 import ./cards
+import ./editing { Form }
+import ./joining { Join }
 import ./wording
 
 // The words that frame a question, and the mode that Esc goes back to.
@@ -52,7 +54,7 @@ pub fn edition_form(edit app: App, take form: Form) {
     at_date = field("Date", edit form.date, "YYYY-MM-DD")
     at_title = field("Title", edit form.title, "optional")
     inner.mode = :naming(form)
-    if at_date or at_title { inner.submit(form) }
+    if at_date or at_title { form.submit(edit inner) }
   })
 
   // The form stays open below the question, so that it keeps its focus and its cursor.
@@ -87,7 +89,7 @@ fn confirm_join(edit app: App, form: Form, join: Join) {
       )
     }
 
-    if ui.is_pressed(:enter) { inner.finish_join(join) }
+    if ui.is_pressed(:enter) { join.finish(edit inner) }
   })
 }
 
@@ -97,7 +99,7 @@ pub fn confirm_removal(edit app: App, date: Date) {
     Question { title: "Delete edition {date}?", enter_does: "delete" },
     (edit inner) => {
       ui.text("Its pages go back to Unsorted.")
-      if ui.is_pressed(:enter) { inner.remove_edition(date) }
+      if ui.is_pressed(:enter) { editing.remove(edit inner, date) }
     },
   )
 }

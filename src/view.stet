@@ -5,6 +5,7 @@ import ./app { App }
 import ./cards
 import ./comparison_sheet
 import ./dialogs
+import ./editing
 import ./lanes { Lane }
 import ./paging
 import ./sheets
@@ -51,12 +52,12 @@ fn lane_keys(edit app: App) {
   if ui.is_pressed(:char('u')) { app.undo() }
   if ui.is_pressed(:char('q')) { ui.quit() }
 
-  if ui.is_pressed(:char('n')) { app.begin_edition() }
+  if ui.is_pressed(:char('n')) { editing.begin_edition(edit app) }
   if ui.is_pressed(:char('f')) { app.begin_fill() }
   if ui.is_pressed(:char('r')) { app.open_report() }
   if ui.is_pressed(:char('c')) { app.compare_page() }
-  if ui.is_pressed(:char('e')) { app.begin_revision() }
-  if ui.is_pressed(:char('d')) { app.begin_removal() }
+  if ui.is_pressed(:char('e')) { editing.begin_revision(edit app) }
+  if ui.is_pressed(:char('d')) { editing.begin_removal(edit app) }
   if ui.is_pressed(:char('x')) { app.export_all() }
 }
 
