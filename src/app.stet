@@ -1,21 +1,16 @@
 // The state of the interface, and what the curator can do to it.
 import io
 import time { Date }
-import ./archive { Archive, Capture }
-import ./board { Board, days_apart }
+import ./archive { Archive }
+import ./board { Board }
 import ./comparisons { Action, Comparison, Outcome }
 import ./editing { Form }
-import ./export
+import ./filling { Fill }
 import ./lanes { Lane, Surveyed }
+import ./moving { Move }
 import ./outlines { Outline }
 import ./wording
 import ./workspace { ChangedElsewhere, Workspace }
-
-// A page, and the lane that's proposed for it.
-pub data Move { page: Capture, lane: Size }
-
-// An edition to fill, and the most days that its new pages may be from it, as that's being typed.
-pub data Fill { date: Date, days: Text = "30" }
 
 // A comparison, its selected row, and the sheet that it was opened from, if any.
 pub data Comparing {
@@ -64,7 +59,7 @@ pub fn App.current(self) -> read Lane { @lanes[@lane] }
 
 pub fn App.step_lane(edit self, step: Int) { @lane = (@lane + step).clamp(0, @lanes.size - 1) }
 
-fn App.inform(edit self, text: Str) { @notice = Notice { text } }
+pub fn App.inform(edit self, text: Str) { @notice = Notice { text } }
 
 pub fn App.warn(edit self, text: Str) { @notice = Notice { text, is_problem: true } }
 
@@ -135,45 +130,6 @@ pub fn App.open_page(edit self) {
 pub fn App.open_report(edit self) {
   surveyed = @selected_edition() else return
   @mode = :reading(Outline.of_edition(surveyed))
-}
-
-// Proposes the edition that's nearest in date, or Unsorted for a page that's in an edition.
-pub fn App.begin_move(edit self) {
-  page = @current().selected() else return
-  nearest = @workspace.board.dates().find_min_by(date => days_apart(date, page))
-    else return @warn("Make an edition first, with n.")
-  @mode = :moving(Move { page, lane: if @lane == 0 { nearest + 1 } else { 0 } })
-}
-
-// Moves the selected page at once, unless that would displace another, which is asked about first.
-pub fn App.send_to(edit self, lane: Size) {
-  page = @current().selected() else return
-  target = @lanes.get(lane) else return @warn("There's no lane {lane}.")
-  move = Move { page, lane }
-  if target.rival_of(page) is none { return @finish_move(move) }
-
-  // There's no point in asking about a move that would be refused. Saving reports any other fault.
-  _ = @unless_changed_elsewhere((edit app) => {
-    _ = app.workspace.check_unchanged() catch io.Error(_) {}
-    app.mode = :moving(move)
-  })
-}
-
-pub fn App.finish_move(edit self, move: Move) {
-  @mode = :browsing
-  if move.lane == @lane { return }
-  target = @lanes[move.lane]
-  page = move.page
-  description = @describe_move(page, target)
-  var board = copy @workspace.board.value
-  if target.date() is some(date) { board.place(page, date) } else { board.unsort(page) }
-  if @commit(board, description) { @lanes[move.lane].select(page) }
-}
-
-fn App.describe_move(self, page: Capture, target: Lane) -> Text {
-  moved = "Moved {wording.short_address(@site, page.address)} to {target.name()}."
-  rival = target.rival_of(page) else return moved
-  "{moved} Its capture of {rival.date.written} is unsorted again."
 }
 
 pub fn App.compare_page(edit self) {
@@ -251,7 +207,7 @@ pub fn App.choose(edit self, comparing: Comparing) {
 
 fn App.describe_action(self, action: Action) -> Text {
   match action {
-    :page(page) => @describe_move(page, @current())
+    :page(page) => moving.describe(@site, page, @current())
     :pin(file) => "Pinned {wording.short_address(@site, file.address)} of {file.date.written}."
     :automatic(address) => "Removed the pin of {wording.short_address(@site, address)}."
   }
@@ -261,43 +217,5 @@ pub fn App.end_comparison(edit self, comparing: Comparing) {
   @mode = match comparing.opened_from {
     none => :browsing
     some(outline) => :reading(outline.renewed(@archive.value, @current()))
-  }
-}
-
-pub fn App.begin_fill(edit self) {
-  surveyed = @selected_edition() else return
-  @mode = :filling(Fill { date: surveyed.date })
-}
-
-// Only the unsorted pages that the search shows are candidates. It's none if the days aren't a
-// number.
-pub fn App.fillers(self, fill: Fill) -> List<Capture>? {
-  days = try Size.of(try fill.days.trim().to_int())
-  @workspace.board.fillers(fill.date, @lanes[0].pages.value, days)
-}
-
-pub fn App.finish_fill(edit self, fill: Fill) {
-  pages = @fillers(fill) else return @warn("Write a whole number of days, 0 or more.")
-  if pages.is_empty() { return @warn("There's nothing to add.") }
-  var board = copy @workspace.board.value
-  board.fill(fill.date, pages)
-  _ = @commit(board, "Added {pages.size.with_noun("page", "pages")} to edition {fill.date}.")
-}
-
-pub fn App.export_all(edit self) {
-  claim before export.write_all(_, _, _) { Workspace.check_unchanged returned _ }
-
-  _ = @unless_changed_elsewhere((edit app) => {
-    _ = app.workspace.check_unchanged()
-    folder = app.workspace.folder
-    export.write_all(folder, app.archive.value, app.lanes)
-    count = (app.lanes.size - 1).with_noun("edition", "editions")
-    app.inform("Exported {count} to {export.folder_in(folder).display()}.")
-  }) catch e {
-    @warn(match e {
-      export.InTheWay(file) =>
-        "Not exported: export/{file.name} isn't from an export. Move it away."
-      io.Error(problem) => "The export didn't finish: {problem}"
-    })
   }
 }

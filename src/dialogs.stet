@@ -2,11 +2,13 @@
 import time { Date }
 import extra/term_ui as ui
 import extra/tui { Style }
-import ./app { App, Comparing, Fill, Mode, Move }
+import ./app { App, Comparing, Mode }
 import ./archive { Capture }
 import ./cards
 import ./editing { Form }
+import ./filling { Fill }
 import ./joining { Join }
+import ./moving { Move }
 import ./wording
 
 // The words that frame a question, and the mode that Esc goes back to.
@@ -115,11 +117,10 @@ pub fn fill_form(edit app: App, take fill: Fill) {
       )
       is_entered = field("Days", edit fill.days)
       ui.label(
-        inner.fillers(fill).map(pages => "That adds {pages.size.with_noun("page", "pages")}.")
-          else ""
+        fill.pages(inner).map(pages => "That adds {pages.size.with_noun("page", "pages")}.") else ""
       )
       inner.mode = :filling(fill)
-      if is_entered { inner.finish_fill(fill) }
+      if is_entered { fill.finish(edit inner) }
     },
   )
 }
@@ -158,8 +159,9 @@ pub fn choose_lane(edit app: App, move: Move) {
     // A label always takes one row, so the question keeps its height from lane to lane.
     ui.separator()
     ui.label(inner.lanes[lane].rival_of(page).map(sends_back) else "", style: warning)
-    inner.mode = :moving(Move { page, lane })
-    if ui.is_pressed(:enter) { inner.finish_move(Move { page, lane }) }
+    proposed = Move { page, lane }
+    inner.mode = :moving(proposed)
+    if ui.is_pressed(:enter) { proposed.finish(edit inner) }
   })
 }
 

@@ -6,7 +6,10 @@ import ./cards
 import ./comparison_sheet
 import ./dialogs
 import ./editing
+import ./exporting
+import ./filling
 import ./lanes { Lane }
+import ./moving
 import ./paging
 import ./sheets
 
@@ -41,9 +44,9 @@ fn lane_keys(edit app: App) {
   if ui.is_pressed(:left) { app.step_lane(-1) }
   if ui.is_pressed(:right) { app.step_lane(1) }
   if ui.is_pressed(:enter) { app.open_page() }
-  if ui.is_pressed(:char('m')) { app.begin_move() }
+  if ui.is_pressed(:char('m')) { moving.begin(edit app) }
   for lane, digit in "0123456789".char_list() {
-    if ui.is_pressed(:char(digit)) { app.send_to(lane) }
+    if ui.is_pressed(:char(digit)) { moving.send_to(edit app, lane) }
   }
 
   if ui.is_pressed(:char('/')) { app.mode = :finding(app.search) }
@@ -53,12 +56,12 @@ fn lane_keys(edit app: App) {
   if ui.is_pressed(:char('q')) { ui.quit() }
 
   if ui.is_pressed(:char('n')) { editing.begin_edition(edit app) }
-  if ui.is_pressed(:char('f')) { app.begin_fill() }
+  if ui.is_pressed(:char('f')) { filling.begin(edit app) }
   if ui.is_pressed(:char('r')) { app.open_report() }
   if ui.is_pressed(:char('c')) { app.compare_page() }
   if ui.is_pressed(:char('e')) { editing.begin_revision(edit app) }
   if ui.is_pressed(:char('d')) { editing.begin_removal(edit app) }
-  if ui.is_pressed(:char('x')) { app.export_all() }
+  if ui.is_pressed(:char('x')) { exporting.export_all(edit app) }
 }
 
 // The help has a fixed height, so that the lanes don't jump.
