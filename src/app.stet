@@ -1,27 +1,16 @@
-// The state of the interface, and what the curator can do to it.
+// The state of the interface, and the one way in which a change is saved, shown and undone. Each
+// task that changes or exports the editions has a module of its own, such as moving.stet.
 import io
 import time { Date }
 import ./archive { Archive }
 import ./board { Board }
-import ./comparisons { Action, Comparison, Outcome }
+import ./comparing { Comparing }
 import ./editing { Form }
 import ./filling { Fill }
 import ./lanes { Lane, Surveyed }
 import ./moving { Move }
 import ./outlines { Outline }
-import ./wording
 import ./workspace { ChangedElsewhere, Workspace }
-
-// A comparison, its selected row, and the sheet that it was opened from, if any.
-pub data Comparing {
-  comparison: Frozen<Comparison>,
-  row: Size,
-  opened_from: Outline?,
-  // Those of the rows that have come near the screen, by position. There may be thousands more.
-  outcomes: Frozen<Map<Size, Outcome>> = Frozen.of(Map()),
-  // Whether the curator is being asked about taking that row's page from another edition.
-  is_asking: Bool = false,
-}
 
 pub type Mode =
   | browsing
@@ -130,92 +119,4 @@ pub fn App.open_page(edit self) {
 pub fn App.open_report(edit self) {
   surveyed = @selected_edition() else return
   @mode = :reading(Outline.of_edition(surveyed))
-}
-
-pub fn App.compare_page(edit self) {
-  surveyed = @selected_edition() else return
-  page = @current().selected() else return @warn("There's no page to compare.")
-  @compare(surveyed, page.address, as_pages: true, opened_from: none)
-}
-
-pub fn App.compare_entry(edit self, outline: Outline) {
-  surveyed = @selected_edition() else return
-  selected = outline.selected() else return @warn("There's nothing to compare.")
-  entry = outline.lines[selected].entry() else panic("only entries are selected")
-  as_pages = match entry.section {
-    :doubtful | :dead_links => true
-    :files => surveyed.edition.pages.has(entry.address)
-    :gaps | :pins => false
-  }
-
-  @compare(surveyed, entry.address, as_pages, outline)
-}
-
-fn App.compare(
-  edit self,
-  surveyed: Surveyed,
-  address: Str,
-  as_pages: Bool,
-  take opened_from: Outline?,
-) {
-  (board, held) = (@workspace.board, surveyed.survey.holdings)
-  comparison = {
-    if as_pages {
-      Comparison.of_pages(@archive.value, board.value, surveyed.date, held, address)
-    } else {
-      Comparison.of_file(@archive.value, board.value, surveyed.date, held, address)
-    }
-  } catch refusal {
-    name = wording.short_address(@site, address)
-    return @warn(match refusal {
-      :never_captured => "{name} was never captured, so there's nothing to compare."
-      :not_a_page => "{name} wasn't captured as a page, and only pages can be moved."
-    })
-  }
-
-  @mode =
-    :comparing(Comparing { row: comparison.start, comparison: Frozen.of(comparison), opened_from })
-}
-
-// Works out any outcome that's lacking within `reach` rows of this one.
-pub fn App.survey_rows(self, edit comparing: Comparing, row: Size, reach: Size) {
-  var lacking = List<Size>()
-  for at in max(row - reach, 0)..min(row + reach + 1, comparing.comparison.rows.size) {
-    if not comparing.outcomes.has(at) { lacking.push(at) }
-  }
-
-  if lacking.is_empty() { return }
-  found = comparing.comparison.outcomes(@archive.value, @workspace.board.value, lacking)
-  comparing.outcomes.edit_value(known => {
-    for index, at in lacking { known[at] = found[index] }
-  })
-}
-
-// Chooses the selected row at once, unless that takes a page from another edition, which is asked
-// about first.
-pub fn App.choose(edit self, comparing: Comparing) {
-  row = comparing.comparison.rows[comparing.row]
-  if row.taken_from is not none and not comparing.is_asking {
-    @mode = :comparing(Comparing { ..comparing, is_asking: true })
-    return
-  }
-
-  board = row.action.apply(@workspace.board.value, comparing.comparison.date)
-  if board != @workspace.board.value { _ = @commit(board, @describe_action(row.action)) }
-  @end_comparison(comparing)
-}
-
-fn App.describe_action(self, action: Action) -> Text {
-  match action {
-    :page(page) => moving.describe(@site, page, @current())
-    :pin(file) => "Pinned {wording.short_address(@site, file.address)} of {file.date.written}."
-    :automatic(address) => "Removed the pin of {wording.short_address(@site, address)}."
-  }
-}
-
-pub fn App.end_comparison(edit self, comparing: Comparing) {
-  @mode = match comparing.opened_from {
-    none => :browsing
-    some(outline) => :reading(outline.renewed(@archive.value, @current()))
-  }
 }

@@ -1,27 +1,24 @@
 // The sheet on which an address's captures are compared, and one is chosen.
 import extra/term_ui as ui
 import extra/tui { Run, Style }
-import ./app { App, Comparing }
+import ./app { App }
 import ./cards
+import ./comparing { Comparing }
 import ./comparisons { Outcome, Row }
 import ./dialogs
 import ./paging
 import ./wording
 
-// The list asks for other rows too, as when it jumps. They're surveyed a few at a time, so as to
-// use several cores.
-const look_ahead = 7
-
 pub fn show(edit app: App, take comparing: Comparing) {
-  comparison = copy comparing.comparison
-  rows = comparison.rows
+  rows = copy comparing.comparison.rows
   ui.dialog(
     "comparison",
     "Captures for {app.current().name()}",
     width: :fill,
     height: :fill,
     () => {
-      ui.label(wording.short_address(app.site, comparison.address), style: Style { bold: true })
+      name = wording.short_address(app.site, comparing.comparison.address)
+      ui.label(name, style: Style { bold: true })
       ui.label(
         "Each row has the figures that the lane would show if it were chosen.",
         style: cards.muted,
@@ -31,25 +28,29 @@ pub fn show(edit app: App, take comparing: Comparing) {
         comparing.row = paging.turn_from_selection("captures", rows.size, comparing.row)
       }
 
-      ui.with_size((columns, height) => {
-        // The selected row is in view, so this covers the screen before the columns are measured.
-        app.survey_rows(edit comparing, comparing.row, height)
-        widths = Widths.of(rows, comparing.outcomes.value)
-        selected = comparing.row
-        comparing.row = ui.list("captures", rows.size, selected, at => {
-          if not comparing.outcomes.has(at) { app.survey_rows(edit comparing, at, look_ahead) }
-          draw_row(rows[at], comparing.outcomes[at], widths, columns, at == selected)
-        })
-      })
-
+      ui.with_size((columns, height) => list_rows(app, edit comparing, columns, height))
       ui.label("↑↓ select  Enter choose  Esc back", style: cards.muted)
       app.mode = :comparing(comparing)
-      if ui.is_pressed(:enter) { app.choose(comparing) }
-      if ui.is_pressed(:escape) { app.end_comparison(comparing) }
+      if ui.is_pressed(:enter) { comparing.choose(edit app) }
+      if ui.is_pressed(:escape) { comparing.close(edit app) }
     },
   )
 
   if comparing.is_asking { dialogs.confirm_taking(edit app, comparing) }
+}
+
+fn list_rows(app: App, edit comparing: Comparing, columns: Size, height: Size) {
+  (archive, board) = (app.archive.value, app.workspace.board.value)
+  rows = copy comparing.comparison.rows
+  selected = comparing.row
+
+  // The selected row is in view, so the columns are measured over at least the rows on the screen.
+  outcomes = comparing.comparison.outcomes_so_far(archive, board, selected, reach: height)
+  widths = Widths.of(rows.value, outcomes.value)
+  comparing.row = ui.list("captures", rows.size, selected, at => {
+    outcome = comparing.comparison.outcome(archive, board, at)
+    draw_row(rows[at], outcome, widths, columns, at == selected)
+  })
 }
 
 fn name_of(row: Row) -> Text {

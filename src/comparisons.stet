@@ -47,8 +47,17 @@ pub data Row {
   taken_from: Date? = none,
 }
 
-// `start` is the row that's selected at first.
-pub data Comparison { date: Date, address: Text, rows: List<Row>, start: Size }
+// Its methods have to be given the archive and the board that it was made from.
+pub type Comparison {
+  pub readonly date: Date,
+  pub readonly address: Text,
+  pub readonly rows: Frozen<List<Row>>,
+  // The row that's selected at first.
+  pub readonly start: Size,
+  // The outcomes that have been worked out so far, by row. Each is slow for a large edition, and
+  // there may be thousands of rows, so they're worked out only as they're asked for.
+  known: Frozen<Map<Size, Outcome>> = Frozen.of(Map()),
+}
 
 // Why there's nothing to offer.
 pub type Refusal = never_captured | not_a_page
@@ -72,7 +81,8 @@ pub fn Comparison.of_pages(
     taken_from: others.first_where(other => board.holds(other, page)),
   })
 
-  Comparison { date, address, rows, start: rows.find_where(row => row.is_held) else nearest }
+  start = rows.find_where(row => row.is_held) else nearest
+  Comparison { date, address, rows: Frozen.of(rows), start }
 }
 
 pub fn Comparison.of_file(
@@ -90,7 +100,7 @@ pub fn Comparison.of_file(
   rows = actions.map(action => Row.of(held, action))
   pin = board.editions[date].pins.get(address)
   start = actions.find_where(action => action.capture() == pin) else panic("a pin is in the list")
-  Comparison { date, address, rows, start }
+  Comparison { date, address, rows: Frozen.of(rows), start }
 }
 
 fn Row.of(held: Holdings, action: Action) -> Row {
@@ -115,15 +125,38 @@ fn Outcome.of(archive: Archive, board: Board, date: Date, action: Action) -> Out
   Outcome { figures, mark: survey.holdings.nest(archive, page).standing() }
 }
 
-// Returns the outcomes of the rows at these positions. Each is slow for a large edition, so they're
-// worked out on several cores.
-pub fn Comparison.outcomes(
-  self,
+// A row that's asked for is worked out with so many on each side of it, so as to use several cores.
+const look_ahead = 7
+
+// Returns a row's outcome, which it works out first if it has to.
+pub fn Comparison.outcome(edit self, archive: Archive, board: Board, row: Size) -> Outcome {
+  if not @known.has(row) { @work_out(archive, board, row, look_ahead) }
+  @known[row]
+}
+
+// Returns every outcome that's known, by row, once those within `reach` rows of this one are.
+pub fn Comparison.outcomes_so_far(
+  edit self,
   archive: Archive,
   board: Board,
-  positions: [Size],
-) -> List<Outcome> {
+  row: Size,
+  reach: Size,
+) -> Frozen<Map<Size, Outcome>> {
+  @work_out(archive, board, row, reach)
+  @known
+}
+
+fn Comparison.work_out(edit self, archive: Archive, board: Board, row: Size, reach: Size) {
   require board.editions.has(@date)
 
-  cores.map(positions, at => Outcome.of(archive, board, @date, @rows[at].action))
+  var lacking = List<Size>()
+  for at in max(row - reach, 0)..min(row + reach + 1, @rows.size) {
+    if not @known.has(at) { lacking.push(at) }
+  }
+
+  if lacking.is_empty() { return }
+  found = cores.map(lacking, at => Outcome.of(archive, board, @date, @rows[at].action))
+  @known.edit_value(known => {
+    for index, at in lacking { known[at] = found[index] }
+  })
 }

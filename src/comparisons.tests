@@ -78,9 +78,9 @@ test "a page's row has its own mark, and the figures of the edition with it" {
     capture(:image, "logo.gif", "2001-01-01", "L", "v1"),
   ])
   board = board_with([])
-  comparison = compare(archive, board, "", as_pages: true)
+  var comparison = compare(archive, board, "", as_pages: true)
   expect comparison.rows.size == 3
-  rows = comparison.outcomes(archive, board, [0, 1, 2])
+  rows = List.filled_by(3, row => comparison.outcome(archive, board, row))
   expect rows.filter_map(row => row.mark) == [:consistent, :gap, :substitute]
   expect rows.filter_map(row => row.figures.spread?.length()) == [0s, 24h, 48h]
   expect rows.map(row => (row.figures.doubtful, row.figures.gaps)) == [(0, 0), (0, 1), (1, 0)]

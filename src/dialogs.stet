@@ -2,9 +2,10 @@
 import time { Date }
 import extra/term_ui as ui
 import extra/tui { Style }
-import ./app { App, Comparing, Mode }
+import ./app { App, Mode }
 import ./archive { Capture }
 import ./cards
+import ./comparing { Comparing }
 import ./editing { Form }
 import ./filling { Fill }
 import ./joining { Join }
@@ -183,6 +184,6 @@ pub fn confirm_taking(edit app: App, comparing: Comparing) {
   ask(edit app, question, (edit inner) => {
     ui.text("The capture of {page.date.written} leaves it, and moves to {inner.current().name()}.")
     if inner.current().rival_of(page) is some(rival) { ui.text(sends_back(rival), style: warning) }
-    if ui.is_pressed(:enter) { inner.choose(comparing) }
+    if ui.is_pressed(:enter) { comparing.choose(edit inner) }
   })
 }

@@ -4,6 +4,7 @@ import extra/tui { Style }
 import ./app { App, Notice }
 import ./archive { Capture }
 import ./cards
+import ./comparing
 import ./evidence
 import ./holdings { Nest, Part, Spread, Standing }
 import ./outlines { Outline }
@@ -45,7 +46,7 @@ pub fn sheet(edit app: App, take outline: Outline) {
     help = if is_unsorted { "↑↓ scroll" } else { "↑↓ select  c compare" }
     ui.label("{help}  Esc back", style: cards.muted)
     app.mode = :reading(outline)
-    if ui.is_pressed(:char('c')) { app.compare_entry(outline) }
+    if ui.is_pressed(:char('c')) { comparing.begin_with_entry(edit app, outline) }
     if ui.is_pressed(:escape) or ui.is_pressed(:enter) or ui.is_pressed(:char('q')) {
       app.mode = :browsing
     }

@@ -3,6 +3,7 @@ import extra/term_ui as ui
 import extra/tui { Run, Style }
 import ./app { App }
 import ./cards
+import ./comparing
 import ./comparison_sheet
 import ./dialogs
 import ./editing
@@ -58,7 +59,7 @@ fn lane_keys(edit app: App) {
   if ui.is_pressed(:char('n')) { editing.begin_edition(edit app) }
   if ui.is_pressed(:char('f')) { filling.begin(edit app) }
   if ui.is_pressed(:char('r')) { app.open_report() }
-  if ui.is_pressed(:char('c')) { app.compare_page() }
+  if ui.is_pressed(:char('c')) { comparing.begin_with_page(edit app) }
   if ui.is_pressed(:char('e')) { editing.begin_revision(edit app) }
   if ui.is_pressed(:char('d')) { editing.begin_removal(edit app) }
   if ui.is_pressed(:char('x')) { exporting.export_all(edit app) }
