@@ -1,4 +1,5 @@
 // Tests of the screen as a whole.
+import io
 import system { FakeDisk }
 import ./capture_list
 import ./desk {
@@ -141,4 +142,25 @@ test "the heading is the origin with the most captures, and any other is named i
   screen = desk.press("")
   expect screen.starts_with("http://a.org ")
   expect has_lines(screen, ["! / ↔ 1mo", "! a +30d", "! b +1mo", "✓ http://b.org/x "])
+}
+
+test "README.md's example runs as shown" {
+  var desk = Desk.new(size: (80, 24))
+  expect desk.press("").contains("10 pages")
+  expect has_lines(desk.press("n\r111"), [
+    "╭ 1 1999-05-12 ",
+    "│3 pages ↔ 2y 4mo ",
+    "│!1 ✗1 1 dead link ",
+    "││✓ / ↔ 7s ",
+    "││✗ /fares.html ↔ 3mo ",
+    "││ ✓ logo.gif bracket ",
+    "││ ✗ counter.cgi gap ",
+    "││! /timetable.html ↔ 2y 4mo ",
+    "││ ! route.gif +2y 4mo ",
+  ])
+  expect has_lines(desk.press("{right}r"), [
+    "! /timetable.html", "✗ /counter.cgi", "✗ /guestbook.html",
+  ])
+  expect desk.press("{escape}x").contains("Exported 1 edition to ")
+  expect io.list_names("export") == ["1999-05-12.csv", "1999-05-12.html"]
 }
