@@ -32,7 +32,7 @@ These are the ones that neither SPEC.md nor README.md gives.
 **Dates**
 - A date with no time is a whole day in UTC. A bracket's captures have to be strictly before and after the page, so a capture on that day is on neither side. Spreads count it from midnight.
 - A spread is rounded down, and its months and years are the calendar's. Those, and the day of a page that `n`, `m` and `f` go by, are in UTC. If captures tie for an end of an edition's spread, the date that's shown is that of the first by address.
-- No two editions have the same date, so `n` refuses one that's taken. An edition's date never limits what may go in.
+- No two editions have the same date, so `n` refuses one that's taken. An edition's date only orders the lanes and guides `m` and `f`, and never limits what may go in.
 - For a search, the dashed spelling of `20040701080000` is `2004-07-01T08:00:00Z`. A date's all-digit spelling has no fraction or offset, and no time unless one was written.
 
 **Addresses**

@@ -6,7 +6,7 @@ A library that archives a website captures it many times, and each time it misse
 - A **capture** is a copy of one address that was made at one time. It may be of a page, or of a file that a page embeds, such as an image or a style sheet.
 - A **visit** is one crawl of the site, which makes many captures.
 - An **edition** is the site as readers will see it for one date. It holds at most one capture of any address. You choose its pages, and the program chooses the capture of each file that suits them best.
-- A file is **consistent** with a page, and marked `✓`, if both came from the same visit, or if identical captures of the file bracket the page's date, one before it and one after.
+- A file is **consistent** with a page, and marked `✓`, if both came from the same visit, or if identical captures of the file bracket the page's date, one before it and one after, with no different one between.
 - A **substitute**, marked `!`, is any other capture that stands in for a page's file. The pages of an edition share one capture of each file, so a page can get a substitute although a consistent capture exists.
 - A **gap**, marked `✗`, is a file that a page embeds and that was never captured.
 - A **dead link** is a link to an address that the edition doesn't hold.
@@ -48,7 +48,7 @@ The program takes a list of captures, and a folder in which it saves your work a
 6. Press `q` to quit. The same command opens your work again.
 
 ## The list
-The list is a CSV file in UTF-8. Its first row names the columns, and each other row describes one capture. Columns that aren't in this table are ignored, but no two may have the same name. A row that's repeated counts once. Any mistake stops the program at the start, with a message that gives its line.
+The list is a CSV file in UTF-8. Its first row names the columns, and each other row describes one capture. Columns that aren't in this table are ignored, but no two may have the same name. A row that's repeated counts once. Any mistake stops the program at the start, with a message that gives its line, unless the list isn't UTF-8.
 
 | Column | What it holds |
 |-|-|
